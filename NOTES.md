@@ -1,0 +1,19 @@
+# Notes
+
+## Open questions
+- **Should a lookup blend between two samples?** The spec only asks that a transform can be composed
+  and inverted, so a link holds its latest sample, and nothing is interpolated.
+- **When is data stale?** The spec doesn't say. Each sample is recorded with a greatest age. It's
+  stale once it's older than that, and still fresh at exactly that age.
+- **What is "the span of time for which that path has data"?** We take it as the longest unbroken
+  span around the moment in which the same path connects the two nodes and all of its links are
+  fresh. It reaches across samples, so the transform may change within it.
+
+## Rules that always hold
+1. I get the path as it stood at the moment that I asked for, whatever order the data came in.
+2. With exact transforms, going from one node to another and back is the identity.
+3. With exact transforms, reparenting in place moves nothing relative to the root at that moment.
+4. I never get an answer from missing or stale data. The lookup fails, and names the link.
+5. The path has data at every moment of the span that I'm given, and no longer span would do.
+6. No node is ever its own ancestor, at any moment that I can look up.
+7. A change that's refused changes nothing.
