@@ -1,0 +1,54 @@
+import ./span { earliest }
+
+fn time(seconds: Int) -> Moment { Moment.from_seconds(seconds) }
+
+fn sampled(parent: NodeId, seconds: Int, max_age: Duration) -> Entry<Int> {
+  at = time(seconds)
+  Entry { at, sample: Sample { parent, offset: seconds, fresh_until: at + max_age } }
+}
+
+fn history_of(entries: [Entry<Int>]) -> History<Int> {
+  var history = History<Int>.new()
+  for entry in entries { history.put(entry) }
+  history
+}
+
+test "the latest entry at or before a moment is in force, whatever order they came in" {
+  history = history_of([sampled(0, 20, 1s), sampled(0, 30, 1s), sampled(0, 10, 1s)])
+  expect history.entry_at(time(10) - tick) is none
+  expect history.entry_at(time(10))?.at == time(10)
+  expect history.entry_at(time(30) - tick)?.at == time(20)
+  expect history.entry_at(latest)?.at == time(30)
+}
+
+test "an entry replaces one that has the same time" {
+  history = history_of([sampled(0, 10, 1s), sampled(1, 10, 2s)])
+  expect history.entries.size == 1 and history.entry_at(time(10))?.sample?.parent == 1
+}
+
+test "a late sample joins the spans on either side of it" {
+  var history = history_of([sampled(0, 0, 10s), sampled(0, 20, 10s)])
+  expect history.span_at(time(5)) == Span { first: time(0), last: time(10) }
+  history.put(sampled(0, 10, 10s))
+  expect history.span_at(time(5)) == Span { first: time(0), last: time(30) }
+}
+
+test "a late sample with another parent splits a span" {
+  history = history_of([sampled(0, 0, 60s), sampled(0, 20, 60s), sampled(1, 10, 60s)])
+  expect history.span_at(time(0)) == Span { first: time(0), last: time(10) - tick }
+  expect history.span_at(time(10)) == Span { first: time(10), last: time(20) - tick }
+  expect history.span_at(time(20)) == Span { first: time(20), last: time(80) }
+}
+
+test "a single stale moment breaks a span" {
+  unbroken = history_of([sampled(0, 0, 1s - tick), sampled(0, 1, 0s)])
+  expect unbroken.span_at(time(0)).last == time(1)
+  broken = history_of([sampled(0, 0, 1s - tick * 2), sampled(0, 1, 0s)])
+  expect broken.span_at(time(0)).last == time(1) - tick * 2
+}
+
+test "a span can cover all of time" {
+  sample = Sample { parent: 0, offset: 1, fresh_until: latest }
+  history = history_of([Entry { at: earliest, sample }])
+  expect history.span_at(each(earliest, latest)) == Span { first: earliest, last: latest }
+}

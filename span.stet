@@ -1,0 +1,17 @@
+// Spans of time. A Moment counts whole microseconds, so a span can include both of its ends.
+
+pub const earliest: Moment = Moment.epoch() - (1 << 59) * 1us
+pub const latest: Moment = Moment.epoch() + (1 << 59) * 1us
+
+// The distance from one Moment to the next.
+pub const tick: Duration = 1us
+
+// The moments from `first` to `last`, including both.
+pub data Span { first: Moment, last: Moment }
+
+pub fn Span.has(self, at: Moment) -> Bool { @first <= at <= @last }
+
+// Returns the moments that are in both spans.
+pub fn Span.overlap(self, other: Span) -> Span {
+  Span { first: max(@first, other.first), last: min(@last, other.last) }
+}
