@@ -22,13 +22,26 @@ pub fn History.entry_at(self, at: Moment) -> read Entry<T>? {
   @entries.get(count_entries(@entries, at) - 1)
 }
 
+pub fn History.parent_at(self, at: Moment) -> NodeId? { @entry_at(at)?.sample?.parent }
+
+// Returns the moments for which an entry would be in force, if it were put at `at`.
+pub fn History.term_from(self, at: Moment) -> Span {
+  index = count_entries(@entries, at)
+  Span { first: at, last: if index < @entries.size { @entries[index].at - tick } else { latest } }
+}
+
+// Returns the last moment before the next run starts. The parent stays the same until then.
+pub fn History.run_end(self, at: Moment) -> Moment {
+  if @run_starts.get(count_starts(@run_starts, at)) is some(next) { next - tick } else { latest }
+}
+
 // Returns the longest span around `at` in which the node has the same parent and fresh data. It has
 // to have fresh data at that moment.
 pub fn History.span_at(self, at: Moment) -> Span {
-  started = count_starts(@run_starts, at)
-  run_end = if @run_starts.get(started) is some(next) { next - tick } else { latest }
+  first = @run_starts[count_starts(@run_starts, at) - 1]
+  run_end = @run_end(at)
   final = @entry_at(run_end)?.sample else panic("a run that has a sample ends with one")
-  Span { first: @run_starts[started - 1], last: min(final.fresh_until, run_end) }
+  Span { first, last: min(final.fresh_until, run_end) }
 }
 
 // Adds an entry, in place of any that has the same time.

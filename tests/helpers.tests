@@ -1,0 +1,31 @@
+import frametree { Transform }
+
+// A pose on a grid, which turns left by some quarter turns and then moves. It's exact, and its
+// order of composition matters.
+pub data Pose { x: Int = 0, y: Int = 0, turns: Int = 0 }
+
+pub Pose is Transform {
+  fn identity() -> Pose { Pose {} }
+
+  fn compose(self, inner: Pose) -> Pose {
+    (x, y) = turned(inner.x, inner.y, @turns)
+    Pose { x: @x + x, y: @y + y, turns: (@turns + inner.turns) % 4 }
+  }
+
+  fn inverse(self) -> Pose {
+    turns = (4 - @turns) % 4
+    (x, y) = turned(-@x, -@y, turns)
+    Pose { x, y, turns }
+  }
+}
+
+fn turned(x: Int, y: Int, turns: Int) -> (Int, Int) {
+  match turns {
+    0 => (x, y)
+    1 => (-y, x)
+    2 => (-x, -y)
+    else => (y, -x)
+  }
+}
+
+pub fn time(seconds: Int) -> Moment { Moment.from_seconds(seconds) }
