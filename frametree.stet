@@ -25,6 +25,9 @@ pub trait Transform: Owned + Copy {
 pub const earliest: Moment = span.earliest
 pub const latest: Moment = span.latest
 
+// The moments from `first` to `last`, including both.
+pub type Span = span.Span
+
 // How old a sample may be before it's stale.
 pub type MaxAge = Duration where it >= 0s
 
@@ -41,6 +44,34 @@ pub data Cycle { link: Link, at: Moment }
 
 Cycle is Shown {
   fn text(self) -> Text { "{@link} would make a cycle at {@at}" }
+}
+
+pub type LookupError =
+  // No link has ever mentioned this name.
+  | unknown(Text)
+  // A link on the path had gone stale. The moment is the last at which it was fresh.
+  | stale(Link, Moment)
+  // The nodes were in separate trees, which had these roots.
+  | disconnected(Text, Text)
+
+LookupError is Shown {
+  fn text(self) -> Text {
+    match self {
+      :unknown(name) => "there's no node called {name}"
+      :stale(link, last) => "{link} is stale after {last}"
+      :disconnected(a, b) => "the nodes are in separate trees, whose roots are {a} and {b}"
+    }
+  }
+}
+
+// How one node was placed relative to another.
+pub data Relation<T: Transform> {
+  // Converts from the first node's frame to the second's, at the moment that was asked for.
+  transform: T,
+
+  // The longest span around that moment in which the same path connects the nodes and has fresh
+  // data. The transform may change within it.
+  span: Span,
 }
 
 // Named nodes, each of which has at most one parent at any moment. There may be several roots.
@@ -72,11 +103,49 @@ pub fn Tree.fix(edit self, child: Str, parent: Str, take offset: T, since: Momen
   @record(child, parent, offset, since, never_stale)
 }
 
+// Returns where `node` was in the frame of `relative_to` at a moment. Only the links between the
+// two and their nearest common ancestor need fresh data.
+pub fn Tree.lookup(self, node: Str, relative_to: Str, at: Moment) -> Relation<T> fails LookupError {
+  near = ancestry.lineage(@histories, @id_of(node), at)
+  far = ancestry.lineage(@histories, @id_of(relative_to), at)
+  shared = ancestry.count_shared(near, far)
+  if shared == 0 {
+    fail :disconnected(@names[near[near.size - 1]], @names[far[far.size - 1]])
+  }
+
+  up = @climb(near[..near.size - shared], at)
+  down = @climb(far[..far.size - shared], at)
+  transform = down.transform.inverse().compose(up.transform)
+  Relation { transform, span: up.span.overlap(down.span) }
+}
+
 // Returns a node's parent at a moment, even if that link was stale. Returns none if it had no
 // parent then, or there's no such node.
 pub fn Tree.parent(self, node: Str, at: Moment) -> Str? {
   id = try @ids.get(node)
   @names[try @histories[id].parent_at(at)]
+}
+
+// Relates the first of some nodes to the parent of the last. Each is the child of the next.
+fn Tree.climb(self, nodes: [NodeId], at: Moment) -> Relation<T> fails LookupError {
+  var transform = T.identity(), common = Span { first: earliest, last: latest }
+  for node in nodes {
+    links = @histories[node]
+    sample = links.entry_at(at)?.sample else panic("a node that has a parent has a sample")
+    if at > sample.fresh_until { fail :stale(@link(node, sample.parent), sample.fresh_until) }
+    transform = sample.offset.compose(transform)
+    common = common.overlap(links.span_at(at))
+  }
+
+  Relation { transform, span: common }
+}
+
+fn Tree.id_of(self, name: Str) -> NodeId fails LookupError {
+  @ids.get(name) else fail :unknown(name)
+}
+
+fn Tree.link(self, child: NodeId, parent: NodeId) -> Link {
+  Link { child: @names[child], parent: @names[parent] }
 }
 
 // Returns the first moment at which a link that's recorded at `at` would be part of a cycle.
