@@ -17,3 +17,12 @@
 5. The path has data at every moment of the span that I'm given, and no longer span would do.
 6. No node is ever its own ancestor, at any moment that I can look up.
 7. A change that's refused changes nothing.
+
+## Other rules
+- A stale link still says who the parent is, so it counts toward a cycle.
+- A link lasts until the child's next sample, so it's refused if it would close a cycle at any moment
+  before then. If two nodes swap places, record their links in order of time.
+- If two nodes would be connected once every node had its first parent, the lookup fails with
+  `missing`. Otherwise they're `disconnected`.
+- If several links are bad, a missing one is named before a stale one. Among those, it's the first on
+  the way up from the first node, or else the first on the way up from the second.

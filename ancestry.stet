@@ -20,6 +20,47 @@ pub fn count_shared(a: [NodeId], b: [NodeId]) -> Int {
   shared
 }
 
+// A link whose data only starts at a later moment.
+pub data LateLink { child: NodeId, parent: NodeId, since: Moment }
+
+// Given two nodes that aren't connected at a moment, returns a link that they're waiting for.
+// That's one on the path that would connect them if every node already had its first parent.
+pub fn late_link<T: Owned>(histories: [History<T>], a: NodeId, b: NodeId, at: Moment) -> LateLink? {
+  near = expected_lineage(histories, a, at)
+  far = expected_lineage(histories, b, at)
+  meeting = try near.keys().first_where(node => far.has(node))
+  first_late_link(histories, near, meeting, at) else first_late_link(histories, far, meeting, at)
+}
+
+// Returns a node's lineage in order, as if every node already had its first parent. Links from
+// different times can form a cycle, so this stops at a node that it has seen.
+fn expected_lineage<T: Owned>(histories: [History<T>], node: NodeId, at: Moment) -> Set<NodeId> {
+  var nodes = Set<NodeId>(), current = node
+  while not nodes.has(current) {
+    nodes.add(current)
+    links = histories[current]
+    current = links.parent_at(at) else links.awaited_entry(at)?.sample?.parent else break
+  }
+
+  nodes
+}
+
+fn first_late_link<T: Owned>(
+  histories: [History<T>],
+  nodes: Set<NodeId>,
+  meeting: NodeId,
+  at: Moment,
+) -> LateLink? {
+  for child in nodes {
+    if child == meeting { break }
+    if histories[child].awaited_entry(at) is some(entry) and entry.sample is some(sample) {
+      return LateLink { child, parent: sample.parent, since: entry.at }
+    }
+  }
+
+  none
+}
+
 // Returns the first moment of `during` at which `ancestor` is `node` or is above it.
 pub fn first_under<T: Owned>(
   histories: [History<T>],

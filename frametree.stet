@@ -49,6 +49,8 @@ Cycle is Shown {
 pub type LookupError =
   // No link has ever mentioned this name.
   | unknown(Text)
+  // A link on the path had no data yet. The moment is that of its first sample.
+  | missing(Link, Moment)
   // A link on the path had gone stale. The moment is the last at which it was fresh.
   | stale(Link, Moment)
   // The nodes were in separate trees, which had these roots.
@@ -58,6 +60,7 @@ LookupError is Shown {
   fn text(self) -> Text {
     match self {
       :unknown(name) => "there's no node called {name}"
+      :missing(link, first) => "{link} has no data before {first}"
       :stale(link, last) => "{link} is stale after {last}"
       :disconnected(a, b) => "the nodes are in separate trees, whose roots are {a} and {b}"
     }
@@ -109,9 +112,7 @@ pub fn Tree.lookup(self, node: Str, relative_to: Str, at: Moment) -> Relation<T>
   near = ancestry.lineage(@histories, @id_of(node), at)
   far = ancestry.lineage(@histories, @id_of(relative_to), at)
   shared = ancestry.count_shared(near, far)
-  if shared == 0 {
-    fail :disconnected(@names[near[near.size - 1]], @names[far[far.size - 1]])
-  }
+  if shared == 0 { fail @why_apart(near, far, at) }
 
   up = @climb(near[..near.size - shared], at)
   down = @climb(far[..far.size - shared], at)
@@ -138,6 +139,15 @@ fn Tree.climb(self, nodes: [NodeId], at: Moment) -> Relation<T> fails LookupErro
   }
 
   Relation { transform, span: common }
+}
+
+// Says why two lineages don't meet.
+fn Tree.why_apart(self, near: [NodeId], far: [NodeId], at: Moment) -> LookupError {
+  if ancestry.late_link(@histories, near[0], far[0], at) is some(late) {
+    return :missing(@link(late.child, late.parent), late.since)
+  }
+
+  :disconnected(@names[near[near.size - 1]], @names[far[far.size - 1]])
 }
 
 fn Tree.id_of(self, name: Str) -> NodeId fails LookupError {

@@ -24,6 +24,11 @@ pub fn History.entry_at(self, at: Moment) -> read Entry<T>? {
 
 pub fn History.parent_at(self, at: Moment) -> NodeId? { @entry_at(at)?.sample?.parent }
 
+// Returns the first entry, if it comes after `at`.
+pub fn History.awaited_entry(self, at: Moment) -> read Entry<T>? {
+  if @entries.first() is some(first) and at < first.at { first } else { none }
+}
+
 // Returns the moments for which an entry would be in force, if it were put at `at`.
 pub fn History.term_from(self, at: Moment) -> Span {
   index = count_entries(@entries, at)

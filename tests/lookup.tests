@@ -46,6 +46,31 @@ test "a stale link above the common ancestor doesn't matter" {
   expect relation.span == Span { first: time(12), last: time(42) }
 }
 
+test "a link that has no data yet is named" {
+  tree = workshop()
+  link = Link { child: "hand", parent: "base" }
+  expect tree.lookup("hand", "cup", time(12) - 1us) fails :missing(link, time(12))
+  expect tree.lookup("cup", "hand", time(12) - 1us) fails :missing(link, time(12))
+  expect tree.lookup("hand", "cup", time(0)) fails :missing(link, time(12))
+}
+
+test "a link that has no data yet isn't blamed if it's off the path" {
+  var tree = workshop()
+  tree.fix("room", "building", Pose {}, time(100))
+  tree.fix("moon", "earth", Pose {})
+  link = Link { child: "base", parent: "room" }
+  expect tree.lookup("cup", "camera", time(5)) fails :missing(link, time(10))
+  expect tree.lookup("camera", "moon", time(5)) fails :disconnected("base", "earth")
+}
+
+test "the search for a missing link ends when links from different times form a cycle" {
+  var tree = workshop()
+  tree.fix("b", "a", Pose {}, time(0))
+  tree.fix("b", "room", Pose {}, time(5))
+  tree.fix("a", "b", Pose {}, time(10))
+  expect tree.lookup("b", "room", time(1)) fails :disconnected("a", "room")
+}
+
 test "an unknown node is named" {
   tree = workshop()
   expect tree.lookup("saucer", each("room", "saucer"), time(15)) fails :unknown("saucer")
@@ -67,6 +92,8 @@ test "nodes in separate trees are reported with their roots" {
 test "each failure has a message" {
   link = Link { child: "a", parent: "b" }
   expect "{LookupError.unknown("a")}" == "there's no node called a"
+  expect "{LookupError.missing(link, time(1))}"
+    == "the link from a to its parent b has no data before 1970-01-01T00:00:01.000Z"
   expect "{LookupError.stale(link, time(1))}"
     == "the link from a to its parent b is stale after 1970-01-01T00:00:01.000Z"
   expect "{LookupError.disconnected("a", "b")}"
