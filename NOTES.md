@@ -26,3 +26,5 @@
   `missing`. Otherwise they're `disconnected`.
 - If several links are bad, a missing one is named before a stale one. Among those, it's the first on
   the way up from the first node, or else the first on the way up from the second.
+- `reparent` works out its offset once. Data that arrives later doesn't revise it, and a later sample
+  of the child takes over from it, even one under the old parent.

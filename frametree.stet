@@ -106,6 +106,20 @@ pub fn Tree.fix(edit self, child: Str, parent: Str, take offset: T, since: Momen
   @record(child, parent, offset, since, never_stale)
 }
 
+// Puts `child` under `parent` from a moment on, with the offset that keeps it where it was then.
+// This needs fresh data on the path between the two. The new link is an ordinary sample.
+pub fn Tree.reparent(edit self, child: Str, parent: Str, at: Moment, max_age: MaxAge = never_stale)
+    fails LookupError | Cycle {
+  offset = @lookup(child, parent, at).transform
+  @record(child, parent, offset, at, max_age)
+}
+
+// Makes a node a root from a moment until its next sample. Its descendants stay under it.
+pub fn Tree.detach(edit self, node: Str, at: Moment) fails LookupError {
+  id = @id_of(node)
+  @histories[id].put(Entry { at, sample: none })
+}
+
 // Returns where `node` was in the frame of `relative_to` at a moment. Only the links between the
 // two and their nearest common ancestor need fresh data.
 pub fn Tree.lookup(self, node: Str, relative_to: Str, at: Moment) -> Relation<T> fails LookupError {
