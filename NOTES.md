@@ -28,3 +28,5 @@
   the way up from the first node, or else the first on the way up from the second.
 - `reparent` works out its offset once. Data that arrives later doesn't revise it, and a later sample
   of the child takes over from it, even one under the old parent.
+- After `forget_before`, samples from earlier moments are still accepted, since one may hold past that
+  moment. Only a cycle at a moment that can still be looked up is refused.

@@ -55,6 +55,8 @@ pub type LookupError =
   | stale(Link, Moment)
   // The nodes were in separate trees, which had these roots.
   | disconnected(Text, Text)
+  // The tree has been told to forget all that came before this moment.
+  | forgotten(Moment)
 
 LookupError is Shown {
   fn text(self) -> Text {
@@ -63,6 +65,7 @@ LookupError is Shown {
       :missing(link, first) => "{link} has no data before {first}"
       :stale(link, last) => "{link} is stale after {last}"
       :disconnected(a, b) => "the nodes are in separate trees, whose roots are {a} and {b}"
+      :forgotten(horizon) => "the data from before {horizon} has been forgotten"
     }
   }
 }
@@ -82,9 +85,14 @@ pub type Tree<T: Transform> {
   ids: Map<Text, NodeId>,
   names: List<Text>,
   histories: List<History<T>>,
+
+  // Entries from before this moment may have been dropped, so nothing is looked up there.
+  horizon: Moment,
 }
 
-pub fn Tree.new() -> Tree<T> { Tree { ids: Map(), names: [], histories: [] } }
+pub fn Tree.new() -> Tree<T> {
+  Tree { ids: Map(), names: [], histories: [], horizon: earliest }
+}
 
 // Records that `child` was under `parent` at a moment, and adds either node if it's new. `offset`
 // converts from the child's frame to the parent's. The sample holds until the child's next one, but
@@ -120,9 +128,17 @@ pub fn Tree.detach(edit self, node: Str, at: Moment) fails LookupError {
   @histories[id].put(Entry { at, sample: none })
 }
 
+// Frees the samples that only matter before a moment, and makes lookups before it fail. Call this
+// now and then if data keeps arriving.
+pub fn Tree.forget_before(edit self, at: Moment) {
+  @horizon = max(@horizon, at)
+  for edit links in @histories { links.forget_before(@horizon) }
+}
+
 // Returns where `node` was in the frame of `relative_to` at a moment. Only the links between the
 // two and their nearest common ancestor need fresh data.
 pub fn Tree.lookup(self, node: Str, relative_to: Str, at: Moment) -> Relation<T> fails LookupError {
+  if at < @horizon { fail :forgotten(@horizon) }
   near = ancestry.lineage(@histories, @id_of(node), at)
   far = ancestry.lineage(@histories, @id_of(relative_to), at)
   shared = ancestry.count_shared(near, far)
@@ -135,15 +151,16 @@ pub fn Tree.lookup(self, node: Str, relative_to: Str, at: Moment) -> Relation<T>
 }
 
 // Returns a node's parent at a moment, even if that link was stale. Returns none if it had no
-// parent then, or there's no such node.
+// parent then, if there's no such node, or if the moment has been forgotten.
 pub fn Tree.parent(self, node: Str, at: Moment) -> Str? {
+  if at < @horizon { return none }
   id = try @ids.get(node)
   @names[try @histories[id].parent_at(at)]
 }
 
 // Relates the first of some nodes to the parent of the last. Each is the child of the next.
 fn Tree.climb(self, nodes: [NodeId], at: Moment) -> Relation<T> fails LookupError {
-  var transform = T.identity(), common = Span { first: earliest, last: latest }
+  var transform = T.identity(), common = Span { first: @horizon, last: latest }
   for node in nodes {
     links = @histories[node]
     sample = links.entry_at(at)?.sample else panic("a node that has a parent has a sample")
@@ -182,7 +199,9 @@ fn Tree.first_cycle(self, child: Str, parent: Str, at: Moment) -> Moment? {
 
   // Most samples keep the parent, so the tree has the same shape as before at every moment.
   if @histories[child_id].parent_at(at) == parent_id { return none }
-  ancestry.first_under(@histories, parent_id, child_id, @histories[child_id].term_from(at))
+  term = @histories[child_id].term_from(at)
+  if term.last < @horizon { return none }
+  ancestry.first_under(@histories, parent_id, child_id, Span { ..term, first: max(at, @horizon) })
 }
 
 fn Tree.add_node(edit self, name: Str) -> NodeId {

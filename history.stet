@@ -63,6 +63,15 @@ pub fn History.put(edit self, take entry: Entry<T>) {
   if index + 1 < @entries.size { update_run_start(edit @run_starts, @entries, index + 1) }
 }
 
+// Drops the entries that were replaced by a later one at or before `at`.
+pub fn History.forget_before(edit self, at: Moment) {
+  while @entries.size > 1 and @entries[1].at <= at {
+    _ = @entries.pop_front()
+    _ = @run_starts.pop_front()
+    update_run_start(edit @run_starts, @entries, 0)
+  }
+}
+
 // Whether `next` belongs to the same run as the entry before it.
 fn continues<T: Owned>(previous: Entry<T>, next: Entry<T>) -> Bool {
   previous.sample is some(before)

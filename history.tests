@@ -52,3 +52,13 @@ test "a span can cover all of time" {
   history = history_of([Entry { at: earliest, sample }])
   expect history.span_at(each(earliest, latest)) == Span { first: earliest, last: latest }
 }
+
+test "forgetting keeps only what's still in force, so a stream needs no more memory" {
+  var history = History<Int>.new()
+  max_age = each(0s, 1s)
+  for seconds in 0..100 {
+    history.put(sampled(0, seconds, max_age))
+    history.forget_before(time(seconds) - 1500ms)
+    expect history.entries.size <= 3 and history.run_starts.size <= 3
+  }
+}

@@ -96,6 +96,8 @@ test "each failure has a message" {
     == "the link from a to its parent b has no data before 1970-01-01T00:00:01.000Z"
   expect "{LookupError.stale(link, time(1))}"
     == "the link from a to its parent b is stale after 1970-01-01T00:00:01.000Z"
+  expect "{LookupError.forgotten(time(1))}"
+    == "the data from before 1970-01-01T00:00:01.000Z has been forgotten"
   expect "{LookupError.disconnected("a", "b")}"
     == "the nodes are in separate trees, whose roots are a and b"
 }
