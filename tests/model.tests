@@ -1,0 +1,261 @@
+// Compares the package with a model that keeps a flat log, and works everything out afresh for each
+// moment. Moments here are a microsecond apart, so every edge of every span is tried.
+import frametree { Cycle, Link, LookupError, Span, Tree, earliest, latest, never_stale }
+import ./helpers { Pose }
+
+type Name = a | b | c | d | e
+type Time = Int where 0 <= it <= 7
+type Age = Int where 0 <= it <= 3
+type Small = Int where -3 <= it <= 3
+type Turns = Int where 0 <= it <= 3
+
+// An age of none never goes stale.
+type Step =
+  | record(Name, Name, (Small, Small, Turns), Time, Age?)
+  | reparent(Name, Name, Time, Age?)
+  | detach(Name, Time)
+  | forget(Time)
+
+// Nothing changes before the first of these times or after the last, so they stand for all the
+// rest.
+const first_time = -1
+const last_time = 11
+
+data Line { child: Name, parent: Name?, offset: Pose, at: Int, age: Int? }
+
+type Model { log: List<Line> = [], horizon: Int = first_time }
+
+fn Model.knows(self, name: Name) -> Bool {
+  @log.any(line => line.child == name or line.parent == name)
+}
+
+// Of two lines for the same time, the one that was written later counts.
+fn Model.line_at(self, child: Name, at: Int) -> Line? {
+  var found: Line? = none
+  for line in @log {
+    if line.child == child and line.at <= at and line.at >= (found?.at else line.at) {
+      found = line
+    }
+  }
+
+  found
+}
+
+// Returns the lines from a node up to its root, or too many of them if there's a cycle.
+fn Model.lines_above(self, name: Name, at: Int) -> List<Line> {
+  var lines = List<Line>(), current = name
+  for _ in Name.all {
+    line = @line_at(current, at) else break
+    current = line.parent else break
+    lines.push(line)
+  }
+
+  lines
+}
+
+fn Model.root(self, name: Name, at: Int) -> Name { @lines_above(name, at).last()?.parent else name }
+
+// This goes all the way to the root, where the package stops at the common ancestor.
+fn Model.pose_in_root(self, name: Name, at: Int) -> Pose {
+  var pose = Pose {}
+  for line in reverse @lines_above(name, at) { pose = pose.compose(line.offset) }
+  pose
+}
+
+// The path has the links that are above one of the nodes, but not above both.
+fn Model.path(self, from: Name, to: Name, at: Int) -> List<Line>? {
+  if at < @horizon or @root(from, at) != @root(to, at) { return none }
+  up = @lines_above(from, at)
+  down = @lines_above(to, at)
+  up.filter(line => not down.has(line)) + down.filter(line => not up.has(line))
+}
+
+fn is_stale(line: Line, at: Int) -> Bool { line.age is some(age) and at - line.at > age }
+
+fn Model.fresh_links(self, from: Name, to: Name, at: Int) -> List<(Name, Name?)>? {
+  path = try @path(from, to, at)
+  if path.any(line => is_stale(line, at)) { return none }
+  path.map(line => (line.child, line.parent))
+}
+
+fn Model.span(self, from: Name, to: Name, at: Int) -> Span {
+  links = @fresh_links(from, to, at)
+  var first = at, last = at
+  while first > first_time and @fresh_links(from, to, first - 1) == links { first -= 1 }
+  while last < last_time and @fresh_links(from, to, last + 1) == links { last += 1 }
+  Span { first: moment(first), last: moment(last) }
+}
+
+// Adds a line, unless that makes a cycle. Then it returns the first time at which it would.
+fn Model.add(edit self, line: Line) -> Int? {
+  if line.parent == line.child { return line.at }
+  @log.push(line)
+  for at in @horizon..=last_time {
+    if @lines_above(line.child, at).size == Name.all.size {
+      _ = @log.pop()
+      return at
+    }
+  }
+
+  none
+}
+
+// Returns the model as it would be if each node's first line had been in force since before `at`.
+fn Model.backdated(self, at: Int) -> Model {
+  var early = copy self
+  for name in Name.all {
+    start = @log.filter(line => line.child == name).map(line => line.at).min() else continue
+    if start > at and @line_at(name, start) is some(line) { early.log.push(Line { ..line, at }) }
+  }
+
+  early
+}
+
+fn Model.ancestors(self, name: Name, at: Int) -> List<Name> {
+  [name].list() + @lines_above(name, at).filter_map(line => line.parent)
+}
+
+// Returns the first line of the link that two nodes in separate trees are waiting for.
+fn Model.awaited(self, from: Name, to: Name, at: Int) -> Line? {
+  early = @backdated(at)
+  up = early.ancestors(from, at)
+  down = early.ancestors(to, at)
+  meeting = try up.first_where(name => down.has(name))
+  below = up[..try up.find(meeting)].list() + down[..try down.find(meeting)].list()
+  child = try below.first_where(name => @line_at(name, at) is none)
+  @line_at(child, try @log.filter(line => line.child == child).map(line => line.at).min())
+}
+
+fn moment(at: Int) -> Moment {
+  if at == first_time { earliest } else if at == last_time { latest } else { time(at) }
+}
+
+fn time(at: Int) -> Moment { Moment.epoch() + at * 1us }
+
+fn max_age(age: Int?) -> Duration {
+  if age is some(micros) { micros * 1us } else { never_stale }
+}
+
+fn link_of(line: Line) -> Link {
+  Link { child: line.child.name, parent: line.parent?.name else panic("a link has a parent") }
+}
+
+fn take_step(edit tree: Tree<Pose>, edit model: Model, step: Step) {
+  match step {
+    :record(child, parent, (x, y, turns), at, age) => {
+      offset = Pose { x, y, turns }
+      line = Line { child, parent, offset, at, age }
+      if model.add(line) is some(first) {
+        expect tree.record(child.name, parent.name, offset, time(at), max_age(age)) fails Cycle {
+          link: link_of(line),
+          at: time(first),
+        }
+      } else {
+        tree.record(child.name, parent.name, offset, time(at), max_age(age))
+      }
+    }
+    :reparent(child, parent, at, age) => reparent(edit tree, edit model, child, parent, at, age)
+    :detach(child, at) => if model.knows(child) {
+      tree.detach(child.name, time(at))
+      model.log.push(Line { child, parent: none, offset: Pose {}, at, age: none })
+    } else {
+      expect tree.detach(child.name, time(at)) fails :unknown(child.name)
+    }
+    :forget(at) => {
+      tree.forget_before(time(at))
+      model.horizon = max(model.horizon, at)
+    }
+  }
+}
+
+fn reparent(
+  edit tree: Tree<Pose>,
+  edit model: Model,
+  child: Name,
+  parent: Name,
+  at: Int,
+  age: Int?,
+) {
+  if not model.knows(child)
+      or not model.knows(parent)
+      or model.fresh_links(child, parent, at) is none {
+    expect tree.reparent(child.name, parent.name, time(at), max_age(age)) fails LookupError(_)
+    return
+  }
+
+  offset = model.pose_in_root(parent, at).inverse().compose(model.pose_in_root(child, at))
+  before = copy tree
+  if model.add(Line { child, parent, offset, at, age }) is some(first) {
+    expect tree.reparent(child.name, parent.name, time(at), max_age(age)) fails Cycle {
+      link: Link { child: child.name, parent: parent.name },
+      at: time(first),
+    }
+
+    return
+  }
+
+  tree.reparent(child.name, parent.name, time(at), max_age(age))
+
+  // Every node that could be placed relative to its root is still in the same place.
+  for name in Name.all {
+    root = model.root(name, at).name
+    was = before.lookup(name.name, root, time(at)) catch _ { continue }
+    expect tree.lookup(name.name, root, time(at)).transform == was.transform
+  }
+}
+
+fn failure(tree: Tree<Pose>, from: Name, to: Name, at: Moment) -> LookupError? {
+  _ = tree.lookup(from.name, to.name, at) catch error { return error }
+  none
+}
+
+fn check_lookup(tree: Tree<Pose>, model: Model, from: Name, to: Name, at: Int) {
+  when = moment(at)
+  if at < model.horizon {
+    expect failure(tree, from, to, when) == :forgotten(time(model.horizon))
+  } else if [from, to].first_where(name => not model.knows(name)) is some(stranger) {
+    expect failure(tree, from, to, when) == :unknown(stranger.name)
+  } else if model.path(from, to, at) is some(path) {
+    if path.first_where(line => is_stale(line, at)) is some(line) {
+      last = time(line.at) + max_age(line.age)
+      expect failure(tree, from, to, when) == :stale(link_of(line), last)
+      return
+    }
+
+    there = tree.lookup(from.name, to.name, when)
+    expect model.pose_in_root(to, at).compose(there.transform) == model.pose_in_root(from, at)
+    expect there.span == model.span(from, to, at)
+    expect tree.lookup(to.name, from.name, when).transform.compose(there.transform) == Pose {}
+  } else if model.awaited(from, to, at) is some(line) {
+    expect failure(tree, from, to, when) == :missing(link_of(line), time(line.at))
+  } else {
+    expect failure(tree, from, to, when)
+      == :disconnected(model.root(from, at).name, model.root(to, at).name)
+  }
+}
+
+fn check_steps(steps: [Step]) {
+  var tree = Tree<Pose>.new(), model = Model {}
+  for step in steps { take_step(edit tree, edit model, step) }
+  for at in first_time..=last_time {
+    for from in Name.all {
+      parent = if at < model.horizon { none } else { model.line_at(from, at)?.parent }
+      expect tree.parent(from.name, moment(at)) == parent?.name
+      for to in Name.all { check_lookup(tree, model, from, to, at) }
+    }
+  }
+}
+
+test "a tree agrees with the model after any steps" (steps: List<Step>) { check_steps(steps) }
+
+// Generated steps seldom build a deep tree with fresh links, so this test starts from one.
+test "a connected tree agrees with the model after any steps" (steps: List<Step>) {
+  start: List<Step> = [
+    :record(:b, :a, (1, 2, 1), 0, none),
+    :record(:c, :b, (-3, 1, 2), 0, none),
+    :record(:d, :c, (2, 0, 3), 0, none),
+    :record(:e, :b, (0, -1, 1), 0, none),
+  ]
+
+  check_steps(start + steps)
+}
