@@ -74,7 +74,7 @@ pub fn first_under<T: Owned>(
     var current = node, same_until = during.last
     loop {
       if current == ancestor { return at }
-      same_until = min(same_until, histories[current].run_end(at))
+      same_until = min(same_until, histories[current].same_parent_until(at))
       current = histories[current].parent_at(at) else break
     }
 

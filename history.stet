@@ -10,12 +10,21 @@ pub data Sample<T: Owned> { parent: NodeId, offset: T, fresh_until: Moment }
 // detached then.
 pub data Entry<T: Owned> { at: Moment, sample: Sample<T>? }
 
-// A run is a series of entries that have the same parent, with no stale moment between them.
-// Keeping the time at which each run starts lets us find its ends without visiting its entries.
-// Both queues are in order of time.
-pub type History<T: Owned> { entries: Deque<Entry<T>>, run_starts: Deque<Moment> }
+// Each queue is in order of time. The last two let us skip over entries that change nothing.
+pub type History<T: Owned> {
+  entries: Deque<Entry<T>>,
 
-pub fn History.new() -> History<T> { History { entries: Deque(), run_starts: Deque() } }
+  // The times of the first entry, and of each that has a different parent from the one before.
+  moves: Deque<Moment>,
+
+  // The times at which runs start. A run is a series of entries that have the same parent, with no
+  // stale moment between them.
+  run_starts: Deque<Moment>,
+}
+
+pub fn History.new() -> History<T> {
+  History { entries: Deque(), moves: Deque(), run_starts: Deque() }
+}
 
 // Returns the entry that's in force at a moment, even if it's stale.
 pub fn History.entry_at(self, at: Moment) -> read Entry<T>? {
@@ -35,16 +44,14 @@ pub fn History.term_from(self, at: Moment) -> Span {
   Span { first: at, last: if index < @entries.size { @entries[index].at - tick } else { latest } }
 }
 
-// Returns the last moment before the next run starts. The parent stays the same until then.
-pub fn History.run_end(self, at: Moment) -> Moment {
-  if @run_starts.get(count_starts(@run_starts, at)) is some(next) { next - tick } else { latest }
-}
+// Returns the last moment before the node's parent next changes.
+pub fn History.same_parent_until(self, at: Moment) -> Moment { end_before_next(@moves, at) }
 
 // Returns the longest span around `at` in which the node has the same parent and fresh data. It has
 // to have fresh data at that moment.
 pub fn History.span_at(self, at: Moment) -> Span {
-  first = @run_starts[count_starts(@run_starts, at) - 1]
-  run_end = @run_end(at)
+  first = @run_starts[count_marks(@run_starts, at) - 1]
+  run_end = end_before_next(@run_starts, at)
   final = @entry_at(run_end)?.sample else panic("a run that has a sample ends with one")
   Span { first, last: min(final.fresh_until, run_end) }
 }
@@ -59,48 +66,50 @@ pub fn History.put(edit self, take entry: Entry<T>) {
     @entries.insert(index, entry)
   }
 
-  update_run_start(edit @run_starts, @entries, index)
-  if index + 1 < @entries.size { update_run_start(edit @run_starts, @entries, index + 1) }
+  @update_marks(index)
+  if index + 1 < @entries.size { @update_marks(index + 1) }
 }
 
 // Drops the entries that were replaced by a later one at or before `at`.
 pub fn History.forget_before(edit self, at: Moment) {
   while @entries.size > 1 and @entries[1].at <= at {
     _ = @entries.pop_front()
+    _ = @moves.pop_front()
     _ = @run_starts.pop_front()
-    update_run_start(edit @run_starts, @entries, 0)
+    @update_marks(0)
   }
 }
 
-// Whether `next` belongs to the same run as the entry before it.
-fn continues<T: Owned>(previous: Entry<T>, next: Entry<T>) -> Bool {
-  previous.sample is some(before)
-    and next.sample is some(after)
-    and before.parent == after.parent
-    and next.at <= before.fresh_until + tick
+// Makes `moves` and `run_starts` right about one entry.
+fn History.update_marks(edit self, index: Int) {
+  entry = @entries[index]
+  is_move = index == 0 or @entries[index - 1].sample?.parent != entry.sample?.parent
+  set_mark(edit @moves, entry.at, is_move)
+  set_mark(edit @run_starts, entry.at, is_move or not lasts_until(@entries[index - 1], entry.at))
 }
 
-// Lists the time of one entry if it starts a run, and otherwise takes it off the list.
-fn update_run_start<T: Owned>(
-  edit run_starts: Deque<Moment>,
-  entries: Deque<Entry<T>>,
-  index: Int,
-) {
-  at = entries[index].at
-  starts_run = index == 0 or not continues(entries[index - 1], entries[index])
-  started = count_starts(run_starts, at)
-  is_listed = started > 0 and run_starts[started - 1] == at
-  if starts_run and not is_listed { run_starts.insert(started, at) }
-  if is_listed and not starts_run { run_starts.remove(started - 1) }
+// Whether an entry is fresh at every moment up to the one before `next`.
+fn lasts_until<T: Owned>(entry: Entry<T>, next: Moment) -> Bool {
+  entry.sample is some(sample) and next <= sample.fresh_until + tick
+}
+
+fn set_mark(edit marks: Deque<Moment>, at: Moment, is_wanted: Bool) {
+  count = count_marks(marks, at)
+  is_there = count > 0 and marks[count - 1] == at
+  if is_wanted and not is_there { marks.insert(count, at) }
+  if is_there and not is_wanted { marks.remove(count - 1) }
+}
+
+// Returns the last moment before the first mark that's after `at`.
+fn end_before_next(marks: Deque<Moment>, at: Moment) -> Moment {
+  if marks.get(count_marks(marks, at)) is some(next) { next - tick } else { latest }
 }
 
 fn count_entries<T: Owned>(entries: Deque<Entry<T>>, at: Moment) -> Int {
   count_until(entries, at, entry => entry.at)
 }
 
-fn count_starts(run_starts: Deque<Moment>, at: Moment) -> Int {
-  count_until(run_starts, at, start => start)
-}
+fn count_marks(marks: Deque<Moment>, at: Moment) -> Int { count_until(marks, at, mark => mark) }
 
 // Counts the items whose time is `at` or earlier, in a queue that's in order of time.
 inline fn count_until<Item>(items: Deque<Item>, at: Moment, time_of: fn(Item) -> Moment) -> Int {

@@ -62,3 +62,10 @@ test "forgetting keeps only what's still in force, so a stream needs no more mem
     expect history.entries.size <= 3 and history.run_starts.size <= 3
   }
 }
+
+test "a gap in the data isn't a change of parent" {
+  history = history_of([sampled(0, 0, 1s), sampled(0, 10, 1s), sampled(1, 20, 1s)])
+  expect history.same_parent_until(time(-5)) == time(0) - tick
+  expect history.same_parent_until(time(0)) == time(20) - tick
+  expect history.same_parent_until(time(20)) == latest
+}
