@@ -39,7 +39,7 @@ fn expected_lineage<T: Owned>(histories: [History<T>], node: NodeId, at: Moment)
   while not nodes.has(current) {
     nodes.add(current)
     links = histories[current]
-    current = links.parent_at(at) else links.awaited_entry(at)?.sample?.parent else break
+    current = links.parent_at(links.start_after(at) else at) else break
   }
 
   nodes
@@ -53,8 +53,9 @@ fn first_late_link<T: Owned>(
 ) -> LateLink? {
   for child in nodes {
     if child == meeting { break }
-    if histories[child].awaited_entry(at) is some(entry) and entry.sample is some(sample) {
-      return LateLink { child, parent: sample.parent, since: entry.at }
+    links = histories[child]
+    if links.start_after(at) is some(since) and links.parent_at(since) is some(parent) {
+      return LateLink { child, parent, since }
     }
   }
 

@@ -6,7 +6,7 @@
 pub module
 
 import ./ancestry
-import ./history { Entry, History, NodeId, Sample }
+import ./history { History, NodeId, Sample }
 import ./span
 
 // Converts positions from one frame to another. The order of composition may matter.
@@ -105,7 +105,7 @@ pub fn Tree.record(edit self, child: Str, parent: Str, take offset: T, at: Momen
 
   sample = Sample { parent: @add_node(parent), offset, fresh_until: at + max_age }
   child_id = @add_node(child)
-  @histories[child_id].put(Entry { at, sample })
+  @histories[child_id].put(at, sample)
 }
 
 // Records a link that never goes stale, such as a bolted joint.
@@ -125,7 +125,7 @@ pub fn Tree.reparent(edit self, child: Str, parent: Str, at: Moment, max_age: Ma
 // Makes a node a root from a moment until its next sample. Its descendants stay under it.
 pub fn Tree.detach(edit self, node: Str, at: Moment) fails LookupError {
   id = @id_of(node)
-  @histories[id].put(Entry { at, sample: none })
+  @histories[id].put(at, none)
 }
 
 // Frees the samples that only matter before a moment, and makes lookups before it fail. Call this
@@ -163,7 +163,7 @@ fn Tree.climb(self, nodes: [NodeId], at: Moment) -> Relation<T> fails LookupErro
   var transform = T.identity(), common = Span { first: @horizon, last: latest }
   for node in nodes {
     links = @histories[node]
-    sample = links.entry_at(at)?.sample else panic("a node that has a parent has a sample")
+    sample = links.sample_at(at) else panic("a node that has a parent has a sample")
     if at > sample.fresh_until { fail :stale(@link(node, sample.parent), sample.fresh_until) }
     transform = sample.offset.compose(transform)
     common = common.overlap(links.span_at(at))

@@ -2,34 +2,38 @@ import ./span { earliest }
 
 fn time(seconds: Int) -> Moment { Moment.from_seconds(seconds) }
 
-fn sampled(parent: NodeId, seconds: Int, max_age: Duration) -> Entry<Int> {
+data Entry { at: Moment, sample: Sample<Int> }
+
+fn sampled(parent: NodeId, seconds: Int, max_age: Duration) -> Entry {
   at = time(seconds)
   Entry { at, sample: Sample { parent, offset: seconds, fresh_until: at + max_age } }
 }
 
-fn history_of(entries: [Entry<Int>]) -> History<Int> {
+fn add(edit history: History<Int>, entry: Entry) { history.put(entry.at, entry.sample) }
+
+fn history_of(entries: [Entry]) -> History<Int> {
   var history = History<Int>.new()
-  for entry in entries { history.put(entry) }
+  for entry in entries { add(edit history, entry) }
   history
 }
 
 test "the latest entry at or before a moment is in force, whatever order they came in" {
   history = history_of([sampled(0, 20, 1s), sampled(0, 30, 1s), sampled(0, 10, 1s)])
-  expect history.entry_at(time(10) - tick) is none
-  expect history.entry_at(time(10))?.at == time(10)
-  expect history.entry_at(time(30) - tick)?.at == time(20)
-  expect history.entry_at(latest)?.at == time(30)
+  expect history.sample_at(time(10) - tick) is none
+  expect history.sample_at(time(10))?.offset == 10
+  expect history.sample_at(time(30) - tick)?.offset == 20
+  expect history.sample_at(latest)?.offset == 30
 }
 
 test "an entry replaces one that has the same time" {
   history = history_of([sampled(0, 10, 1s), sampled(1, 10, 2s)])
-  expect history.entries.size == 1 and history.entry_at(time(10))?.sample?.parent == 1
+  expect history.samples.size == 1 and history.parent_at(time(10)) == 1
 }
 
 test "a late sample joins the spans on either side of it" {
   var history = history_of([sampled(0, 0, 10s), sampled(0, 20, 10s)])
   expect history.span_at(time(5)) == Span { first: time(0), last: time(10) }
-  history.put(sampled(0, 10, 10s))
+  add(edit history, sampled(0, 10, 10s))
   expect history.span_at(time(5)) == Span { first: time(0), last: time(30) }
 }
 
@@ -57,9 +61,9 @@ test "forgetting keeps only what's still in force, so a stream needs no more mem
   var history = History<Int>.new()
   max_age = each(0s, 1s)
   for seconds in 0..100 {
-    history.put(sampled(0, seconds, max_age))
+    add(edit history, sampled(0, seconds, max_age))
     history.forget_before(time(seconds) - 1500ms)
-    expect history.entries.size <= 3 and history.run_starts.size <= 3
+    expect history.samples.size <= 3 and history.run_starts.size <= 3
   }
 }
 
