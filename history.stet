@@ -22,18 +22,31 @@ pub type History<T: Owned> {
   // stale moment between them.
   run_starts: Deque<Moment>,
 }
+  claim @samples.size == @times.size
+  claim is_ascending(@times.items())
+  claim is_ascending(@moves.items())
+  claim is_ascending(@run_starts.items())
 
 pub fn History.new() -> History<T> {
+  claim every at: Moment { result.in_force(at) is none }
+
   History { times: Deque(), samples: Deque(), moves: Deque(), run_starts: Deque() }
 }
 
 // Returns the sample that's in force at a moment, even if it's stale.
 pub fn History.sample_at(self, at: Moment) -> read Sample<T>? {
+  claim (result is none) == (@in_force(at) is none)
+  claim if result is some(sample) { identical(some(sample), @in_force(at)) }
+
   count = count_until(@times, at)
   if count > 0 and @samples[count - 1] is some(sample) { sample } else { none }
 }
 
-pub fn History.parent_at(self, at: Moment) -> NodeId? { @sample_at(at)?.parent }
+pub fn History.parent_at(self, at: Moment) -> NodeId? {
+  claim result == @in_force(at)?.parent
+
+  @sample_at(at)?.parent
+}
 
 // Returns the time of the first entry, if that comes after `at`.
 pub fn History.start_after(self, at: Moment) -> Moment? {
@@ -42,6 +55,9 @@ pub fn History.start_after(self, at: Moment) -> Moment? {
 
 // Returns the moments for which an entry would be in force, if it were put at `at`.
 pub fn History.term_from(self, at: Moment) -> Span {
+  claim result.first == at and at <= result.last
+  claim every moment: Moment { result.has(moment) == @would_reach(at, moment) }
+
   Span { first: at, last: end_before_next(@times, at) }
 }
 
@@ -59,6 +75,13 @@ pub fn History.span_at(self, at: Moment) -> Span {
 
 // Adds an entry, in place of any that has the same time.
 pub fn History.put(edit self, at: Moment, take sample: Sample<T>?) {
+  claim every moment: Moment {
+    identical(
+      @in_force(moment),
+      if (old self).would_reach(at, moment) { old sample } else { (old self).in_force(moment) },
+    )
+  }
+
   var index = count_until(@times, at)
   if index > 0 and @times[index - 1] == at {
     index -= 1
@@ -74,7 +97,15 @@ pub fn History.put(edit self, at: Moment, take sample: Sample<T>?) {
 
 // Drops the entries that were replaced by a later one at or before `at`.
 pub fn History.forget_before(edit self, at: Moment) {
+  claim every moment: Moment {
+    moment < at or identical(@in_force(moment), (old self).in_force(moment))
+  }
+
   while @times.size > 1 and @times[1] <= at {
+    invariant every moment: Moment {
+      moment < at or identical(@in_force(moment), (old self).in_force(moment))
+    }
+
     _ = @times.pop_front()
     _ = @samples.pop_front()
     _ = @moves.pop_front()
@@ -97,6 +128,9 @@ fn lasts_until<T: Owned>(entry: Sample<T>?, next: Moment) -> Bool {
 }
 
 fn set_mark(edit marks: Deque<Moment>, at: Moment, is_wanted: Bool) {
+  proved require is_ascending(marks.items())
+  claim is_ascending(marks.items())
+
   count = count_until(marks, at)
   is_there = count > 0 and marks[count - 1] == at
   if is_wanted and not is_there { marks.insert(count, at) }
@@ -105,11 +139,19 @@ fn set_mark(edit marks: Deque<Moment>, at: Moment, is_wanted: Bool) {
 
 // Returns the moment before the first time that's after `at`, or `latest` if there's no such time.
 fn end_before_next(times: Deque<Moment>, at: Moment) -> Moment {
+  proved require is_ascending(times.items())
+  claim at <= result
+  claim every time in times { time <= at or result < time }
+  claim result == latest or times.items().has(result + tick)
+
   if times.get(count_until(times, at)) is some(next) { next - tick } else { latest }
 }
 
 // Counts the times that are `at` or earlier.
 fn count_until(times: Deque<Moment>, at: Moment) -> Int {
+  proved require is_ascending(times.items())
+  claim result == entries_until(times.items(), at)
+
   // Live data is nearly always recorded and read at the newest end.
   if times.is_empty() or times[times.size - 1] <= at { return times.size }
 
@@ -120,4 +162,31 @@ fn count_until(times: Deque<Moment>, at: Moment) -> Int {
   }
 
   low
+}
+
+// The claims above are written in terms of these definitions.
+
+spec fn is_ascending(times: [Moment]) -> Bool {
+  every j in 0..times.size {
+    every i in 0..j { times[i] < times[j] }
+  }
+}
+
+spec fn entries_until(times: [Moment], at: Moment) -> Int {
+  claim 0 <= result <= times.size
+  claim every i in 0..result { times[i] <= at }
+  claim result == times.size or at < times[result]
+
+  times.find_where(time => at < time) else times.size
+}
+
+// The sample of the last entry at or before a moment.
+pub spec fn History.in_force(self, at: Moment) -> Sample<T>? {
+  count = entries_until(@times.items(), at)
+  if 0 < count <= @samples.size { @samples.items()[count - 1] } else { none }
+}
+
+// Whether an entry that's put at `at` would be the last one at or before `moment`.
+pub spec fn History.would_reach(self, at: Moment, moment: Moment) -> Bool {
+  at <= moment and every time in @times { time <= at or moment < time }
 }
