@@ -1,5 +1,7 @@
 // What one node's link to its parent has been over time.
-import ./span { Span, latest, tick }
+part proofs/history
+
+import ./span { Span, earliest, latest, tick }
 
 // A node's position in its tree's list of nodes.
 pub type NodeId = Size
@@ -15,22 +17,34 @@ pub type History<T: Owned> {
   // An entry has no sample if the node was detached then.
   samples: Deque<Sample<T>?>,
 
-  // The times of the first entry, and of each that has a different parent from the one before.
-  moves: Deque<Moment>,
-
-  // The times at which runs start. A run is a series of entries that have the same parent, with no
-  // stale moment between them.
-  run_starts: Deque<Moment>,
+  marks: Marks,
 }
   claim @samples.size == @times.size
   claim is_ascending(@times.items())
+  claim every index in 0..@times.size {
+    if @samples.items()[index] is some(sample) { @times[index] <= sample.fresh_until }
+  }
+  claim are_among(@marks, @times.items())
+  claim every index in 0..@times.size {
+    is_marked_right(@marks, @times.items(), @samples.items(), index)
+  }
+
+// The times of the entries that change something, which let a search skip over the rest.
+type Marks {
+  // The first entry, and each that has a different parent from the one before.
+  moves: Deque<Moment>,
+
+  // The entries that start a run. A run is a series of entries that have the same parent, with no
+  // stale moment between them.
+  run_starts: Deque<Moment>,
+}
   claim is_ascending(@moves.items())
   claim is_ascending(@run_starts.items())
 
 pub fn History.new() -> History<T> {
   claim every at: Moment { result.in_force(at) is none }
 
-  History { times: Deque(), samples: Deque(), moves: Deque(), run_starts: Deque() }
+  History { times: Deque(), samples: Deque(), marks: Marks { moves: Deque(), run_starts: Deque() } }
 }
 
 // Returns the sample that's in force at a moment, even if it's stale.
@@ -62,19 +76,46 @@ pub fn History.term_from(self, at: Moment) -> Span {
 }
 
 // Returns the last moment before the node's parent next changes.
-pub fn History.same_parent_until(self, at: Moment) -> Moment { end_before_next(@moves, at) }
+pub fn History.same_parent_until(self, at: Moment) -> Moment {
+  claim at <= result
+  claim every moment: Moment {
+    if at <= moment <= result { @in_force(moment)?.parent == @in_force(at)?.parent }
+  } by {
+    if at <= moment <= result { keeps_parent(self, at, moment) }
+  }
+
+  end_before_next(@marks.moves, at)
+}
 
 // Returns the longest span around `at` in which the node has the same parent and fresh data. It has
 // to have fresh data at that moment.
 pub fn History.span_at(self, at: Moment) -> Span {
-  first = @run_starts[count_until(@run_starts, at) - 1]
-  run_end = end_before_next(@run_starts, at)
+  proved require @fresh_parent(at) is not none
+  claim never panics
+  claim result.has(at)
+  claim every moment: Moment {
+    if result.has(moment) { @fresh_parent(moment) == @fresh_parent(at) }
+  }
+
+  claim result.first == earliest or @fresh_parent(result.first - tick) != @fresh_parent(at)
+  claim result.last == latest or @fresh_parent(result.last + tick) != @fresh_parent(at)
+
+  first = @marks.run_starts[count_until(@marks.run_starts, at) - 1]
+  run_end = end_before_next(@marks.run_starts, at)
+  proof keeps_parent(self, at, run_end)
   final = @sample_at(run_end) else panic("a run that has a sample ends with one")
+  proof {
+    run_is_unbroken(self, first, run_end)
+    run_start_is_a_break(self, first)
+    if run_end < latest { run_start_is_a_break(self, run_end + tick) }
+  }
+
   Span { first, last: min(final.fresh_until, run_end) }
 }
 
 // Adds an entry, in place of any that has the same time.
 pub fn History.put(edit self, at: Moment, take sample: Sample<T>?) {
+  proved require if sample is some(link) { at <= link.fresh_until }
   claim every moment: Moment {
     identical(
       @in_force(moment),
@@ -91,8 +132,19 @@ pub fn History.put(edit self, at: Moment, take sample: Sample<T>?) {
     @samples.insert(index, sample)
   }
 
-  @update_marks(index)
-  if index + 1 < @times.size { @update_marks(index + 1) }
+  @marks.update(@times, @samples, index)
+  if index + 1 < @times.size { @marks.update(@times, @samples, index + 1) }
+
+  spec added = @times.size - old @times.size
+  prove every i in 0..index { is_marked_right(@marks, @times.items(), @samples.items(), i) } by {
+    stays_marked(old self, i, @marks, @times.items(), @samples.items(), i)
+  }
+
+  prove every i in index + 2..@times.size {
+    is_marked_right(@marks, @times.items(), @samples.items(), i)
+  } by {
+    stays_marked(old self, i - added, @marks, @times.items(), @samples.items(), i)
+  }
 }
 
 // Drops the entries that were replaced by a later one at or before `at`.
@@ -106,20 +158,41 @@ pub fn History.forget_before(edit self, at: Moment) {
       moment < at or identical(@in_force(moment), (old self).in_force(moment))
     }
 
-    _ = @times.pop_front()
-    _ = @samples.pop_front()
-    _ = @moves.pop_front()
-    _ = @run_starts.pop_front()
-    @update_marks(0)
+    @drop_first()
   }
 }
 
-// Makes `moves` and `run_starts` right about one entry.
-fn History.update_marks(edit self, index: Int) {
-  at = @times[index]
-  is_move = index == 0 or @samples[index - 1]?.parent != @samples[index]?.parent
+fn History.drop_first(edit self) {
+  proved require @times.size > 1
+  claim @times.items() == (old @times).items()[1..]
+  claim identical(@samples.items(), (old @samples).items()[1..])
+
+  prove is_marked_right(@marks, @times.items(), @samples.items(), 0)
+  prove @marks.moves.items()[0] == @times[0] and @marks.run_starts.items()[0] == @times[0]
+  _ = @times.pop_front()
+  _ = @samples.pop_front()
+  _ = @marks.moves.pop_front()
+  _ = @marks.run_starts.pop_front()
+  @marks.update(@times, @samples, 0)
+
+  prove every i in 1..@times.size {
+    is_marked_right(@marks, @times.items(), @samples.items(), i)
+  } by {
+    stays_marked(old self, i + 1, @marks, @times.items(), @samples.items(), i)
+  }
+}
+
+// Makes the marks right about one entry.
+fn Marks.update<T: Owned>(edit self, times: Deque<Moment>, samples: Deque<Sample<T>?>, index: Int) {
+  proved require 0 <= index < times.size and times.size == samples.size
+  claim is_marked_right(self, times.items(), samples.items(), index)
+  claim agree_except(@moves.items(), (old @moves).items(), times[index])
+  claim agree_except(@run_starts.items(), (old @run_starts).items(), times[index])
+
+  at = times[index]
+  is_move = index == 0 or samples[index - 1]?.parent != samples[index]?.parent
   set_mark(edit @moves, at, is_move)
-  set_mark(edit @run_starts, at, is_move or not lasts_until(@samples[index - 1], at))
+  set_mark(edit @run_starts, at, is_move or not lasts_until(samples[index - 1], at))
 }
 
 // Whether there's a sample, and it's fresh up to the moment before `next`.
@@ -130,6 +203,8 @@ fn lasts_until<T: Owned>(entry: Sample<T>?, next: Moment) -> Bool {
 fn set_mark(edit marks: Deque<Moment>, at: Moment, is_wanted: Bool) {
   proved require is_ascending(marks.items())
   claim is_ascending(marks.items())
+  claim marks.items().has(at) == is_wanted
+  claim agree_except(marks.items(), (old marks).items(), at)
 
   count = count_until(marks, at)
   is_there = count > 0 and marks[count - 1] == at
@@ -189,4 +264,32 @@ pub spec fn History.in_force(self, at: Moment) -> Sample<T>? {
 // Whether an entry that's put at `at` would be the last one at or before `moment`.
 pub spec fn History.would_reach(self, at: Moment, moment: Moment) -> Bool {
   at <= moment and every time in @times { time <= at or moment < time }
+}
+
+// The parent at a moment, if the link is fresh then.
+pub spec fn History.fresh_parent(self, at: Moment) -> NodeId? {
+  if @in_force(at) is some(sample) and at <= sample.fresh_until { sample.parent } else { none }
+}
+
+spec fn agree_except(a: [Moment], b: [Moment], at: Moment) -> Bool {
+  (every time in a { time == at or b.has(time) }) and every time in b { time == at or a.has(time) }
+}
+
+spec fn are_among(marks: Marks, times: [Moment]) -> Bool {
+  (every mark in marks.moves.items() { times.has(mark) })
+    and every mark in marks.run_starts.items() { times.has(mark) }
+}
+
+spec fn is_marked_right<T: Owned>(
+  marks: Marks,
+  times: [Moment],
+  samples: [Sample<T>?],
+  index: Int,
+) -> Bool {
+  if not 0 <= index < min(times.size, samples.size) { return false }
+  at = times[index]
+  is_move = index == 0 or samples[index - 1]?.parent != samples[index]?.parent
+  follows_on = index > 0 and samples[index - 1] is some(before) and at - before.fresh_until <= tick
+  marks.moves.items().has(at) == is_move
+    and marks.run_starts.items().has(at) == (is_move or not follows_on)
 }

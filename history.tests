@@ -1,5 +1,3 @@
-import ./span { earliest }
-
 fn time(seconds: Int) -> Moment { Moment.from_seconds(seconds) }
 
 data Entry { at: Moment, sample: Sample<Int> }
@@ -63,7 +61,7 @@ test "forgetting keeps only what's still in force, so a stream needs no more mem
   for seconds in 0..100 {
     add(edit history, sampled(0, seconds, max_age))
     history.forget_before(time(seconds) - 1500ms)
-    expect history.samples.size <= 3 and history.run_starts.size <= 3
+    expect history.samples.size <= 3 and history.marks.run_starts.size <= 3
   }
 }
 

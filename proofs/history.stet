@@ -1,0 +1,92 @@
+// Lemmas about a history's marks.
+part of history
+
+// An entry's marks depend only on it and the entry before it, wherever the two have moved to.
+proof fn stays_marked<T: Owned>(
+  before: History<T>,
+  was: Int,
+  marks: Marks,
+  times: [Moment],
+  samples: [Sample<T>?],
+  index: Int,
+) {
+  require 0 <= was < before.times.size, 0 <= index < times.size, times.size == samples.size
+  require (was == 0) == (index == 0), times[index] == before.times[was]
+  require identical(samples[index], before.samples.items()[was])
+  require index == 0 or identical(samples[index - 1], before.samples.items()[was - 1])
+  require marks.moves.items().has(times[index]) == before.marks.moves.items().has(times[index])
+  require marks.run_starts.items().has(times[index])
+    == before.marks.run_starts.items().has(times[index])
+  claim is_marked_right(marks, times, samples, index)
+
+  prove is_marked_right(before.marks, before.times.items(), before.samples.items(), was)
+}
+
+// The parent is the same at two moments if there's no move between them, or no start of a run.
+proof fn keeps_parent<T: Owned>(history: History<T>, first: Moment, last: Moment) {
+  require first <= last
+  require has_none_in(history.marks.moves.items(), first, last)
+    or has_none_in(history.marks.run_starts.items(), first, last)
+  decreases (last - first).micros()
+  claim history.in_force(first)?.parent == history.in_force(last)?.parent
+
+  times = history.times.items()
+  index = entries_until(times, last) - 1
+  if index >= 0 and times[index] > first {
+    prove is_marked_right(history.marks, times, history.samples.items(), index)
+    prove entries_until(times, times[index] - tick) == index
+    keeps_parent(history, first, times[index] - tick)
+  } else {
+    prove entries_until(times, first) == index + 1
+  }
+}
+
+// Within a run, the link is fresh for as long as the run's last sample is.
+proof fn run_is_unbroken<T: Owned>(history: History<T>, first: Moment, last: Moment) {
+  require has_none_in(history.marks.run_starts.items(), first, last)
+  claim every moment: Moment {
+    if first <= moment <= last {
+      history.fresh_parent(moment) == parent_if_fresh(history.in_force(last), moment)
+    }
+  } by {
+    if first <= moment <= last { fresh_within_run(history, moment, last) }
+  }
+}
+
+proof fn fresh_within_run<T: Owned>(history: History<T>, at: Moment, last: Moment) {
+  require at <= last, has_none_in(history.marks.run_starts.items(), at, last)
+  claim history.fresh_parent(at) == parent_if_fresh(history.in_force(last), at)
+
+  keeps_parent(history, at, last)
+  times = history.times.items()
+  next = entries_until(times, at)
+  if next < entries_until(times, last) {
+    prove is_marked_right(history.marks, times, history.samples.items(), next)
+    prove times[next] <= times[entries_until(times, last) - 1]
+  } else {
+    prove next == entries_until(times, last)
+  }
+}
+
+// Just before a run starts, the link isn't fresh under that run's parent.
+proof fn run_start_is_a_break<T: Owned>(history: History<T>, start: Moment) {
+  require history.marks.run_starts.items().has(start)
+  claim start == earliest
+    or history.fresh_parent(start) is none
+    or history.fresh_parent(start - tick) != history.fresh_parent(start)
+
+  times = history.times.items()
+  index = entries_until(times, start) - 1
+  prove times.has(start)
+  prove index >= 0 and times[index] == start
+  prove is_marked_right(history.marks, times, history.samples.items(), index)
+  prove start == earliest or entries_until(times, start - tick) == index
+}
+
+spec fn has_none_in(marks: [Moment], after: Moment, last: Moment) -> Bool {
+  every mark in marks { mark <= after or last < mark }
+}
+
+spec fn parent_if_fresh<T: Owned>(entry: Sample<T>?, at: Moment) -> NodeId? {
+  if entry is some(sample) and at <= sample.fresh_until { sample.parent } else { none }
+}
