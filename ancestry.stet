@@ -1,10 +1,15 @@
 // Follows parent links as they stood at some moment. Each function takes every node's history,
 // listed by NodeId. A stale link still says who the parent is.
-import ./history { History, NodeId }
+
+part proofs/ancestry
+
+import ./history { History, NodeId, Sample }
 import ./span { Span, tick }
 
 // Returns a node, its parent, and so on up to its root.
 pub fn lineage<T: Owned>(histories: [History<T>], node: NodeId, at: Moment) -> List<NodeId> {
+  claim is_lineage(histories, result, at) and result[0] == node
+
   var nodes: List<NodeId> = [node]
   while histories[nodes[nodes.size - 1]].parent_at(at) is some(parent) { nodes.push(parent) }
   nodes
@@ -12,6 +17,8 @@ pub fn lineage<T: Owned>(histories: [History<T>], node: NodeId, at: Moment) -> L
 
 // Counts the nodes that two lineages have in common, which are at their ends.
 pub fn count_shared(a: [NodeId], b: [NodeId]) -> Int {
+  claim 0 <= result <= min(a.size, b.size)
+
   var shared = 0
   while shared < min(a.size, b.size) and a[a.size - 1 - shared] == b[b.size - 1 - shared] {
     shared += 1
@@ -69,11 +76,41 @@ pub fn first_under<T: Owned>(
   ancestor: NodeId,
   during: Span,
 ) -> Moment? {
+  proved require during.first <= during.last
+  claim if result is some(at) { during.has(at) and is_under(histories, node, ancestor, at) }
+  claim every moment: Moment {
+    if during.has(moment) and is_under(histories, node, ancestor, moment) {
+      result is some(first) and first <= moment
+    }
+  }
+
   var at = during.first
   loop {
+    invariant during.has(at)
+    invariant every moment: Moment {
+      if during.first <= moment < at { not is_under(histories, node, ancestor, moment) }
+    }
+
     // One climb speaks for every moment until one of its links may change.
     var current = node, same_until = during.last
     loop {
+      invariant at <= same_until <= during.last
+      invariant every moment: Moment {
+        if at <= moment <= same_until {
+          is_under(histories, node, ancestor, moment)
+            == is_under(histories, current, ancestor, moment)
+        }
+      }
+
+      prove every moment: Moment {
+        is_under(histories, current, ancestor, moment)
+          == (current == ancestor
+            or (parent_of(histories, current, moment) is some(up)
+              and is_under(histories, up, ancestor, moment)))
+      } by {
+        under_by_parent(histories, current, ancestor, moment)
+      }
+
       if current == ancestor { return at }
       same_until = min(same_until, histories[current].same_parent_until(at))
       current = histories[current].parent_at(at) else break
@@ -81,5 +118,81 @@ pub fn first_under<T: Owned>(
 
     if same_until >= during.last { return none }
     at = same_until + tick
+  }
+}
+
+// The claims here and in frametree.stet are written in terms of these definitions.
+
+// A number of links, with no upper limit.
+pub spec data Steps { count: Int }
+
+pub spec fn sample_of<T: Owned>(histories: [History<T>], node: NodeId, at: Moment) -> Sample<T>? {
+  if node < histories.size { histories[node].in_force(at) } else { none }
+}
+
+pub spec fn parent_of<T: Owned>(histories: [History<T>], node: NodeId, at: Moment) -> NodeId? {
+  sample_of(histories, node, at)?.parent
+}
+
+// Whether each of some nodes is the child of the next, and the last is a root.
+pub spec fn is_lineage<T: Owned>(histories: [History<T>], nodes: [NodeId], at: Moment) -> Bool {
+  nodes.size > 0
+    and parent_of(histories, nodes[nodes.size - 1], at) is none
+    and every i in 0..nodes.size - 1 { parent_of(histories, nodes[i], at) == nodes[i + 1] }
+}
+
+// Whether following at most `steps` links leads to a root, which it never does from a cycle.
+pub spec fn reaches_root<T: Owned>(
+  histories: [History<T>],
+  node: NodeId,
+  at: Moment,
+  steps: Int,
+) -> Bool {
+  decreases max(steps, 0)
+
+  parent = parent_of(histories, node, at) else return true
+  steps > 0 and reaches_root(histories, parent, at, steps - 1)
+}
+
+// Whether `ancestor` is `node` or is above it.
+pub spec fn is_under<T: Owned>(
+  histories: [History<T>],
+  node: NodeId,
+  ancestor: NodeId,
+  at: Moment,
+) -> Bool {
+  opaque
+  any steps: Steps { reaches(histories, node, ancestor, at, steps.count) }
+}
+
+spec fn reaches<T: Owned>(
+  histories: [History<T>],
+  node: NodeId,
+  ancestor: NodeId,
+  at: Moment,
+  steps: Int,
+) -> Bool {
+  decreases max(steps, 0)
+
+  if node == ancestor { return true }
+  parent = parent_of(histories, node, at) else return false
+  steps > 0 and reaches(histories, parent, ancestor, at, steps - 1)
+}
+
+// Whether every node is at most `height` links from a root.
+pub spec fn is_forest<T: Owned>(histories: [History<T>], at: Moment, height: Int) -> Bool {
+  opaque
+  height >= 0 and every node: NodeId { reaches_root(histories, node, at, height) }
+}
+
+// Whether two sets of histories have the same samples in force, for every node but one.
+pub spec fn differ_only_in<T: Owned>(
+  a: [History<T>],
+  b: [History<T>],
+  child: NodeId,
+  at: Moment,
+) -> Bool {
+  every node: NodeId {
+    node == child or identical(sample_of(a, node, at), sample_of(b, node, at))
   }
 }

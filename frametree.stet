@@ -5,7 +5,9 @@
 
 pub module
 
-import ./ancestry
+part proofs/frametree
+
+import ./ancestry { Steps }
 import ./history { History, NodeId, Sample }
 import ./span
 
@@ -88,10 +90,30 @@ pub type Tree<T: Transform> {
 
   // Entries from before this moment may have been dropped, so nothing is looked up there.
   horizon: Moment,
+
+  // No node is ever more than this many links from its root.
+  height: ProofOnly<Steps>,
 }
+  // There's no cycle at any moment that can be looked up.
+  claim every at: Moment {
+    at < @horizon or ancestry.is_forest(@histories, at, @height.count)
+  }
+  claim @names.size == @histories.size
+  claim every name, id in @ids { id < @names.size and @names[id] == name }
+  claim every node: NodeId {
+    every at: Moment {
+      if ancestry.parent_of(@histories, node, at) is some(parent) { parent < @histories.size }
+    }
+  }
 
 pub fn Tree.new() -> Tree<T> {
-  Tree { ids: Map(), names: [], histories: [], horizon: earliest }
+  Tree {
+    ids: Map(),
+    names: [],
+    histories: [],
+    horizon: earliest,
+    height: proof_only(Steps { count: 0 }),
+  }
 }
 
 // Records that `child` was under `parent` at a moment, and adds either node if it's new. `offset`
@@ -99,13 +121,35 @@ pub fn Tree.new() -> Tree<T> {
 // is stale once it's older than `max_age`. It replaces any that the child has for the same moment.
 pub fn Tree.record(edit self, child: Str, parent: Str, take offset: T, at: Moment, max_age: MaxAge)
     fails Cycle {
+  claim if fails { identical(self, old self) }
+  claim if fails {
+    any moment: Moment { (old self).closes_cycle(child, parent, at, moment) }
+  }
+
+  claim if succeeds { @keeps_names_of(old self) and @horizon == old @horizon }
+
+  // The sample is in force until the child's next entry, and nothing else changes.
+  claim if succeeds {
+    @ids.get(child) is some(child_id)
+      and @ids.get(parent) is some(parent_id)
+      and @is_after_put(old self, child_id, at, Sample {
+        parent: parent_id,
+        offset: old offset,
+        fresh_until: at + max_age,
+      })
+  }
+
   if @first_cycle(child, parent, at) is some(moment) {
     fail Cycle { link: Link { child, parent }, at: moment }
   }
 
-  sample = Sample { parent: @add_node(parent), offset, fresh_until: at + max_age }
+  parent_id = @add_node(parent)
   child_id = @add_node(child)
-  @histories[child_id].put(at, sample)
+  prove every moment: Moment { @is_safe_parent(child_id, parent_id, at, moment) } by {
+    stays_safe(old self, self, child, parent, at, moment)
+  }
+
+  @put(child_id, at, Sample { parent: parent_id, offset, fresh_until: at + max_age })
 }
 
 // Records a link that never goes stale, such as a bolted joint.
@@ -124,15 +168,29 @@ pub fn Tree.reparent(edit self, child: Str, parent: Str, at: Moment, max_age: Ma
 
 // Makes a node a root from a moment until its next sample. Its descendants stay under it.
 pub fn Tree.detach(edit self, node: Str, at: Moment) fails LookupError {
-  id = @id_of(node)
-  @histories[id].put(at, none)
+  claim fails == not (old @ids).has(node)
+  claim if fails { identical(self, old self) }
+  claim if (old @ids).get(node) is some(id) { @is_after_put(old self, id, at, none) }
+
+  @put(@id_of(node), at, none)
 }
 
 // Frees the samples that only matter before a moment, and makes lookups before it fail. Call this
 // now and then if data keeps arriving.
 pub fn Tree.forget_before(edit self, at: Moment) {
+  claim @horizon == max(old @horizon, at) and identical(@ids, old @ids)
+  claim every moment: Moment { moment < @horizon or @has_samples_of(old self, moment) }
+
   @horizon = max(@horizon, at)
   for edit links in @histories { links.forget_before(@horizon) }
+
+  prove every moment: Moment {
+    moment < @horizon or ancestry.is_forest(@histories, moment, @height.count)
+  } by {
+    if moment >= @horizon {
+      ancestry.same_forest(old @histories, @histories, moment, @height.count)
+    }
+  }
 }
 
 // Returns where `node` was in the frame of `relative_to` at a moment. Only the links between the
@@ -153,6 +211,12 @@ pub fn Tree.lookup(self, node: Str, relative_to: Str, at: Moment) -> Relation<T>
 // Returns a node's parent at a moment, even if that link was stale. Returns none if it had no
 // parent then, if there's no such node, or if the moment has been forgotten.
 pub fn Tree.parent(self, node: Str, at: Moment) -> Str? {
+  claim (result is not none)
+    == (at >= @horizon and @ids.get(node) is some(id) and @sample(id, at) is not none)
+  claim if result is some(name) and @ids.get(node) is some(id) and @sample(id, at) is some(sample) {
+    name == @names[sample.parent]
+  }
+
   if at < @horizon { return none }
   id = try @ids.get(node)
   @names[try @histories[id].parent_at(at)]
@@ -160,6 +224,8 @@ pub fn Tree.parent(self, node: Str, at: Moment) -> Str? {
 
 // Relates the first of some nodes to the parent of the last. Each is the child of the next.
 fn Tree.climb(self, nodes: [NodeId], at: Moment) -> Relation<T> fails LookupError {
+  proved require every node in nodes { @sample(node, at) is not none }
+
   var transform = T.identity(), common = Span { first: @horizon, last: latest }
   for node in nodes {
     links = @histories[node]
@@ -191,6 +257,14 @@ fn Tree.link(self, child: NodeId, parent: NodeId) -> Link {
 
 // Returns the first moment at which a link that's recorded at `at` would be part of a cycle.
 fn Tree.first_cycle(self, child: Str, parent: Str, at: Moment) -> Moment? {
+  claim if result is some(moment) { @closes_cycle(child, parent, at, moment) }
+  claim if result is none { child != parent }
+  claim if result is none
+      and @ids.get(child) is some(child_id)
+      and @ids.get(parent) is some(parent_id) {
+    every moment: Moment { @is_safe_parent(child_id, parent_id, at, moment) }
+  }
+
   if child == parent { return at }
 
   // A new node has no other links.
@@ -204,11 +278,122 @@ fn Tree.first_cycle(self, child: Str, parent: Str, at: Moment) -> Moment? {
   ancestry.first_under(@histories, parent_id, child_id, Span { ..term, first: max(at, @horizon) })
 }
 
+// Adds an entry to a node's history.
+fn Tree.put(edit self, child: NodeId, at: Moment, take sample: Sample<T>?) {
+  proved require child < @histories.size
+  proved require if sample is some(link) {
+    at <= link.fresh_until and link.parent < @histories.size
+  }
+
+  proved require if sample is some(link) {
+    every moment: Moment { @is_safe_parent(child, link.parent, at, moment) }
+  }
+
+  claim @is_after_put(old self, child, at, old sample)
+  claim identical(@ids, old @ids) and @horizon == old @horizon
+
+  @histories[child].put(at, sample)
+  @height = proof_only(Steps { count: 2 * @height.count + 1 })
+
+  prove every moment: Moment {
+    moment < @horizon or ancestry.is_forest(@histories, moment, @height.count)
+  } by {
+    if moment >= @horizon {
+      ancestry.stays_forest(old @histories, @histories, child, moment, (old @height).count)
+    }
+  }
+}
+
 fn Tree.add_node(edit self, name: Str) -> NodeId {
+  claim @ids.get(name) == result and @keeps_names_of(old self) and @horizon == old @horizon
+  claim every other: Text { other == name or @ids.get(other) == (old @ids).get(other) }
+  claim (old @ids).has(name) or result >= old @histories.size
+  claim every moment: Moment { @has_samples_of(old self, moment) }
+  claim every node: NodeId {
+    every at: Moment {
+      every moment: Moment {
+        @would_reach(node, at, moment) == (old self).would_reach(node, at, moment)
+      }
+    }
+  }
+
   if @ids.get(name) is some(id) { return id }
   id = @names.size
   @ids[name] = id
   @names.push(name)
   @histories.push(History.new())
+  prove every moment: Moment {
+    moment < @horizon or ancestry.is_forest(@histories, moment, @height.count)
+  } by {
+    if moment >= @horizon {
+      ancestry.same_forest(old @histories, @histories, moment, @height.count)
+    }
+  }
+
   id
+}
+
+// The claims above are written in terms of these definitions.
+
+spec fn Tree.sample(self, node: NodeId, at: Moment) -> Sample<T>? {
+  ancestry.sample_of(@histories, node, at)
+}
+
+// Whether an entry that's put at `at` would be the node's last one at or before `moment`.
+spec fn Tree.would_reach(self, node: NodeId, at: Moment, moment: Moment) -> Bool {
+  if node < @histories.size { @histories[node].would_reach(at, moment) } else { at <= moment }
+}
+
+// Whether this tree is `before` with one more entry.
+spec fn Tree.is_after_put(
+  self,
+  before: Tree<T>,
+  child: NodeId,
+  at: Moment,
+  sample: Sample<T>?,
+) -> Bool {
+  every node: NodeId {
+    every moment: Moment {
+      identical(
+        @sample(node, moment),
+        if node == child and before.would_reach(child, at, moment) {
+          sample
+        } else {
+          before.sample(node, moment)
+        },
+      )
+    }
+  }
+}
+
+spec fn Tree.has_samples_of(self, before: Tree<T>, at: Moment) -> Bool {
+  every node: NodeId { identical(@sample(node, at), before.sample(node, at)) }
+}
+
+spec fn Tree.keeps_names_of(self, before: Tree<T>) -> Bool {
+  every name, id in before.ids { @ids.get(name) == id }
+}
+
+// Whether a link that's recorded at `at` would be part of a cycle at `moment`.
+spec fn Tree.closes_cycle(self, child: Str, parent: Str, at: Moment, moment: Moment) -> Bool {
+  if child == parent { return true }
+  @ids.get(child) is some(child_id)
+    and @ids.get(parent) is some(parent_id)
+    and moment >= @horizon
+    and @would_reach(child_id, at, moment)
+    and ancestry.is_under(@histories, parent_id, child_id, moment)
+}
+
+// Whether a link that's recorded at `at` is sure to make no cycle at `moment`.
+spec fn Tree.is_safe_parent(
+  self,
+  child: NodeId,
+  parent: NodeId,
+  at: Moment,
+  moment: Moment,
+) -> Bool {
+  moment < @horizon
+    or not @would_reach(child, at, moment)
+    or @sample(child, moment)?.parent == parent
+    or not ancestry.is_under(@histories, parent, child, moment)
 }

@@ -43,6 +43,7 @@ type Marks {
 
 pub fn History.new() -> History<T> {
   claim every at: Moment { result.in_force(at) is none }
+  claim result.times.is_empty()
 
   History { times: Deque(), samples: Deque(), marks: Marks { moves: Deque(), run_starts: Deque() } }
 }
@@ -153,9 +154,15 @@ pub fn History.forget_before(edit self, at: Moment) {
     moment < at or identical(@in_force(moment), (old self).in_force(moment))
   }
 
+  // What's left at an earlier moment is right, if there's anything.
+  claim every moment: Moment {
+    @in_force(moment) is none or identical(@in_force(moment), (old self).in_force(moment))
+  }
+
   while @times.size > 1 and @times[1] <= at {
     invariant every moment: Moment {
-      moment < at or identical(@in_force(moment), (old self).in_force(moment))
+      (moment < at and @in_force(moment) is none)
+        or identical(@in_force(moment), (old self).in_force(moment))
     }
 
     @drop_first()

@@ -1,0 +1,206 @@
+// Lemmas about following parent links.
+part of ancestry
+
+pub proof fn under_by_parent<T: Owned>(
+  histories: [History<T>],
+  node: NodeId,
+  ancestor: NodeId,
+  at: Moment,
+) {
+  claim is_under(histories, node, ancestor, at)
+    == (node == ancestor
+      or (parent_of(histories, node, at) is some(up) and is_under(histories, up, ancestor, at)))
+
+  if node == ancestor {
+    under_within(histories, node, ancestor, at, Steps { count: 0 })
+  } else if parent_of(histories, node, at) is some(up) {
+    prove every steps: Steps {
+      if reaches(histories, up, ancestor, at, steps.count) {
+        is_under(histories, node, ancestor, at)
+      }
+    } by {
+      under_within(histories, node, ancestor, at, Steps { count: max(steps.count, 0) + 1 })
+    }
+
+    prove every steps: Steps {
+      if reaches(histories, node, ancestor, at, steps.count) {
+        is_under(histories, up, ancestor, at)
+      }
+    } by {
+      under_within(histories, up, ancestor, at, Steps { count: steps.count - 1 })
+    }
+  }
+}
+
+proof fn under_within<T: Owned>(
+  histories: [History<T>],
+  node: NodeId,
+  ancestor: NodeId,
+  at: Moment,
+  steps: Steps,
+) {
+  claim if reaches(histories, node, ancestor, at, steps.count) {
+    is_under(histories, node, ancestor, at)
+  }
+}
+
+// Changing one node's link makes no cycle, as long as a new parent wasn't under that node.
+pub proof fn stays_forest<T: Owned>(
+  before: [History<T>],
+  after: [History<T>],
+  child: NodeId,
+  at: Moment,
+  height: Int,
+) {
+  require is_forest(before, at, height), differ_only_in(before, after, child, at)
+  require if parent_of(after, child, at) is some(parent) {
+    parent_of(before, child, at) == parent or not is_under(before, parent, child, at)
+  }
+
+  claim is_forest(after, at, 2 * height + 1)
+
+  if parent_of(after, child, at) is some(parent) {
+    if parent_of(before, child, at) == parent {
+      same_parents_reach_root(before, after, child, at, height)
+      reaches_root_in_more(after, child, at, height, height + 1)
+    } else {
+      avoids_child(before, after, child, parent, at, height)
+    }
+  }
+
+  prove reaches_root(after, child, at, height + 1)
+  prove every node: NodeId { reaches_root(after, node, at, 2 * height + 1) } by {
+    may_pass_child(before, after, child, node, at, height, height + 1)
+  }
+}
+
+pub proof fn same_forest<T: Owned>(
+  before: [History<T>],
+  after: [History<T>],
+  at: Moment,
+  height: Int,
+) {
+  require is_forest(before, at, height)
+  require every node: NodeId { parent_of(before, node, at) == parent_of(after, node, at) }
+  claim is_forest(after, at, height)
+
+  prove every node: NodeId { reaches_root(after, node, at, height) } by {
+    same_parents_reach_root(before, after, node, at, height)
+  }
+}
+
+proof fn same_parents_reach_root<T: Owned>(
+  before: [History<T>],
+  after: [History<T>],
+  node: NodeId,
+  at: Moment,
+  steps: Int,
+) {
+  require every other: NodeId { parent_of(before, other, at) == parent_of(after, other, at) }
+  require reaches_root(before, node, at, steps)
+  decreases max(steps, 0)
+  claim reaches_root(after, node, at, steps)
+
+  if parent_of(before, node, at) is some(up) {
+    same_parents_reach_root(before, after, up, at, steps - 1)
+  }
+}
+
+proof fn reaches_root_in_more<T: Owned>(
+  histories: [History<T>],
+  node: NodeId,
+  at: Moment,
+  steps: Int,
+  more: Int,
+) {
+  require reaches_root(histories, node, at, steps), steps <= more
+  decreases max(steps, 0)
+  claim reaches_root(histories, node, at, more)
+
+  if parent_of(histories, node, at) is some(up) {
+    reaches_root_in_more(histories, up, at, steps - 1, more - 1)
+  }
+}
+
+proof fn avoids_child<T: Owned>(
+  before: [History<T>],
+  after: [History<T>],
+  child: NodeId,
+  node: NodeId,
+  at: Moment,
+  steps: Int,
+) {
+  require differ_only_in(before, after, child, at)
+  require reaches_root(before, node, at, steps), not is_under(before, node, child, at)
+  decreases max(steps, 0)
+  claim reaches_root(after, node, at, steps)
+
+  under_by_parent(before, node, child, at)
+  if parent_of(before, node, at) is some(up) {
+    avoids_child(before, after, child, up, at, steps - 1)
+  }
+}
+
+proof fn may_pass_child<T: Owned>(
+  before: [History<T>],
+  after: [History<T>],
+  child: NodeId,
+  node: NodeId,
+  at: Moment,
+  steps: Int,
+  rest: Int,
+) {
+  require differ_only_in(before, after, child, at), steps >= 0, rest >= 0
+  require reaches_root(before, node, at, steps), reaches_root(after, child, at, rest)
+  decreases steps
+  claim reaches_root(after, node, at, steps + rest)
+
+  if node == child {
+    reaches_root_in_more(after, child, at, rest, steps + rest)
+  } else if parent_of(before, node, at) is some(up) {
+    may_pass_child(before, after, child, up, at, steps - 1, rest)
+  }
+}
+
+pub proof fn under_in_both<T: Owned>(
+  before: [History<T>],
+  after: [History<T>],
+  node: NodeId,
+  ancestor: NodeId,
+  at: Moment,
+  steps: Int,
+) {
+  require every other: NodeId { parent_of(before, other, at) == parent_of(after, other, at) }
+  require reaches_root(before, node, at, steps)
+  decreases max(steps, 0)
+  claim is_under(before, node, ancestor, at) == is_under(after, node, ancestor, at)
+
+  under_by_parent(before, node, ancestor, at)
+  under_by_parent(after, node, ancestor, at)
+  if parent_of(before, node, at) is some(up) {
+    under_in_both(before, after, up, ancestor, at, steps - 1)
+  }
+}
+
+pub proof fn not_under_a_leaf<T: Owned>(
+  histories: [History<T>],
+  node: NodeId,
+  leaf: NodeId,
+  at: Moment,
+  steps: Int,
+) {
+  require every other: NodeId { parent_of(histories, other, at) != leaf }
+  require node != leaf, reaches_root(histories, node, at, steps)
+  decreases max(steps, 0)
+  claim not is_under(histories, node, leaf, at)
+
+  under_by_parent(histories, node, leaf, at)
+  if parent_of(histories, node, at) is some(up) {
+    not_under_a_leaf(histories, up, leaf, at, steps - 1)
+  }
+}
+
+pub proof fn is_rooted<T: Owned>(histories: [History<T>], node: NodeId, at: Moment, height: Int) {
+  require is_forest(histories, at, height)
+  claim height >= 0 and reaches_root(histories, node, at, height)
+}
