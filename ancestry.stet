@@ -17,7 +17,7 @@ pub fn lineage<T: Owned>(histories: [History<T>], node: NodeId, at: Moment) -> L
 
 // Counts the nodes that two lineages have in common, which are at their ends.
 pub fn count_shared(a: [NodeId], b: [NodeId]) -> Int {
-  claim 0 <= result <= min(a.size, b.size)
+  claim is_shared_count(a, b, result)
 
   var shared = 0
   while shared < min(a.size, b.size) and a[a.size - 1 - shared] == b[b.size - 1 - shared] {
@@ -139,6 +139,36 @@ pub spec fn is_lineage<T: Owned>(histories: [History<T>], nodes: [NodeId], at: M
   nodes.size > 0
     and parent_of(histories, nodes[nodes.size - 1], at) is none
     and every i in 0..nodes.size - 1 { parent_of(histories, nodes[i], at) == nodes[i + 1] }
+}
+
+// Whether two lists end with exactly this many of the same nodes.
+pub spec fn is_shared_count(a: [NodeId], b: [NodeId], count: Int) -> Bool {
+  0 <= count <= min(a.size, b.size)
+    and (every i in a.size - count..a.size { a[i] == b[i - a.size + b.size] })
+    and (count == min(a.size, b.size) or a[a.size - 1 - count] != b[b.size - 1 - count])
+}
+
+// Whether the path between `a` and `b` has the link from `child` to its parent. It does if just one
+// of them is under that child.
+pub spec fn is_on_path<T: Owned>(
+  histories: [History<T>],
+  child: NodeId,
+  a: NodeId,
+  b: NodeId,
+  at: Moment,
+) -> Bool {
+  is_under(histories, a, child, at) != is_under(histories, b, child, at)
+}
+
+pub spec fn are_connected<T: Owned>(
+  histories: [History<T>],
+  a: NodeId,
+  b: NodeId,
+  at: Moment,
+) -> Bool {
+  any top: NodeId {
+    is_under(histories, a, top, at) and is_under(histories, b, top, at)
+  }
 }
 
 // Whether following at most `steps` links leads to a root, which it never does from a cycle.

@@ -9,7 +9,7 @@ part proofs/frametree
 
 import ./ancestry { Steps }
 import ./history { History, NodeId, Sample }
-import ./span
+import ./span { tick }
 
 // Converts positions from one frame to another. The order of composition may matter.
 pub trait Transform: Owned + Copy {
@@ -196,10 +196,40 @@ pub fn Tree.forget_before(edit self, at: Moment) {
 // Returns where `node` was in the frame of `relative_to` at a moment. Only the links between the
 // two and their nearest common ancestor need fresh data.
 pub fn Tree.lookup(self, node: Str, relative_to: Str, at: Moment) -> Relation<T> fails LookupError {
+  claim succeeds == (at >= @horizon and @has_fresh_path(node, relative_to, at))
+  claim if fails :stale(link, last) {
+    any child: NodeId {
+      @is_on_path(child, node, relative_to, at) and @went_stale(child, link, last, at)
+    }
+  }
+
+  // The span has just the moments around `at` when every link on the path is there and is fresh.
+  claim if succeeds { result.span.has(at) and result.span.first >= @horizon }
+  claim if succeeds {
+    every child: NodeId {
+      if @is_on_path(child, node, relative_to, at) { @lasts_through(child, at, result.span) }
+    }
+  }
+
+  claim if succeeds and result.span.first > @horizon {
+    any child: NodeId {
+      @is_on_path(child, node, relative_to, at)
+        and not @holds_at(child, at, result.span.first - tick)
+    }
+  }
+
+  claim if succeeds and result.span.last < latest {
+    any child: NodeId {
+      @is_on_path(child, node, relative_to, at)
+        and not @holds_at(child, at, result.span.last + tick)
+    }
+  }
+
   if at < @horizon { fail :forgotten(@horizon) }
   near = ancestry.lineage(@histories, @id_of(node), at)
   far = ancestry.lineage(@histories, @id_of(relative_to), at)
   shared = ancestry.count_shared(near, far)
+  proof ancestry.path_is_unshared(@histories, near, far, shared, at)
   if shared == 0 { fail @why_apart(near, far, at) }
 
   up = @climb(near[..near.size - shared], at)
@@ -225,9 +255,18 @@ pub fn Tree.parent(self, node: Str, at: Moment) -> Str? {
 // Relates the first of some nodes to the parent of the last. Each is the child of the next.
 fn Tree.climb(self, nodes: [NodeId], at: Moment) -> Relation<T> fails LookupError {
   proved require every node in nodes { @sample(node, at) is not none }
+  proved require at >= @horizon
+  claim succeeds == every node in nodes { @holds_at(node, at, at) }
+  claim if fails :stale(link, last) {
+    any node in nodes { @went_stale(node, link, last, at) }
+  }
+
+  claim if succeeds { @is_common_span(nodes, at, result.span) }
 
   var transform = T.identity(), common = Span { first: @horizon, last: latest }
-  for node in nodes {
+  for index, node in nodes {
+    invariant @is_common_span(nodes[..index], at, common)
+
     links = @histories[node]
     sample = links.sample_at(at) else panic("a node that has a parent has a sample")
     if at > sample.fresh_until { fail :stale(@link(node, sample.parent), sample.fresh_until) }
@@ -240,6 +279,8 @@ fn Tree.climb(self, nodes: [NodeId], at: Moment) -> Relation<T> fails LookupErro
 
 // Says why two lineages don't meet.
 fn Tree.why_apart(self, near: [NodeId], far: [NodeId], at: Moment) -> LookupError {
+  claim result is :missing(_, _) | :disconnected(_, _)
+
   if ancestry.late_link(@histories, near[0], far[0], at) is some(late) {
     return :missing(@link(late.child, late.parent), late.since)
   }
@@ -396,4 +437,51 @@ spec fn Tree.is_safe_parent(
     or not @would_reach(child, at, moment)
     or @sample(child, moment)?.parent == parent
     or not ancestry.is_under(@histories, parent, child, moment)
+}
+
+spec fn Tree.is_on_path(self, child: NodeId, a: Str, b: Str, at: Moment) -> Bool {
+  @ids.get(a) is some(a_id)
+    and @ids.get(b) is some(b_id)
+    and ancestry.is_on_path(@histories, child, a_id, b_id, at)
+}
+
+spec fn Tree.has_fresh_path(self, a: Str, b: Str, at: Moment) -> Bool {
+  @ids.get(a) is some(a_id)
+    and @ids.get(b) is some(b_id)
+    and ancestry.are_connected(@histories, a_id, b_id, at)
+    and every child: NodeId {
+      if @is_on_path(child, a, b, at) { @holds_at(child, at, at) }
+    }
+}
+
+// Whether the link that a node has at `at` is there at `moment` too, and is fresh then.
+spec fn Tree.holds_at(self, child: NodeId, at: Moment, moment: Moment) -> Bool {
+  @sample(child, moment) is some(sample)
+    and moment <= sample.fresh_until
+    and @sample(child, at)?.parent == sample.parent
+}
+
+spec fn Tree.lasts_through(self, child: NodeId, at: Moment, during: Span) -> Bool {
+  every moment: Moment {
+    if during.has(moment) { @holds_at(child, at, moment) }
+  }
+}
+
+// Whether `link` names a node's link at `at`, which was only fresh until `last`.
+spec fn Tree.went_stale(self, child: NodeId, link: Link, last: Moment, at: Moment) -> Bool {
+  @sample(child, at) is some(sample)
+    and sample.fresh_until == last
+    and last < at
+    and @names.get(child) == link.child
+    and @names.get(sample.parent) == link.parent
+}
+
+// Whether a span is the longest around `at` that the links of some nodes all last through.
+spec fn Tree.is_common_span(self, nodes: [NodeId], at: Moment, common: Span) -> Bool {
+  common.has(at)
+    and common.first >= @horizon
+    and (every node in nodes { @lasts_through(node, at, common) })
+    and (common.first == @horizon
+      or any node in nodes { not @holds_at(node, at, common.first - tick) })
+    and (common.last == latest or any node in nodes { not @holds_at(node, at, common.last + tick) })
 }

@@ -204,3 +204,71 @@ pub proof fn is_rooted<T: Owned>(histories: [History<T>], node: NodeId, at: Mome
   require is_forest(histories, at, height)
   claim height >= 0 and reaches_root(histories, node, at, height)
 }
+
+// The path between two nodes has the links of just those nodes that their lineages don't share.
+pub proof fn path_is_unshared<T: Owned>(
+  histories: [History<T>],
+  a: [NodeId],
+  b: [NodeId],
+  shared: Int,
+  at: Moment,
+) {
+  require is_lineage(histories, a, at), is_lineage(histories, b, at), is_shared_count(a, b, shared)
+  claim are_connected(histories, a[0], b[0], at) == (shared > 0)
+  claim if shared > 0 {
+    every child: NodeId {
+      is_on_path(histories, child, a[0], b[0], at)
+        == (a[..a.size - shared].has(child) or b[..b.size - shared].has(child))
+    }
+  }
+
+  prove every node: NodeId { is_under(histories, a[0], node, at) == a.has(node) } by {
+    lineage_has_ancestors(histories, a, node, at)
+  }
+
+  prove every node: NodeId { is_under(histories, b[0], node, at) == b.has(node) } by {
+    lineage_has_ancestors(histories, b, node, at)
+  }
+
+  prove every i in 0..a.size {
+    every j in 0..b.size {
+      if a[i] == b[j] { i >= a.size - shared and j >= b.size - shared }
+    }
+  } by {
+    if a[i] == b[j] { lineages_merge(histories, a, b, i, j, at) }
+  }
+
+  if shared > 0 { prove a.has(a[a.size - 1]) and b.has(a[a.size - 1]) }
+}
+
+proof fn lineage_has_ancestors<T: Owned>(
+  histories: [History<T>],
+  nodes: [NodeId],
+  ancestor: NodeId,
+  at: Moment,
+) {
+  require is_lineage(histories, nodes, at)
+  decreases nodes.size
+  claim is_under(histories, nodes[0], ancestor, at) == nodes.has(ancestor)
+
+  under_by_parent(histories, nodes[0], ancestor, at)
+  if nodes.size > 1 { lineage_has_ancestors(histories, nodes[1..], ancestor, at) }
+}
+
+// Once two lineages meet, they stay together.
+proof fn lineages_merge<T: Owned>(
+  histories: [History<T>],
+  a: [NodeId],
+  b: [NodeId],
+  i: Int,
+  j: Int,
+  at: Moment,
+) {
+  require is_lineage(histories, a, at), is_lineage(histories, b, at)
+  require 0 <= i < a.size, 0 <= j < b.size, a[i] == b[j]
+  decreases a.size - i
+  claim a.size - i == b.size - j
+  claim every k in i..a.size { a[k] == b[k - i + j] }
+
+  if i + 1 < a.size and j + 1 < b.size { lineages_merge(histories, a, b, i + 1, j + 1, at) }
+}
