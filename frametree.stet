@@ -162,6 +162,26 @@ pub fn Tree.fix(edit self, child: Str, parent: Str, take offset: T, since: Momen
 // This needs fresh data on the path between the two. The new link is an ordinary sample.
 pub fn Tree.reparent(edit self, child: Str, parent: Str, at: Moment, max_age: MaxAge = never_stale)
     fails LookupError | Cycle {
+  claim if fails { identical(self, old self) }
+  claim if succeeds {
+    @ids.get(child) is some(id)
+      and @sample(id, at) is some(sample)
+      and @ids.get(parent) == sample.parent
+      and sample.fresh_until == at + max_age
+      and @is_after_put(old self, id, at, sample)
+  }
+
+  // No node has moved relative to its root.
+  claim every node: NodeId {
+    if succeeds and is_exact<T>() {
+      @root(node, at) == (old self).root(node, at)
+        and identical(@place(node, at), (old self).place(node, at))
+    }
+  } by {
+    ancestry.is_rooted(@histories, node, at, @height.count)
+    keeps_place(old self, self, @ids[child], node, at, @height.count)
+  }
+
   offset = @lookup(child, parent, at).transform
   @record(child, parent, offset, at, max_age)
 }
@@ -203,6 +223,14 @@ pub fn Tree.lookup(self, node: Str, relative_to: Str, at: Moment) -> Relation<T>
     }
   }
 
+  // Going to `relative_to` and then on to the root is the same as going straight there.
+  claim if succeeds and is_exact<T>() {
+    @ids.get(node) is some(from)
+      and @ids.get(relative_to) is some(to)
+      and @root(from, at) == @root(to, at)
+      and identical(composed(@place(to, at), result.transform), @place(from, at))
+  }
+
   // The span has just the moments around `at` when every link on the path is there and is fresh.
   claim if succeeds { result.span.has(at) and result.span.first >= @horizon }
   claim if succeeds {
@@ -235,6 +263,24 @@ pub fn Tree.lookup(self, node: Str, relative_to: Str, at: Moment) -> Relation<T>
   up = @climb(near[..near.size - shared], at)
   down = @climb(far[..far.size - shared], at)
   transform = down.transform.inverse().compose(up.transform)
+  proof if is_exact<T>() {
+    spec meeting = near[near.size - shared]
+    goes_across(@place(meeting, at), up.transform, down.transform)
+  }
+
+  spec path = near[..near.size - shared] + far[..far.size - shared]
+  prove every child in path { @is_on_path(child, node, relative_to, at) }
+  prove @is_common_span(path, at, up.span.overlap(down.span)) by {
+    spans_overlap(
+      self,
+      near[..near.size - shared],
+      far[..far.size - shared],
+      at,
+      up.span,
+      down.span,
+    )
+  }
+
   Relation { transform, span: up.span.overlap(down.span) }
 }
 
@@ -255,6 +301,7 @@ pub fn Tree.parent(self, node: Str, at: Moment) -> Str? {
 // Relates the first of some nodes to the parent of the last. Each is the child of the next.
 fn Tree.climb(self, nodes: [NodeId], at: Moment) -> Relation<T> fails LookupError {
   proved require every node in nodes { @sample(node, at) is not none }
+  proved require every i in 1..nodes.size { @sample(nodes[i - 1], at)?.parent == nodes[i] }
   proved require at >= @horizon
   claim succeeds == every node in nodes { @holds_at(node, at, at) }
   claim if fails :stale(link, last) {
@@ -262,14 +309,22 @@ fn Tree.climb(self, nodes: [NodeId], at: Moment) -> Relation<T> fails LookupErro
   }
 
   claim if succeeds { @is_common_span(nodes, at, result.span) }
+  claim if succeeds and is_exact<T>() { @is_climb(nodes, at, result.transform) }
 
   var transform = T.identity(), common = Span { first: @horizon, last: latest }
   for index, node in nodes {
     invariant @is_common_span(nodes[..index], at, common)
+    invariant if is_exact<T>() { @is_climb(nodes[..index], at, transform) }
 
     links = @histories[node]
     sample = links.sample_at(at) else panic("a node that has a parent has a sample")
     if at > sample.fresh_until { fail :stale(@link(node, sample.parent), sample.fresh_until) }
+    proof if is_exact<T>() {
+      place_by_parent(self, node, at)
+      obeys_laws(@place(sample.parent, at), sample.offset, transform)
+      obeys_laws(@place(node, at), transform, transform)
+    }
+
     transform = sample.offset.compose(transform)
     common = common.overlap(links.span_at(at))
   }
@@ -374,7 +429,80 @@ fn Tree.add_node(edit self, name: Str) -> NodeId {
   id
 }
 
+// With exact transforms, going from one node to another and back is the identity.
+pub proof fn there_and_back<T: Transform>(tree: Tree<T>, a: Str, b: Str, at: Moment) {
+  require is_exact<T>()
+  claim if tree.lookup(a, b, at) returns there {
+    identical(tree.lookup(b, a, at).transform.compose(there.transform), T.identity())
+  }
+
+  if tree.lookup(a, b, at) returns there and tree.lookup(b, a, at) returns back {
+    cancels(
+      tree.place(tree.ids[a], at),
+      tree.place(tree.ids[b], at),
+      there.transform,
+      back.transform,
+    )
+  }
+}
+
 // The claims above are written in terms of these definitions.
+
+// Whether a type of transform obeys the laws of a group, with no rounding.
+pub spec fn is_exact<T: Transform>() -> Bool {
+  opaque
+  every a: T {
+    identical(composed(T.identity(), a), a)
+      and identical(composed(a, T.identity()), a)
+      and identical(composed(a.inverse(), a), T.identity())
+      and identical(composed(a, a.inverse()), T.identity())
+      and every b: T {
+        every c: T {
+          identical(composed(composed(a, b), c), composed(a, composed(b, c)))
+        }
+      }
+  }
+}
+
+spec fn composed<T: Transform>(outer: T, inner: T) -> T {
+  opaque
+  outer.compose(inner)
+}
+
+// A node's position relative to its root.
+spec fn Tree.place(self, node: NodeId, at: Moment) -> T { @place_within(node, at, @height.count) }
+
+spec fn Tree.place_within(self, node: NodeId, at: Moment, steps: Int) -> T {
+  decreases max(steps, 0)
+
+  if steps > 0 and @sample(node, at) is some(sample) {
+    composed(@place_within(sample.parent, at, steps - 1), sample.offset)
+  } else {
+    T.identity()
+  }
+}
+
+spec fn Tree.root(self, node: NodeId, at: Moment) -> NodeId {
+  @root_within(node, at, @height.count)
+}
+
+spec fn Tree.root_within(self, node: NodeId, at: Moment, steps: Int) -> NodeId {
+  decreases max(steps, 0)
+
+  if steps > 0 and @sample(node, at) is some(sample) {
+    @root_within(sample.parent, at, steps - 1)
+  } else {
+    node
+  }
+}
+
+// Whether a transform leads from the first of some nodes to the parent of the last.
+spec fn Tree.is_climb(self, nodes: [NodeId], at: Moment, transform: T) -> Bool {
+  last = nodes.last() else return identical(transform, T.identity())
+  @sample(last, at) is some(sample)
+    and @root(sample.parent, at) == @root(nodes[0], at)
+    and identical(composed(@place(sample.parent, at), transform), @place(nodes[0], at))
+}
 
 spec fn Tree.sample(self, node: NodeId, at: Moment) -> Sample<T>? {
   ancestry.sample_of(@histories, node, at)

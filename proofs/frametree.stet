@@ -34,3 +34,98 @@ proof fn stays_safe<T: Transform>(
     }
   }
 }
+
+proof fn obeys_laws<T: Transform>(a: T, b: T, c: T) {
+  require is_exact<T>()
+  claim identical(composed(T.identity(), a), a) and identical(composed(a, T.identity()), a)
+  claim identical(composed(a.inverse(), a), T.identity())
+  claim identical(composed(a, a.inverse()), T.identity())
+  claim identical(composed(composed(a, b), c), composed(a, composed(b, c)))
+}
+
+// From a common ancestor at `top`, going down one side and back cancels out.
+proof fn goes_across<T: Transform>(top: T, up: T, down: T) {
+  require is_exact<T>()
+  claim identical(composed(top, T.identity()), top)
+  claim identical(composed(composed(top, down), composed(down.inverse(), up)), composed(top, up))
+
+  obeys_laws(top, down, composed(down.inverse(), up))
+  obeys_laws(down, down.inverse(), up)
+  obeys_laws(up, up, up)
+}
+
+// If `there` and `back` lead between two places, then one undoes the other.
+proof fn cancels<T: Transform>(start: T, end: T, there: T, back: T) {
+  require is_exact<T>()
+  require identical(composed(end, there), start), identical(composed(start, back), end)
+  claim identical(composed(back, there), T.identity())
+
+  obeys_laws(start, back, there)
+  obeys_laws(start.inverse(), start, composed(back, there))
+  obeys_laws(composed(back, there), start, start)
+}
+
+proof fn place_by_parent<T: Transform>(tree: Tree<T>, node: NodeId, at: Moment) {
+  require at >= tree.horizon
+  claim if tree.sample(node, at) is some(sample) {
+    tree.root(node, at) == tree.root(sample.parent, at)
+      and identical(tree.place(node, at), composed(tree.place(sample.parent, at), sample.offset))
+  } else {
+    tree.root(node, at) == node and identical(tree.place(node, at), T.identity())
+  }
+
+  height = tree.height.count
+  ancestry.is_rooted(tree.histories, node, at, height)
+  if tree.sample(node, at) is some(sample) {
+    needs_no_more_steps(tree, sample.parent, at, height - 1)
+  }
+}
+
+proof fn needs_no_more_steps<T: Transform>(tree: Tree<T>, node: NodeId, at: Moment, steps: Int) {
+  require ancestry.reaches_root(tree.histories, node, at, steps)
+  decreases max(steps, 0)
+  claim tree.root_within(node, at, steps + 1) == tree.root_within(node, at, steps)
+  claim identical(tree.place_within(node, at, steps + 1), tree.place_within(node, at, steps))
+
+  if tree.sample(node, at) is some(sample) {
+    needs_no_more_steps(tree, sample.parent, at, steps - 1)
+  }
+}
+
+// If the one link that changed agrees with where its two nodes were, then no node has moved.
+proof fn keeps_place<T: Transform>(
+  before: Tree<T>,
+  after: Tree<T>,
+  child: NodeId,
+  node: NodeId,
+  at: Moment,
+  steps: Int,
+) {
+  require at >= before.horizon, at >= after.horizon
+  require ancestry.differ_only_in(before.histories, after.histories, child, at)
+  require after.sample(child, at) is some(link)
+    and before.root(link.parent, at) == before.root(child, at)
+    and identical(composed(before.place(link.parent, at), link.offset), before.place(child, at))
+  require ancestry.reaches_root(after.histories, node, at, steps)
+  decreases max(steps, 0)
+  claim after.root(node, at) == before.root(node, at)
+  claim identical(after.place(node, at), before.place(node, at))
+
+  place_by_parent(before, node, at)
+  place_by_parent(after, node, at)
+  if after.sample(node, at) is some(sample) {
+    keeps_place(before, after, child, sample.parent, at, steps - 1)
+  }
+}
+
+proof fn spans_overlap<T: Transform>(
+  tree: Tree<T>,
+  a: [NodeId],
+  b: [NodeId],
+  at: Moment,
+  of_a: Span,
+  of_b: Span,
+) {
+  require tree.is_common_span(a, at, of_a), tree.is_common_span(b, at, of_b)
+  claim tree.is_common_span(a + b, at, of_a.overlap(of_b))
+}
