@@ -86,6 +86,7 @@ pub fn first_under<T: Owned>(
 
   var at = during.first
   loop {
+    // Every moment before `at` has been ruled out.
     invariant during.has(at)
     invariant every moment: Moment {
       if during.first <= moment < at { not is_under(histories, node, ancestor, moment) }

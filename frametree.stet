@@ -322,7 +322,6 @@ fn Tree.climb(self, nodes: [NodeId], at: Moment) -> Relation<T> fails LookupErro
     proof if is_exact<T>() {
       place_by_parent(self, node, at)
       obeys_laws(@place(sample.parent, at), sample.offset, transform)
-      obeys_laws(@place(node, at), transform, transform)
     }
 
     transform = sample.offset.compose(transform)

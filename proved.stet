@@ -27,7 +27,6 @@ pub proof fn there_and_back(tree: Tree<Ring>, a: Str, b: Str, at: Moment) {
       == Ring { is_mirrored: false, shift: 0 }
   }
 
-  ring_is_exact()
   frametree.there_and_back(tree, a, b, at)
 }
 

@@ -59,16 +59,10 @@ pub proof fn stays_forest<T: Owned>(
 
   claim is_forest(after, at, 2 * height + 1)
 
-  if parent_of(after, child, at) is some(parent) {
-    if parent_of(before, child, at) == parent {
-      same_parents_reach_root(before, after, child, at, height)
-      reaches_root_in_more(after, child, at, height, height + 1)
-    } else {
-      avoids_child(before, after, child, parent, at, height)
-    }
+  if parent_of(after, child, at) is some(parent) and parent_of(before, child, at) != parent {
+    avoids_child(before, after, child, parent, at, height)
   }
 
-  prove reaches_root(after, child, at, height + 1)
   prove every node: NodeId { reaches_root(after, node, at, 2 * height + 1) } by {
     may_pass_child(before, after, child, node, at, height, height + 1)
   }
@@ -83,27 +77,6 @@ pub proof fn same_forest<T: Owned>(
   require is_forest(before, at, height)
   require every node: NodeId { parent_of(before, node, at) == parent_of(after, node, at) }
   claim is_forest(after, at, height)
-
-  prove every node: NodeId { reaches_root(after, node, at, height) } by {
-    same_parents_reach_root(before, after, node, at, height)
-  }
-}
-
-proof fn same_parents_reach_root<T: Owned>(
-  before: [History<T>],
-  after: [History<T>],
-  node: NodeId,
-  at: Moment,
-  steps: Int,
-) {
-  require every other: NodeId { parent_of(before, other, at) == parent_of(after, other, at) }
-  require reaches_root(before, node, at, steps)
-  decreases max(steps, 0)
-  claim reaches_root(after, node, at, steps)
-
-  if parent_of(before, node, at) is some(up) {
-    same_parents_reach_root(before, after, up, at, steps - 1)
-  }
 }
 
 proof fn reaches_root_in_more<T: Owned>(
@@ -175,8 +148,6 @@ pub proof fn under_in_both<T: Owned>(
   decreases max(steps, 0)
   claim is_under(before, node, ancestor, at) == is_under(after, node, ancestor, at)
 
-  under_by_parent(before, node, ancestor, at)
-  under_by_parent(after, node, ancestor, at)
   if parent_of(before, node, at) is some(up) {
     under_in_both(before, after, up, ancestor, at, steps - 1)
   }
@@ -194,7 +165,6 @@ pub proof fn not_under_a_leaf<T: Owned>(
   decreases max(steps, 0)
   claim not is_under(histories, node, leaf, at)
 
-  under_by_parent(histories, node, leaf, at)
   if parent_of(histories, node, at) is some(up) {
     not_under_a_leaf(histories, up, leaf, at, steps - 1)
   }
@@ -227,6 +197,7 @@ pub proof fn path_is_unshared<T: Owned>(
   }
 
   prove every node: NodeId { is_under(histories, b[0], node, at) == b.has(node) } by {
+    // The same goes for the other lineage.
     lineage_has_ancestors(histories, b, node, at)
   }
 

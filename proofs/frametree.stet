@@ -26,9 +26,7 @@ proof fn stays_safe<T: Transform>(
   if moment >= before.horizon {
     (child_id, parent_id) = (after.ids[child], after.ids[parent])
     height = before.height.count
-    ancestry.is_rooted(before.histories, parent_id, moment, height)
     ancestry.under_in_both(before.histories, after.histories, parent_id, child_id, moment, height)
-    ancestry.under_by_parent(before.histories, parent_id, child_id, moment)
     if not before.ids.has(child) {
       ancestry.not_under_a_leaf(before.histories, parent_id, child_id, moment, height)
     }
@@ -50,8 +48,6 @@ proof fn goes_across<T: Transform>(top: T, up: T, down: T) {
   claim identical(composed(composed(top, down), composed(down.inverse(), up)), composed(top, up))
 
   obeys_laws(top, down, composed(down.inverse(), up))
-  obeys_laws(down, down.inverse(), up)
-  obeys_laws(up, up, up)
 }
 
 // If `there` and `back` lead between two places, then one undoes the other.
@@ -59,10 +55,6 @@ proof fn cancels<T: Transform>(start: T, end: T, there: T, back: T) {
   require is_exact<T>()
   require identical(composed(end, there), start), identical(composed(start, back), end)
   claim identical(composed(back, there), T.identity())
-
-  obeys_laws(start, back, there)
-  obeys_laws(start.inverse(), start, composed(back, there))
-  obeys_laws(composed(back, there), start, start)
 }
 
 proof fn place_by_parent<T: Transform>(tree: Tree<T>, node: NodeId, at: Moment) {
@@ -75,7 +67,6 @@ proof fn place_by_parent<T: Transform>(tree: Tree<T>, node: NodeId, at: Moment) 
   }
 
   height = tree.height.count
-  ancestry.is_rooted(tree.histories, node, at, height)
   if tree.sample(node, at) is some(sample) {
     needs_no_more_steps(tree, sample.parent, at, height - 1)
   }

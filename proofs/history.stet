@@ -18,8 +18,6 @@ proof fn stays_marked<T: Owned>(
   require marks.run_starts.items().has(times[index])
     == before.marks.run_starts.items().has(times[index])
   claim is_marked_right(marks, times, samples, index)
-
-  prove is_marked_right(before.marks, before.times.items(), before.samples.items(), was)
 }
 
 // The parent is the same at two moments if there's no move between them, or no start of a run.
@@ -32,13 +30,7 @@ proof fn keeps_parent<T: Owned>(history: History<T>, first: Moment, last: Moment
 
   times = history.times.items()
   index = entries_until(times, last) - 1
-  if index >= 0 and times[index] > first {
-    prove is_marked_right(history.marks, times, history.samples.items(), index)
-    prove entries_until(times, times[index] - tick) == index
-    keeps_parent(history, first, times[index] - tick)
-  } else {
-    prove entries_until(times, first) == index + 1
-  }
+  if index >= 0 and times[index] > first { keeps_parent(history, first, times[index] - tick) }
 }
 
 // Within a run, the link is fresh for as long as the run's last sample is.
@@ -58,14 +50,6 @@ proof fn fresh_within_run<T: Owned>(history: History<T>, at: Moment, last: Momen
   claim history.fresh_parent(at) == parent_if_fresh(history.in_force(last), at)
 
   keeps_parent(history, at, last)
-  times = history.times.items()
-  next = entries_until(times, at)
-  if next < entries_until(times, last) {
-    prove is_marked_right(history.marks, times, history.samples.items(), next)
-    prove times[next] <= times[entries_until(times, last) - 1]
-  } else {
-    prove next == entries_until(times, last)
-  }
 }
 
 // Just before a run starts, the link isn't fresh under that run's parent.
@@ -76,11 +60,7 @@ proof fn run_start_is_a_break<T: Owned>(history: History<T>, start: Moment) {
     or history.fresh_parent(start - tick) != history.fresh_parent(start)
 
   times = history.times.items()
-  index = entries_until(times, start) - 1
   prove times.has(start)
-  prove index >= 0 and times[index] == start
-  prove is_marked_right(history.marks, times, history.samples.items(), index)
-  prove start == earliest or entries_until(times, start - tick) == index
 }
 
 spec fn has_none_in(marks: [Moment], after: Moment, last: Moment) -> Bool {
