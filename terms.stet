@@ -1,0 +1,168 @@
+// The definitions that the claims in frametree.stet are written in. None of this is compiled.
+part of frametree
+
+// Whether a type of transform obeys the laws of a group, with no rounding.
+pub spec fn is_exact<T: Transform>() -> Bool {
+  opaque
+  every a: T {
+    identical(composed(T.identity(), a), a)
+      and identical(composed(a, T.identity()), a)
+      and identical(composed(a.inverse(), a), T.identity())
+      and identical(composed(a, a.inverse()), T.identity())
+      and every b: T {
+        every c: T {
+          identical(composed(composed(a, b), c), composed(a, composed(b, c)))
+        }
+      }
+  }
+}
+
+spec fn composed<T: Transform>(outer: T, inner: T) -> T {
+  opaque
+  outer.compose(inner)
+}
+
+// A node's position relative to its root.
+spec fn Tree.place(self, node: NodeId, at: Moment) -> T { @place_within(node, at, @height.count) }
+
+spec fn Tree.place_within(self, node: NodeId, at: Moment, steps: Int) -> T {
+  decreases max(steps, 0)
+
+  if steps > 0 and @sample(node, at) is some(sample) {
+    composed(@place_within(sample.parent, at, steps - 1), sample.offset)
+  } else {
+    T.identity()
+  }
+}
+
+spec fn Tree.root(self, node: NodeId, at: Moment) -> NodeId {
+  @root_within(node, at, @height.count)
+}
+
+spec fn Tree.root_within(self, node: NodeId, at: Moment, steps: Int) -> NodeId {
+  decreases max(steps, 0)
+
+  if steps > 0 and @sample(node, at) is some(sample) {
+    @root_within(sample.parent, at, steps - 1)
+  } else {
+    node
+  }
+}
+
+// Whether a transform leads from the first of some nodes to the parent of the last.
+spec fn Tree.is_climb(self, nodes: [NodeId], at: Moment, transform: T) -> Bool {
+  last = nodes.last() else return identical(transform, T.identity())
+  @sample(last, at) is some(sample)
+    and @root(sample.parent, at) == @root(nodes[0], at)
+    and identical(composed(@place(sample.parent, at), transform), @place(nodes[0], at))
+}
+
+spec fn Tree.sample(self, node: NodeId, at: Moment) -> Sample<T>? {
+  ancestry.sample_of(@histories, node, at)
+}
+
+// Whether an entry that's put at `at` would be the node's last one at or before `moment`.
+spec fn Tree.would_reach(self, node: NodeId, at: Moment, moment: Moment) -> Bool {
+  if node < @histories.size { @histories[node].would_reach(at, moment) } else { at <= moment }
+}
+
+// Whether this tree is `before` with one more entry.
+spec fn Tree.is_after_put(
+  self,
+  before: Tree<T>,
+  child: NodeId,
+  at: Moment,
+  sample: Sample<T>?,
+) -> Bool {
+  every node: NodeId {
+    every moment: Moment {
+      identical(
+        @sample(node, moment),
+        if node == child and before.would_reach(child, at, moment) {
+          sample
+        } else {
+          before.sample(node, moment)
+        },
+      )
+    }
+  }
+}
+
+spec fn Tree.has_samples_of(self, before: Tree<T>, at: Moment) -> Bool {
+  every node: NodeId { identical(@sample(node, at), before.sample(node, at)) }
+}
+
+spec fn Tree.keeps_names_of(self, before: Tree<T>) -> Bool {
+  every name, id in before.ids { @ids.get(name) == id }
+}
+
+// Whether a link that's recorded at `at` would be part of a cycle at `moment`.
+spec fn Tree.closes_cycle(self, child: Str, parent: Str, at: Moment, moment: Moment) -> Bool {
+  if child == parent { return true }
+  @ids.get(child) is some(child_id)
+    and @ids.get(parent) is some(parent_id)
+    and moment >= @horizon
+    and @would_reach(child_id, at, moment)
+    and ancestry.is_under(@histories, parent_id, child_id, moment)
+}
+
+// Whether a link that's recorded at `at` is sure to make no cycle at `moment`.
+spec fn Tree.is_safe_parent(
+  self,
+  child: NodeId,
+  parent: NodeId,
+  at: Moment,
+  moment: Moment,
+) -> Bool {
+  moment < @horizon
+    or not @would_reach(child, at, moment)
+    or @sample(child, moment)?.parent == parent
+    or not ancestry.is_under(@histories, parent, child, moment)
+}
+
+spec fn Tree.is_on_path(self, child: NodeId, a: Str, b: Str, at: Moment) -> Bool {
+  @ids.get(a) is some(a_id)
+    and @ids.get(b) is some(b_id)
+    and ancestry.is_on_path(@histories, child, a_id, b_id, at)
+}
+
+spec fn Tree.has_fresh_path(self, a: Str, b: Str, at: Moment) -> Bool {
+  @ids.get(a) is some(a_id)
+    and @ids.get(b) is some(b_id)
+    and ancestry.are_connected(@histories, a_id, b_id, at)
+    and every child: NodeId {
+      if @is_on_path(child, a, b, at) { @holds_at(child, at, at) }
+    }
+}
+
+// Whether the link that a node has at `at` is there at `moment` too, and is fresh then.
+spec fn Tree.holds_at(self, child: NodeId, at: Moment, moment: Moment) -> Bool {
+  @sample(child, moment) is some(sample)
+    and moment <= sample.fresh_until
+    and @sample(child, at)?.parent == sample.parent
+}
+
+spec fn Tree.lasts_through(self, child: NodeId, at: Moment, during: Span) -> Bool {
+  every moment: Moment {
+    if during.has(moment) { @holds_at(child, at, moment) }
+  }
+}
+
+// Whether `link` names a node's link at `at`, which was only fresh until `last`.
+spec fn Tree.went_stale(self, child: NodeId, link: Link, last: Moment, at: Moment) -> Bool {
+  @sample(child, at) is some(sample)
+    and sample.fresh_until == last
+    and last < at
+    and @names.get(child) == link.child
+    and @names.get(sample.parent) == link.parent
+}
+
+// Whether a span is the longest around `at` that the links of some nodes all last through.
+spec fn Tree.is_common_span(self, nodes: [NodeId], at: Moment, common: Span) -> Bool {
+  common.has(at)
+    and common.first >= @horizon
+    and (every node in nodes { @lasts_through(node, at, common) })
+    and (common.first == @horizon
+      or any node in nodes { not @holds_at(node, at, common.first - tick) })
+    and (common.last == latest or any node in nodes { not @holds_at(node, at, common.last + tick) })
+}
