@@ -91,4 +91,5 @@ return.
 
 The rest is only tested, by comparing the package with a plain model at every moment: which link is
 reported as missing, the details of the other failures, `fix`, and that calls end without a panic.
-That forgetting frees samples has a test of its own. A negative `max_age` is checked at run time.
+Other tests check that forgetting frees samples, and run a million samples and a tree that's 200,000
+deep. A negative `max_age` is checked at run time.

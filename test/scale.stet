@@ -1,0 +1,57 @@
+// Runs the package at sizes that the generated tests never reach.
+import frametree { Span, Transform, Tree, latest }
+
+data Shift { by: Int }
+
+Shift is Transform {
+  fn identity() -> Shift { Shift { by: 0 } }
+  fn compose(self, inner: Shift) -> Shift { Shift { by: @by + inner.by } }
+  fn inverse(self) -> Shift { Shift { by: -@by } }
+}
+
+data WrongAnswer { check: Text }
+
+fn check(name: Str, is_right: Bool) {
+  if not is_right { fail WrongAnswer { check: name } }
+}
+
+fn long_history(size: Int) {
+  var tree = Tree<Shift>.new()
+  for ms in reverse 0..size {
+    tree.record("arm", "base", Shift { by: ms }, Moment.from_ms(ms), 1ms)
+  }
+
+  whole = Span { first: Moment.epoch(), last: Moment.from_ms(size) }
+  for ms in 0..size {
+    found = tree.lookup("base", "arm", Moment.from_ms(ms))
+    check("a long history", found.transform.by == -ms and found.span == whole)
+  }
+}
+
+// Each change of parent is checked for a cycle at every later moment.
+fn many_moves_under_gaps(size: Int) {
+  var tree = Tree<Shift>.new()
+  for ms in 0..size {
+    tree.record("arm", "base", Shift { by: 1 }, Moment.from_ms(ms), 0ms)
+  }
+
+  for ms in 0..size {
+    tree.fix("cup", if ms % 2 == 0 { "arm" } else { "base" }, Shift { by: 1 }, Moment.from_ms(ms))
+  }
+
+  check("many moves", tree.lookup("cup", "base", Moment.epoch()).transform.by == 2)
+}
+
+fn deep_chain(depth: Int) {
+  var tree = Tree<Shift>.new()
+  for level in 1..=depth { tree.fix("{level}", "{level - 1}", Shift { by: 1 }) }
+  check("a deep chain", tree.lookup("{depth}", "0", latest).transform.by == depth)
+  tree.reparent("{depth}", "1", Moment.epoch())
+  check("a long move", tree.lookup("{depth}", "1", latest).transform.by == depth - 1)
+}
+
+fn main() {
+  long_history(1_000_000)
+  many_moves_under_gaps(100_000)
+  deep_chain(200_000)
+}
