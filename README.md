@@ -73,7 +73,8 @@ before you record it.
 
 ## What's proved
 - A sample is in force from its time until the node's next one, whatever order they came in, and
-  recording it changes no other. Forgetting changes no sample that's in force from then on.
+  recording it changes no other. A fixed link never goes stale. Forgetting changes no sample that's
+  in force from then on.
 - No node is its own ancestor at any moment that can be looked up. `record` only refuses a link that
   would make such a cycle, or that's from a node to itself. A change that's refused changes nothing.
 - A lookup succeeds exactly when the moment isn't forgotten, the nodes are connected and every link
@@ -90,6 +91,6 @@ checked for an exact type whose order of composition matters (proved.stet), and 
 return.
 
 The rest is only tested, by comparing the package with a plain model at every moment: which link is
-reported as missing, the details of the other failures, `fix`, and that calls end without a panic.
+reported as missing, the details of the other failures, and that calls end without a panic.
 Other tests check that forgetting frees samples, and run a million samples and a tree that's 200,000
 deep. A negative `max_age` is checked at run time.

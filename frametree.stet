@@ -155,6 +155,19 @@ pub fn Tree.record(edit self, child: Str, parent: Str, take offset: T, at: Momen
 // Records a link that never goes stale, such as a bolted joint.
 pub fn Tree.fix(edit self, child: Str, parent: Str, take offset: T, since: Moment = earliest)
     fails Cycle {
+  claim if fails { identical(self, old self) }
+
+  // The link is fresh for as long as it's in force.
+  claim if succeeds {
+    @ids.get(child) is some(child_id)
+      and @ids.get(parent) is some(parent_id)
+      and @is_after_put(old self, child_id, since, Sample {
+        parent: parent_id,
+        offset: old offset,
+        fresh_until: latest,
+      })
+  }
+
   @record(child, parent, offset, since, never_stale)
 }
 
