@@ -86,9 +86,9 @@ before you record it.
 - With exact transforms, reparenting leaves every node's root, and its position relative to that
   root, as they were at that moment.
 
-Exact means that the type obeys the laws of a group (`is_exact`), which floats don't. The proofs are
-checked for an exact type whose order of composition matters (proved.stet), and cover calls that
-return.
+Exact means that the type obeys the laws of a group (`is_exact`) for all of its values, so it
+never rounds or overflows. The proofs are checked for an exact type whose order of composition
+matters (proved.stet), and cover calls that return.
 
 The rest is only tested, by comparing the package with a plain model at every moment: which link is
 reported as missing, the details of the other failures, and that calls end without a panic.

@@ -334,7 +334,7 @@ fn Tree.climb(self, nodes: [NodeId], at: Moment) -> Relation<T> fails LookupErro
     if at > sample.fresh_until { fail :stale(@link(node, sample.parent), sample.fresh_until) }
     proof if is_exact<T>() {
       place_by_parent(self, node, at)
-      obeys_laws(@place(sample.parent, at), sample.offset, transform)
+      laws_hold(@place(sample.parent, at), sample.offset, transform)
     }
 
     transform = sample.offset.compose(transform)

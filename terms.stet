@@ -1,25 +1,40 @@
 // The definitions that the claims in frametree.stet are written in. None of this is compiled.
 part of frametree
 
-// Whether a type of transform obeys the laws of a group, with no rounding.
+// Whether a type of transform obeys the laws of a group, with no rounding or overflow.
 pub spec fn is_exact<T: Transform>() -> Bool {
   opaque
   every a: T {
-    identical(composed(T.identity(), a), a)
-      and identical(composed(a, T.identity()), a)
-      and identical(composed(a.inverse(), a), T.identity())
-      and identical(composed(a, a.inverse()), T.identity())
-      and every b: T {
-        every c: T {
-          identical(composed(composed(a, b), c), composed(a, composed(b, c)))
-        }
-      }
+    every b: T {
+      every c: T { obey_laws(a, b, c) }
+    }
   }
 }
 
+spec fn obey_laws<T: Transform>(a: T, b: T, c: T) -> Bool {
+  can_compose(a, b)
+    and can_invert(a)
+    and identical(composed(T.identity(), a), a)
+    and identical(composed(a, T.identity()), a)
+    and identical(composed(inverted(a), a), T.identity())
+    and identical(composed(a, inverted(a)), T.identity())
+    and identical(composed(composed(a, b), c), composed(a, composed(b, c)))
+}
+
+spec fn can_compose<T: Transform>(outer: T, inner: T) -> Bool { outer.compose(inner) returns _ }
+
+spec fn can_invert<T: Transform>(transform: T) -> Bool { transform.inverse() returns _ }
+
+// A user's transform may panic, as when it overflows, but a term needs a value for every input. An
+// exact one never panics, so it doesn't matter what these two give in that case.
 spec fn composed<T: Transform>(outer: T, inner: T) -> T {
   opaque
-  outer.compose(inner)
+  if can_compose(outer, inner) { outer.compose(inner) } else { outer }
+}
+
+spec fn inverted<T: Transform>(transform: T) -> T {
+  opaque
+  if can_invert(transform) { transform.inverse() } else { transform }
 }
 
 // A node's position relative to its root.

@@ -33,21 +33,20 @@ proof fn stays_safe<T: Transform>(
   }
 }
 
-proof fn obeys_laws<T: Transform>(a: T, b: T, c: T) {
+proof fn laws_hold<T: Transform>(a: T, b: T, c: T) {
   require is_exact<T>()
-  claim identical(composed(T.identity(), a), a) and identical(composed(a, T.identity()), a)
-  claim identical(composed(a.inverse(), a), T.identity())
-  claim identical(composed(a, a.inverse()), T.identity())
-  claim identical(composed(composed(a, b), c), composed(a, composed(b, c)))
+  claim obey_laws(a, b, c)
 }
 
 // From a common ancestor at `top`, going down one side and back cancels out.
 proof fn goes_across<T: Transform>(top: T, up: T, down: T) {
   require is_exact<T>()
   claim identical(composed(top, T.identity()), top)
-  claim identical(composed(composed(top, down), composed(down.inverse(), up)), composed(top, up))
+  claim identical(composed(composed(top, down), composed(inverted(down), up)), composed(top, up))
 
-  obeys_laws(top, down, composed(down.inverse(), up))
+  laws_hold(top, down, composed(inverted(down), up))
+  laws_hold(down, inverted(down), up)
+  laws_hold(up, up, up)
 }
 
 // If `there` and `back` lead between two places, then one undoes the other.
@@ -55,6 +54,11 @@ proof fn cancels<T: Transform>(start: T, end: T, there: T, back: T) {
   require is_exact<T>()
   require identical(composed(end, there), start), identical(composed(start, back), end)
   claim identical(composed(back, there), T.identity())
+
+  // Both steps together leave `start` as it is, and its inverse then cancels it.
+  laws_hold(start, back, there)
+  laws_hold(inverted(start), start, composed(back, there))
+  laws_hold(composed(back, there), start, start)
 }
 
 proof fn place_by_parent<T: Transform>(tree: Tree<T>, node: NodeId, at: Moment) {
