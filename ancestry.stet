@@ -86,8 +86,10 @@ pub fn first_under<T: Owned>(
 
   var at = during.first
   loop {
-    // Every moment before `at` has been ruled out.
+    // The search stays within the span.
     invariant during.has(at)
+
+    // Every moment before `at` has been ruled out.
     invariant every moment: Moment {
       if during.first <= moment < at { not is_under(histories, node, ancestor, moment) }
     }

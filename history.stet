@@ -105,6 +105,8 @@ pub fn History.span_at(self, at: Moment) -> Span {
   run_end = end_before_next(@marks.run_starts, at)
   proof keeps_parent(self, at, run_end)
   final = @sample_at(run_end) else panic("a run that has a sample ends with one")
+
+  // The run has data throughout, and there's a break at each end of it.
   proof {
     run_is_unbroken(self, first, run_end)
     run_start_is_a_break(self, first)

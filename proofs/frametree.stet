@@ -55,9 +55,13 @@ proof fn cancels<T: Transform>(start: T, end: T, there: T, back: T) {
   require identical(composed(end, there), start), identical(composed(start, back), end)
   claim identical(composed(back, there), T.identity())
 
-  // Both steps together leave `start` as it is, and its inverse then cancels it.
+  // Both steps together leave `start` as it is.
   laws_hold(start, back, there)
+
+  // Its inverse cancels it on both sides.
   laws_hold(inverted(start), start, composed(back, there))
+
+  // The identity that's left changes nothing.
   laws_hold(composed(back, there), start, start)
 }
 

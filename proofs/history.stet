@@ -58,9 +58,6 @@ proof fn run_start_is_a_break<T: Owned>(history: History<T>, start: Moment) {
   claim start == earliest
     or history.fresh_parent(start) is none
     or history.fresh_parent(start - tick) != history.fresh_parent(start)
-
-  times = history.times.items()
-  prove times.has(start)
 }
 
 spec fn has_none_in(marks: [Moment], after: Moment, last: Moment) -> Bool {
