@@ -8,6 +8,9 @@
 - **What is "the span of time for which that path has data"?** We take it as the longest unbroken
   span around the moment in which the same path connects the two nodes and all of its links are
   fresh. It reaches across samples, so the transform may change within it.
+- **Is a link missing if the first thing known of its child is a `detach`?** We say no. The node
+  counts as a root before then too, so a lookup across it is `disconnected`, even if it later gets a
+  parent.
 
 ## Rules that always hold
 1. I get the path as it stood at the moment that I asked for, whatever order the data came in.
@@ -22,10 +25,11 @@
 - A stale link still says who the parent is, so it counts toward a cycle.
 - A link lasts until the child's next sample, so it's refused if it would close a cycle at any moment
   before then. If two nodes swap places, record their links in order of time.
-- If two nodes would be connected once every node had its first parent, the lookup fails with
-  `missing`. Otherwise they're `disconnected`.
+- If two nodes would be connected once every node's first entry was in force, the lookup fails with
+  `missing`. Otherwise they're `disconnected`. An entry is a sample or a `detach`.
 - If several links are bad, a missing one is named before a stale one. Among those, it's the first on
-  the way up from the first node, or else the first on the way up from the second.
+  the way up from the first node, or else the first on the way up from the second. If each node's
+  root is waiting for a link into the other's tree, it's the second one's.
 - `reparent` works out its offset once. Data that arrives later doesn't revise it, and a later sample
   of the child takes over from it, even one under the old parent.
 - After `forget_before`, samples from earlier moments are still accepted, since one may hold past that

@@ -30,13 +30,25 @@ pub fn count_shared(a: [NodeId], b: [NodeId]) -> Int {
 // A link whose data only starts at a later moment.
 pub data LateLink { child: NodeId, parent: NodeId, since: Moment }
 
-// Given two nodes that aren't connected at a moment, returns a link that they're waiting for.
-// That's one on the path that would connect them if every node already had its first parent.
-pub fn late_link<T: Owned>(histories: [History<T>], a: NodeId, b: NodeId, at: Moment) -> LateLink? {
-  near = expected_lineage(histories, a, at)
-  far = expected_lineage(histories, b, at)
-  meeting = try near.keys().first_where(node => far.has(node))
-  first_late_link(histories, near, meeting, at) else first_late_link(histories, far, meeting, at)
+// Given the lineages of two nodes that aren't connected at a moment, returns a link that they're
+// waiting for. That's one on the path that would connect them if every node already had its first
+// parent.
+pub fn late_link<T: Owned>(
+  histories: [History<T>],
+  near: [NodeId],
+  far: [NodeId],
+  at: Moment,
+) -> LateLink? {
+  above_near = expected_lineage(histories, near[0], at)
+  above_far = expected_lineage(histories, far[0], at)
+  if not above_near.has_any(above_far) { return none }
+
+  // Only a root can be waiting. The path leaves by the near one, unless the far side comes to it.
+  near_root = near[near.size - 1]
+  child = if above_far.has(near_root) { far[far.size - 1] } else { near_root }
+  since = histories[child].start_after(at) else panic("a root on the path has a later link")
+  parent = histories[child].parent_at(since) else panic("a root on the path has a later link")
+  LateLink { child, parent, since }
 }
 
 // Returns a node's lineage in order, as if every node already had its first parent. Links from
@@ -50,23 +62,6 @@ fn expected_lineage<T: Owned>(histories: [History<T>], node: NodeId, at: Moment)
   }
 
   nodes
-}
-
-fn first_late_link<T: Owned>(
-  histories: [History<T>],
-  nodes: Set<NodeId>,
-  meeting: NodeId,
-  at: Moment,
-) -> LateLink? {
-  for child in nodes {
-    if child == meeting { break }
-    links = histories[child]
-    if links.start_after(at) is some(since) and links.parent_at(since) is some(parent) {
-      return LateLink { child, parent, since }
-    }
-  }
-
-  none
 }
 
 // Returns the first moment of `during` at which `ancestor` is `node` or is above it.

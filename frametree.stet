@@ -348,7 +348,7 @@ fn Tree.climb(self, nodes: [NodeId], at: Moment) -> Relation<T> fails LookupErro
 fn Tree.why_apart(self, near: [NodeId], far: [NodeId], at: Moment) -> LookupError {
   claim result is :missing(_, _) | :disconnected(_, _)
 
-  if ancestry.late_link(@histories, near[0], far[0], at) is some(late) {
+  if ancestry.late_link(@histories, near, far, at) is some(late) {
     return :missing(@link(late.child, late.parent), late.since)
   }
 

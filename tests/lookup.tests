@@ -71,6 +71,41 @@ test "the search for a missing link ends when links from different times form a 
   expect tree.lookup("b", "room", time(1)) fails :disconnected("a", "room")
 }
 
+test "of several links that have no data yet, the first one up from the first node is named" {
+  var tree = workshop()
+  tree.fix("fly", "cup", Pose {}, time(40))
+  expect tree.lookup("fly", "hand", time(0)) fails :missing(
+    Link { child: "fly", parent: "cup" },
+    time(40),
+  )
+  expect tree.lookup("hand", "fly", time(0)) fails :missing(
+    Link { child: "hand", parent: "base" },
+    time(12),
+  )
+}
+
+test "a missing link is named before a stale one" {
+  var tree = workshop()
+  tree.fix("fly", "cup", Pose {}, time(40))
+  link = Link { child: "fly", parent: "cup" }
+  expect tree.lookup("camera", "fly", time(35)) fails :missing(link, time(40))
+}
+
+test "two nodes that each start under the other are waiting for the second one's link" {
+  var tree = Tree<Pose>.new()
+  tree.fix("a", "b", Pose {}, time(10))
+  tree.detach("a", time(20))
+  tree.fix("b", "a", Pose {}, time(20))
+  expect tree.lookup("a", "b", time(0)) fails :missing(Link { child: "b", parent: "a" }, time(20))
+  expect tree.lookup("b", "a", time(0)) fails :missing(Link { child: "a", parent: "b" }, time(10))
+}
+
+test "a node that's first known to be detached isn't waiting for a link" {
+  var tree = workshop()
+  tree.detach("base", time(5))
+  expect tree.lookup("camera", "cup", each(time(0), time(5))) fails :disconnected("base", "room")
+}
+
 test "an unknown node is named" {
   tree = workshop()
   expect tree.lookup("saucer", each("room", "saucer"), time(15)) fails :unknown("saucer")
