@@ -39,6 +39,13 @@ pub fn late_link<T: Owned>(
   far: [NodeId],
   at: Moment,
 ) -> LateLink? {
+  proved require is_lineage(histories, near, at) and is_lineage(histories, far, at)
+  proved require not are_connected(histories, near[0], far[0], at)
+  claim (result is not none) == would_connect(histories, near[0], far[0], at)
+  claim if result is not none {
+    result == awaited_between(histories, far[0], near[near.size - 1], far[far.size - 1], at)
+  }
+
   above_near = expected_lineage(histories, near[0], at)
   above_far = expected_lineage(histories, far[0], at)
   if not above_near.has_any(above_far) { return none }
@@ -46,6 +53,8 @@ pub fn late_link<T: Owned>(
   // Only a root can be waiting. The path leaves by the near one, unless the far side comes to it.
   near_root = near[near.size - 1]
   child = if above_far.has(near_root) { far[far.size - 1] } else { near_root }
+  proof a_root_is_waiting(histories, near, far, at)
+  prove awaited(histories, child, at) is not none
   since = histories[child].start_after(at) else panic("a root on the path has a later link")
   parent = histories[child].parent_at(since) else panic("a root on the path has a later link")
   LateLink { child, parent, since }
@@ -54,13 +63,32 @@ pub fn late_link<T: Owned>(
 // Returns a node's lineage in order, as if every node already had its first parent. Links from
 // different times can form a cycle, so this stops at a node that it has seen.
 fn expected_lineage<T: Owned>(histories: [History<T>], node: NodeId, at: Moment) -> Set<NodeId> {
+  claim every other: NodeId {
+    result.has(other) == would_be_under(histories, node, other, at)
+  }
+
   var nodes = Set<NodeId>(), current = node
+  proof would_be_under_itself(histories, node, at)
   while not nodes.has(current) {
+    invariant current == node or nodes.has(node)
+    invariant would_be_under(histories, node, current, at)
+    invariant every seen: NodeId {
+      if nodes.has(seen) { would_be_under(histories, node, seen, at) }
+    }
+
+    invariant every seen: NodeId {
+      if nodes.has(seen) and expected_parent(histories, seen, at) is some(up) {
+        up == current or nodes.has(up)
+      }
+    }
+
     nodes.add(current)
     links = histories[current]
+    proof would_be_under_parent(histories, node, current, at)
     current = links.parent_at(links.start_after(at) else at) else break
   }
 
+  proof has_all_expected(histories, node, at, other => nodes.has(other))
   nodes
 }
 
@@ -167,6 +195,66 @@ pub spec fn are_connected<T: Owned>(
   any top: NodeId {
     is_under(histories, a, top, at) and is_under(histories, b, top, at)
   }
+}
+
+// The link that a node is waiting for. It has no entry yet, and its first one will be this link.
+pub spec fn awaited<T: Owned>(histories: [History<T>], node: NodeId, at: Moment) -> LateLink? {
+  if node >= histories.size { return none }
+  since = try histories[node].late_start(at)
+  LateLink { child: node, parent: try parent_of(histories, node, since), since }
+}
+
+// A node's parent, or else the one that it's waiting for.
+spec fn expected_parent<T: Owned>(histories: [History<T>], node: NodeId, at: Moment) -> NodeId? {
+  parent_of(histories, node, at) else awaited(histories, node, at)?.parent
+}
+
+spec fn expected_ancestor<T: Owned>(
+  histories: [History<T>],
+  node: NodeId,
+  at: Moment,
+  steps: Int,
+) -> NodeId? {
+  decreases max(steps, 0)
+
+  if steps <= 0 { return node }
+  expected_parent(histories, try expected_ancestor(histories, node, at, steps - 1), at)
+}
+
+// Whether `ancestor` would be `node` or above it, if every node had the link that it's waiting for.
+pub spec fn would_be_under<T: Owned>(
+  histories: [History<T>],
+  node: NodeId,
+  ancestor: NodeId,
+  at: Moment,
+) -> Bool {
+  opaque
+  any steps: Steps {
+    expected_ancestor(histories, node, at, steps.count) == ancestor
+  }
+}
+
+pub spec fn would_connect<T: Owned>(
+  histories: [History<T>],
+  a: NodeId,
+  b: NodeId,
+  at: Moment,
+) -> Bool {
+  any top: NodeId {
+    would_be_under(histories, a, top, at) and would_be_under(histories, b, top, at)
+  }
+}
+
+// The first link that's missing on the way between two trees, from a node under `a_root` to `b`.
+// That's the one above `a_root`, unless `b` would be under that root, which puts it off the path.
+pub spec fn awaited_between<T: Owned>(
+  histories: [History<T>],
+  b: NodeId,
+  a_root: NodeId,
+  b_root: NodeId,
+  at: Moment,
+) -> LateLink? {
+  awaited(histories, if would_be_under(histories, b, a_root, at) { b_root } else { a_root }, at)
 }
 
 // Whether following at most `steps` links leads to a root, which it never does from a cycle.

@@ -236,6 +236,14 @@ pub fn Tree.lookup(self, node: Str, relative_to: Str, at: Moment) -> Relation<T>
     }
   }
 
+  // Two nodes that aren't connected are waiting for the link that's named, or else for none.
+  claim if at >= @horizon
+      and @ids.get(node) is some(from)
+      and @ids.get(relative_to) is some(to)
+      and not ancestry.are_connected(@histories, from, to, at) {
+    fails LookupError(error) and @is_why_apart(error, from, to, at)
+  }
+
   // Going to `relative_to` and then on to the root is the same as going straight there.
   claim if succeeds and is_exact<T>() {
     @ids.get(node) is some(from)
@@ -346,7 +354,16 @@ fn Tree.climb(self, nodes: [NodeId], at: Moment) -> Relation<T> fails LookupErro
 
 // Says why two lineages don't meet.
 fn Tree.why_apart(self, near: [NodeId], far: [NodeId], at: Moment) -> LookupError {
-  claim result is :missing(_, _) | :disconnected(_, _)
+  proved require at >= @horizon
+  proved require ancestry.is_lineage(@histories, near, at)
+    and ancestry.is_lineage(@histories, far, at)
+  proved require not ancestry.are_connected(@histories, near[0], far[0], at)
+  claim @is_why_apart(result, near[0], far[0], at)
+
+  proof {
+    lineage_ends_at_root(self, near, at)
+    lineage_ends_at_root(self, far, at)
+  }
 
   if ancestry.late_link(@histories, near, far, at) is some(late) {
     return :missing(@link(late.child, late.parent), late.since)

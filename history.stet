@@ -65,6 +65,8 @@ pub fn History.parent_at(self, at: Moment) -> NodeId? {
 
 // Returns the time of the first entry, if that comes after `at`.
 pub fn History.start_after(self, at: Moment) -> Moment? {
+  claim result == @late_start(at)
+
   if @times.first() is some(start) and at < start { start } else { none }
 }
 
@@ -268,6 +270,19 @@ spec fn entries_until(times: [Moment], at: Moment) -> Int {
 pub spec fn History.in_force(self, at: Moment) -> Sample<T>? {
   count = entries_until(@times.items(), at)
   if 0 < count <= @samples.size { @samples.items()[count - 1] } else { none }
+}
+
+// Whether there's an entry for exactly this moment.
+pub spec fn History.has_entry(self, at: Moment) -> Bool { @times.items().has(at) }
+
+// The time of the first entry, if there's none at or before `at`.
+pub spec fn History.late_start(self, at: Moment) -> Moment? {
+  claim if result is some(first) { at < first and @has_entry(first) and @in_force(at) is none }
+  claim if result is some(first) {
+    every time: Moment { not @has_entry(time) or first <= time }
+  }
+
+  if entries_until(@times.items(), at) == 0 { @times.items().first() } else { none }
 }
 
 // Whether an entry that's put at `at` would be the last one at or before `moment`.

@@ -168,8 +168,26 @@ spec fn Tree.went_stale(self, child: NodeId, link: Link, last: Moment, at: Momen
   @sample(child, at) is some(sample)
     and sample.fresh_until == last
     and last < at
-    and @names.get(child) == link.child
-    and @names.get(sample.parent) == link.parent
+    and @is_named(link, child, sample.parent)
+}
+
+spec fn Tree.is_named(self, link: Link, child: NodeId, parent: NodeId) -> Bool {
+  @names.get(child) == link.child and @names.get(parent) == link.parent
+}
+
+// Whether a failure says why two nodes aren't connected.
+spec fn Tree.is_why_apart(self, error: LookupError, a: NodeId, b: NodeId, at: Moment) -> Bool {
+  (a_root, b_root) = (@root(a, at), @root(b, at))
+  if ancestry.would_connect(@histories, a, b, at) {
+    error is :missing(link, first)
+      and ancestry.awaited_between(@histories, b, a_root, b_root, at) is some(late)
+      and @is_named(link, late.child, late.parent)
+      and first == late.since
+  } else {
+    error is :disconnected(a_name, b_name)
+      and @names.get(a_root) == a_name
+      and @names.get(b_root) == b_name
+  }
 }
 
 // Whether a span is the longest around `at` that the links of some nodes all last through.

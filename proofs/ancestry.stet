@@ -243,3 +243,149 @@ proof fn lineages_merge<T: Owned>(
 
   if i + 1 < a.size and j + 1 < b.size { lineages_merge(histories, a, b, i + 1, j + 1, at) }
 }
+
+proof fn would_be_under_within<T: Owned>(
+  histories: [History<T>],
+  node: NodeId,
+  at: Moment,
+  steps: Steps,
+) {
+  claim if expected_ancestor(histories, node, at, steps.count) is some(ancestor) {
+    would_be_under(histories, node, ancestor, at)
+  }
+}
+
+proof fn would_be_under_itself<T: Owned>(histories: [History<T>], node: NodeId, at: Moment) {
+  claim would_be_under(histories, node, node, at)
+
+  would_be_under_within(histories, node, at, Steps { count: 0 })
+}
+
+proof fn would_be_under_parent<T: Owned>(
+  histories: [History<T>],
+  node: NodeId,
+  ancestor: NodeId,
+  at: Moment,
+) {
+  require would_be_under(histories, node, ancestor, at)
+  claim if expected_parent(histories, ancestor, at) is some(up) {
+    would_be_under(histories, node, up, at)
+  }
+
+  if expected_parent(histories, ancestor, at) is some(up) {
+    prove every steps: Steps {
+      if expected_ancestor(histories, node, at, steps.count) == ancestor {
+        would_be_under(histories, node, up, at)
+      }
+    } by {
+      would_be_under_within(histories, node, at, Steps { count: max(steps.count, 0) + 1 })
+    }
+  }
+}
+
+// A set that has a node, and each member's expected parent, has all that the node would be under.
+proof fn has_all_expected<T: Owned>(
+  histories: [History<T>],
+  node: NodeId,
+  at: Moment,
+  is_member: fn(NodeId) -> Bool,
+) {
+  require is_member(node)
+  require every member: NodeId {
+    if is_member(member) and expected_parent(histories, member, at) is some(up) { is_member(up) }
+  }
+
+  claim every other: NodeId {
+    if would_be_under(histories, node, other, at) { is_member(other) }
+  }
+
+  prove every steps: Steps {
+    if expected_ancestor(histories, node, at, steps.count) is some(other) { is_member(other) }
+  } by {
+    has_expected_ancestor(histories, node, at, is_member, steps.count)
+  }
+}
+
+proof fn has_expected_ancestor<T: Owned>(
+  histories: [History<T>],
+  node: NodeId,
+  at: Moment,
+  is_member: fn(NodeId) -> Bool,
+  steps: Int,
+) {
+  require is_member(node)
+  require every member: NodeId {
+    if is_member(member) and expected_parent(histories, member, at) is some(up) { is_member(up) }
+  }
+
+  decreases max(steps, 0)
+  claim if expected_ancestor(histories, node, at, steps) is some(other) { is_member(other) }
+
+  if steps > 0 {
+    has_expected_ancestor(histories, node, at, is_member, steps - 1)
+  }
+}
+
+// To be under one node of a lineage is to be under its root.
+proof fn would_be_under_root<T: Owned>(
+  histories: [History<T>],
+  node: NodeId,
+  nodes: [NodeId],
+  index: Int,
+  at: Moment,
+) {
+  require is_lineage(histories, nodes, at), 0 <= index < nodes.size
+  require would_be_under(histories, node, nodes[index], at)
+  decreases nodes.size - index
+  claim would_be_under(histories, node, nodes[nodes.size - 1], at)
+
+  if index + 1 < nodes.size {
+    would_be_under_parent(histories, node, nodes[index], at)
+    would_be_under_root(histories, node, nodes, index + 1, at)
+  }
+}
+
+// If a lineage's root isn't waiting for a link, then it would have no more nodes than it has.
+proof fn lineage_is_complete<T: Owned>(histories: [History<T>], nodes: [NodeId], at: Moment) {
+  require is_lineage(histories, nodes, at), awaited(histories, nodes[nodes.size - 1], at) is none
+  claim every other: NodeId {
+    if would_be_under(histories, nodes[0], other, at) { nodes.has(other) }
+  }
+
+  prove every i in 0..nodes.size {
+    if expected_parent(histories, nodes[i], at) is some(up) {
+      i + 1 < nodes.size and up == nodes[i + 1]
+    }
+  }
+
+  has_all_expected(histories, nodes[0], at, other => nodes.has(other))
+}
+
+// If two separate trees would connect, then the path leaves one of them by its root's late link.
+proof fn a_root_is_waiting<T: Owned>(
+  histories: [History<T>],
+  near: [NodeId],
+  far: [NodeId],
+  at: Moment,
+) {
+  require is_lineage(histories, near, at), is_lineage(histories, far, at)
+  require not are_connected(histories, near[0], far[0], at)
+  require would_connect(histories, near[0], far[0], at)
+  claim awaited_between(histories, far[0], near[near.size - 1], far[far.size - 1], at) is not none
+
+  near_root = near[near.size - 1]
+  if would_be_under(histories, far[0], near_root, at) {
+    if awaited(histories, far[far.size - 1], at) is none {
+      lineage_is_complete(histories, far, at)
+      lineage_has_ancestors(histories, near, near_root, at)
+      lineage_has_ancestors(histories, far, near_root, at)
+    }
+  } else if awaited(histories, near_root, at) is none {
+    lineage_is_complete(histories, near, at)
+    prove every i in 0..near.size { not would_be_under(histories, far[0], near[i], at) } by {
+      if would_be_under(histories, far[0], near[i], at) {
+        would_be_under_root(histories, far[0], near, i, at)
+      }
+    }
+  }
+}

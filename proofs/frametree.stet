@@ -80,6 +80,15 @@ proof fn place_by_parent<T: Transform>(tree: Tree<T>, node: NodeId, at: Moment) 
   }
 }
 
+proof fn lineage_ends_at_root<T: Transform>(tree: Tree<T>, nodes: [NodeId], at: Moment) {
+  require at >= tree.horizon, ancestry.is_lineage(tree.histories, nodes, at)
+  decreases nodes.size
+  claim tree.root(nodes[0], at) == nodes[nodes.size - 1]
+
+  place_by_parent(tree, nodes[0], at)
+  if nodes.size > 1 { lineage_ends_at_root(tree, nodes[1..], at) }
+}
+
 proof fn needs_no_more_steps<T: Transform>(tree: Tree<T>, node: NodeId, at: Moment, steps: Int) {
   require ancestry.reaches_root(tree.histories, node, at, steps)
   decreases max(steps, 0)
