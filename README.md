@@ -78,7 +78,8 @@ before you record it.
 - No node is its own ancestor at any moment that can be looked up. `record` only refuses a link that
   would make such a cycle, or that's from a node to itself. A change that's refused changes nothing.
 - A lookup succeeds exactly when the moment isn't forgotten, the nodes are connected and every link
-  between them is fresh. A link that it calls stale is on the path, and is stale.
+  between them is fresh. Otherwise it fails for the right reason, with the right names and moment. A
+  link that it calls stale is the first stale one on the path.
 - If two nodes aren't connected, but would be once every node's first entry was in force, the lookup
   fails with `missing`, and names the link and its first moment. Otherwise it names their two roots.
 - Every link on the path is there and fresh throughout the span. Just outside either end, one of
@@ -92,7 +93,7 @@ Exact means that the type obeys the laws of a group (`is_exact`) for all of its 
 never rounds or overflows. The proofs are checked for an exact type whose order of composition
 matters (proved.stet), and cover calls that return.
 
-The rest is only tested, by comparing the package with a plain model at every moment: the details of
-the other failures, and that calls end without a panic.
+The rest is only tested, by comparing the package with a plain model at every moment: that calls end
+without a panic.
 Other tests check that forgetting frees samples, and run a million samples and a tree that's 200,000
 deep. A negative `max_age` is checked at run time.

@@ -236,13 +236,8 @@ pub fn Tree.lookup(self, node: Str, relative_to: Str, at: Moment) -> Relation<T>
     }
   }
 
-  // Two nodes that aren't connected are waiting for the link that's named, or else for none.
-  claim if at >= @horizon
-      and @ids.get(node) is some(from)
-      and @ids.get(relative_to) is some(to)
-      and not ancestry.are_connected(@histories, from, to, at) {
-    fails LookupError(error) and @is_why_apart(error, from, to, at)
-  }
+  // A failure gives the right reason, and names the right link or nodes.
+  claim if fails LookupError(error) { @is_reason(error, node, relative_to, at) }
 
   // Going to `relative_to` and then on to the root is the same as going straight there.
   claim if succeeds and is_exact<T>() {
@@ -280,6 +275,11 @@ pub fn Tree.lookup(self, node: Str, relative_to: Str, at: Moment) -> Relation<T>
   shared = ancestry.count_shared(near, far)
   proof ancestry.path_is_unshared(@histories, near, far, shared, at)
   if shared == 0 { fail @why_apart(near, far, at) }
+
+  proof {
+    sides_are_unshared(self, near, far, shared, at)
+    stale_on_either_side(self, near[..near.size - shared], far[..far.size - shared], at)
+  }
 
   up = @climb(near[..near.size - shared], at)
   down = @climb(far[..far.size - shared], at)
@@ -328,6 +328,8 @@ fn Tree.climb(self, nodes: [NodeId], at: Moment) -> Relation<T> fails LookupErro
   claim if fails :stale(link, last) {
     any node in nodes { @went_stale(node, link, last, at) }
   }
+
+  claim if fails LookupError(error) { @is_first_stale(error, nodes, at) }
 
   claim if succeeds { @is_common_span(nodes, at, result.span) }
   claim if succeeds and is_exact<T>() { @is_climb(nodes, at, result.transform) }

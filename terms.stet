@@ -64,6 +64,20 @@ spec fn Tree.root_within(self, node: NodeId, at: Moment, steps: Int) -> NodeId {
   }
 }
 
+// One node's side of the path to another. That's the node, its parent and so on, up to but not
+// including the first that `other` is under.
+spec fn Tree.side(self, node: NodeId, other: NodeId, at: Moment) -> [NodeId] {
+  @side_within(node, other, at, @height.count)
+}
+
+spec fn Tree.side_within(self, node: NodeId, other: NodeId, at: Moment, steps: Int) -> [NodeId] {
+  decreases max(steps, 0)
+
+  if steps <= 0 or ancestry.is_under(@histories, other, node, at) { return [] }
+  sample = @sample(node, at) else return []
+  [node] + @side_within(sample.parent, other, at, steps - 1)
+}
+
 // Whether a transform leads from the first of some nodes to the parent of the last.
 spec fn Tree.is_climb(self, nodes: [NodeId], at: Moment, transform: T) -> Bool {
   last = nodes.last() else return identical(transform, T.identity())
@@ -173,6 +187,26 @@ spec fn Tree.went_stale(self, child: NodeId, link: Link, last: Moment, at: Momen
 
 spec fn Tree.is_named(self, link: Link, child: NodeId, parent: NodeId) -> Bool {
   @names.get(child) == link.child and @names.get(parent) == link.parent
+}
+
+// Whether a failure is the one that a lookup from `a` to `b` should give, with the right details.
+spec fn Tree.is_reason(self, error: LookupError, a: Str, b: Str, at: Moment) -> Bool {
+  if at < @horizon { return error == :forgotten(@horizon) }
+  from = @ids.get(a) else return error is :unknown(name) and name == a
+  to = @ids.get(b) else return error is :unknown(name) and name == b
+  if ancestry.are_connected(@histories, from, to, at) {
+    @is_first_stale(error, @side(from, to, at) + @side(to, from, at), at)
+  } else {
+    @is_why_apart(error, from, to, at)
+  }
+}
+
+// Whether a failure names the first of some nodes' links that's stale.
+spec fn Tree.is_first_stale(self, error: LookupError, nodes: [NodeId], at: Moment) -> Bool {
+  opaque
+  error is :stale(link, last) and any i in 0..nodes.size {
+    @went_stale(nodes[i], link, last, at) and every j in 0..i { @holds_at(nodes[j], at, at) }
+  }
 }
 
 // Whether a failure says why two nodes aren't connected.

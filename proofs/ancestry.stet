@@ -212,7 +212,7 @@ pub proof fn path_is_unshared<T: Owned>(
   if shared > 0 { prove a.has(a[a.size - 1]) and b.has(a[a.size - 1]) }
 }
 
-proof fn lineage_has_ancestors<T: Owned>(
+pub proof fn lineage_has_ancestors<T: Owned>(
   histories: [History<T>],
   nodes: [NodeId],
   ancestor: NodeId,

@@ -89,6 +89,77 @@ proof fn lineage_ends_at_root<T: Transform>(tree: Tree<T>, nodes: [NodeId], at: 
   if nodes.size > 1 { lineage_ends_at_root(tree, nodes[1..], at) }
 }
 
+// Each side of a path is the part of its node's lineage that the other's doesn't share.
+proof fn sides_are_unshared<T: Transform>(
+  tree: Tree<T>,
+  near: [NodeId],
+  far: [NodeId],
+  shared: Int,
+  at: Moment,
+) {
+  require at >= tree.horizon, shared > 0, ancestry.is_shared_count(near, far, shared)
+  require ancestry.is_lineage(tree.histories, near, at),
+    ancestry.is_lineage(tree.histories, far, at)
+  claim tree.side(near[0], far[0], at) == near[..near.size - shared]
+  claim tree.side(far[0], near[0], at) == far[..far.size - shared]
+
+  (histories, height) = (tree.histories, tree.height.count)
+  ancestry.path_is_unshared(histories, near, far, shared, at)
+  ancestry.is_rooted(histories, near[0], at, height)
+  ancestry.is_rooted(histories, far[0], at, height)
+  prove every i in 0..near.size - shared {
+    not ancestry.is_under(histories, far[0], near[i], at)
+  } by {
+    ancestry.lineage_has_ancestors(histories, near, near[i], at)
+  }
+
+  prove every i in 0..far.size - shared {
+    not ancestry.is_under(histories, near[0], far[i], at)
+  } by {
+    ancestry.lineage_has_ancestors(histories, far, far[i], at)
+  }
+
+  ancestry.lineage_has_ancestors(histories, far, near[near.size - shared], at)
+  ancestry.lineage_has_ancestors(histories, near, far[far.size - shared], at)
+  side_is_prefix(tree, near, far[0], near.size - shared, at, height)
+  side_is_prefix(tree, far, near[0], far.size - shared, at, height)
+}
+
+proof fn stale_on_either_side<T: Transform>(tree: Tree<T>, a: [NodeId], b: [NodeId], at: Moment) {
+  claim every error: LookupError {
+    if tree.is_first_stale(error, a, at) { tree.is_first_stale(error, a + b, at) }
+  }
+
+  claim if every node in a { tree.holds_at(node, at, at) } {
+    every error: LookupError {
+      if tree.is_first_stale(error, b, at) { tree.is_first_stale(error, a + b, at) }
+    }
+  }
+
+  prove every i in 0..a.size { (a + b)[i] == a[i] }
+  prove every i in 0..b.size { (a + b)[a.size + i] == b[i] }
+}
+
+proof fn side_is_prefix<T: Transform>(
+  tree: Tree<T>,
+  nodes: [NodeId],
+  other: NodeId,
+  size: Int,
+  at: Moment,
+  steps: Int,
+) {
+  require ancestry.is_lineage(tree.histories, nodes, at), 0 <= size < nodes.size
+  require ancestry.reaches_root(tree.histories, nodes[0], at, steps)
+  require every i in 0..size { not ancestry.is_under(tree.histories, other, nodes[i], at) }
+  require ancestry.is_under(tree.histories, other, nodes[size], at)
+  decreases size
+  claim tree.side_within(nodes[0], other, at, steps) == nodes[..size]
+
+  if size > 0 {
+    side_is_prefix(tree, nodes[1..], other, size - 1, at, steps - 1)
+  }
+}
+
 proof fn needs_no_more_steps<T: Transform>(tree: Tree<T>, node: NodeId, at: Moment, steps: Int) {
   require ancestry.reaches_root(tree.histories, node, at, steps)
   decreases max(steps, 0)
