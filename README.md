@@ -84,6 +84,9 @@ before you record it.
   fails with `missing`, and names the link and its first moment. Otherwise it names their two roots.
 - Every link on the path is there and fresh throughout the span. Just outside either end, one of
   them isn't, or the moment is forgotten.
+- With any transform, even one that rounds or can overflow, a lookup returns the path's offsets
+  combined in order. It composes each node's side from the node upward, and the result is
+  `second.inverse().compose(first)`. `reparent` records just that offset.
 - With exact transforms, a lookup agrees with both nodes' positions relative to their root, and
   going there and back is the identity.
 - With exact transforms, reparenting leaves every node's root, and its position relative to that

@@ -180,6 +180,7 @@ pub fn Tree.reparent(edit self, child: Str, parent: Str, at: Moment, max_age: Ma
     @ids.get(child) is some(id)
       and @sample(id, at) is some(sample)
       and @ids.get(parent) == sample.parent
+      and identical(some(sample.offset), (old self).combined(child, parent, at))
       and sample.fresh_until == at + max_age
       and @is_after_put(old self, id, at, sample)
   }
@@ -239,6 +240,11 @@ pub fn Tree.lookup(self, node: Str, relative_to: Str, at: Moment) -> Relation<T>
   // A failure gives the right reason, and names the right link or nodes.
   claim if fails LookupError(error) { @is_reason(error, node, relative_to, at) }
 
+  // For any type of transform, the result is the path's offsets combined in order.
+  claim if succeeds {
+    identical(some(result.transform), @combined(node, relative_to, at))
+  }
+
   // Going to `relative_to` and then on to the root is the same as going straight there.
   claim if succeeds and is_exact<T>() {
     @ids.get(node) is some(from)
@@ -276,33 +282,11 @@ pub fn Tree.lookup(self, node: Str, relative_to: Str, at: Moment) -> Relation<T>
   proof ancestry.path_is_unshared(@histories, near, far, shared, at)
   if shared == 0 { fail @why_apart(near, far, at) }
 
-  proof {
-    sides_are_unshared(self, near, far, shared, at)
-    stale_on_either_side(self, near[..near.size - shared], far[..far.size - shared], at)
-  }
-
-  up = @climb(near[..near.size - shared], at)
-  down = @climb(far[..far.size - shared], at)
-  transform = down.transform.inverse().compose(up.transform)
-  proof if is_exact<T>() {
-    spec meeting = near[near.size - shared]
-    goes_across(@place(meeting, at), up.transform, down.transform)
-  }
-
+  proof sides_are_unshared(self, near, far, shared, at)
   spec path = near[..near.size - shared] + far[..far.size - shared]
   prove every child in path { @is_on_path(child, node, relative_to, at) }
-  prove @is_common_span(path, at, up.span.overlap(down.span)) by {
-    spans_overlap(
-      self,
-      near[..near.size - shared],
-      far[..far.size - shared],
-      at,
-      up.span,
-      down.span,
-    )
-  }
-
-  Relation { transform, span: up.span.overlap(down.span) }
+  proof if is_exact<T>() { crossing_is_exact(self, near, far, shared, at) }
+  @cross(near[..near.size - shared], far[..far.size - shared], at)
 }
 
 // Returns a node's parent at a moment, even if that link was stale. Returns none if it had no
@@ -319,10 +303,32 @@ pub fn Tree.parent(self, node: Str, at: Moment) -> Str? {
   @names[try @histories[id].parent_at(at)]
 }
 
+// Goes up the links of some nodes, and then down those of others. Both are listed from the bottom.
+fn Tree.cross(self, near: [NodeId], far: [NodeId], at: Moment) -> Relation<T> fails LookupError {
+  proved require every node in near + far { @sample(node, at) is not none }
+  proved require at >= @horizon
+  claim succeeds == every node in near + far { @holds_at(node, at, at) }
+  claim if fails :stale(link, last) {
+    any node in near + far { @went_stale(node, link, last, at) }
+  }
+
+  claim if fails LookupError(error) { @is_first_stale(error, near + far, at) }
+  claim if succeeds { @is_common_span(near + far, at, result.span) }
+  claim if succeeds { identical(some(result.transform), @crossed(near, far, at)) }
+
+  proof stale_on_either_side(self, near, far, at)
+  up = @climb(near, at)
+  down = @climb(far, at)
+  proof spans_overlap(self, near, far, at, up.span, down.span)
+  Relation {
+    transform: down.transform.inverse().compose(up.transform),
+    span: up.span.overlap(down.span),
+  }
+}
+
 // Relates the first of some nodes to the parent of the last. Each is the child of the next.
 fn Tree.climb(self, nodes: [NodeId], at: Moment) -> Relation<T> fails LookupError {
   proved require every node in nodes { @sample(node, at) is not none }
-  proved require every i in 1..nodes.size { @sample(nodes[i - 1], at)?.parent == nodes[i] }
   proved require at >= @horizon
   claim succeeds == every node in nodes { @holds_at(node, at, at) }
   claim if fails :stale(link, last) {
@@ -330,23 +336,17 @@ fn Tree.climb(self, nodes: [NodeId], at: Moment) -> Relation<T> fails LookupErro
   }
 
   claim if fails LookupError(error) { @is_first_stale(error, nodes, at) }
-
   claim if succeeds { @is_common_span(nodes, at, result.span) }
-  claim if succeeds and is_exact<T>() { @is_climb(nodes, at, result.transform) }
+  claim if succeeds { identical(some(result.transform), @climbed(nodes, at)) }
 
   var transform = T.identity(), common = Span { first: @horizon, last: latest }
   for index, node in nodes {
     invariant @is_common_span(nodes[..index], at, common)
-    invariant if is_exact<T>() { @is_climb(nodes[..index], at, transform) }
+    invariant identical(some(transform), @climbed(nodes[..index], at))
 
     links = @histories[node]
     sample = links.sample_at(at) else panic("a node that has a parent has a sample")
     if at > sample.fresh_until { fail :stale(@link(node, sample.parent), sample.fresh_until) }
-    proof if is_exact<T>() {
-      place_by_parent(self, node, at)
-      laws_hold(@place(sample.parent, at), sample.offset, transform)
-    }
-
     transform = sample.offset.compose(transform)
     common = common.overlap(links.span_at(at))
   }

@@ -30,8 +30,28 @@ pub proof fn there_and_back(tree: Tree<Ring>, a: Str, b: Str, at: Moment) {
   frametree.there_and_back(tree, a, b, at)
 }
 
+// Only writes down how it was made, so it obeys no law at all. A proof can't lean on the order or
+// the grouping of its offsets not mattering, as it could with a real transform.
+pub type Formula = identity | offset(Int) | composed(Formula, Formula) | inverted(Formula)
+
+pub Formula is Transform {
+  fn identity() -> Formula { :identity }
+  fn compose(self, inner: Formula) -> Formula { :composed(self, copy inner) }
+  fn inverse(self) -> Formula { :inverted(self) }
+}
+
 // A generic function is proved for the types that it's called with.
-pub fn change(edit tree: Tree<Ring>, a: Str, b: Str, at: Moment) {
+pub fn call_with_ring(edit tree: Tree<Ring>, a: Str, b: Str, at: Moment) {
+  call_each(edit tree, a, b, at)
+}
+
+pub fn call_with_formula(edit tree: Tree<Formula>, a: Str, b: Str, at: Moment) {
+  call_each(edit tree, a, b, at)
+}
+
+fn call_each<T: Transform>(edit tree: Tree<T>, a: Str, b: Str, at: Moment) {
+  if tree.parent(a, at) is none { tree = Tree.new() }
+  tree.fix(a, b, T.identity())
   tree.reparent(a, b, at)
   tree.detach(a, at)
   tree.forget_before(at)

@@ -78,12 +78,28 @@ spec fn Tree.side_within(self, node: NodeId, other: NodeId, at: Moment, steps: I
   [node] + @side_within(sample.parent, other, at, steps - 1)
 }
 
-// Whether a transform leads from the first of some nodes to the parent of the last.
-spec fn Tree.is_climb(self, nodes: [NodeId], at: Moment, transform: T) -> Bool {
-  last = nodes.last() else return identical(transform, T.identity())
-  @sample(last, at) is some(sample)
-    and @root(sample.parent, at) == @root(nodes[0], at)
-    and identical(composed(@place(sample.parent, at), transform), @place(nodes[0], at))
+// The offsets on the path from `a` to `b`, combined in order. It's none if one of the transform's
+// own methods would panic along the way.
+spec fn Tree.combined(self, a: Str, b: Str, at: Moment) -> T? {
+  (from, to) = (try @ids.get(a), try @ids.get(b))
+  @crossed(@side(from, to, at), @side(to, from, at), at)
+}
+
+// Goes up the links of `near`, and then undoes going up those of `far`.
+spec fn Tree.crossed(self, near: [NodeId], far: [NodeId], at: Moment) -> T? {
+  (up, down) = (try @climbed(near, at), try @climbed(far, at))
+  if can_invert(down) and can_compose(inverted(down), up) {
+    composed(inverted(down), up)
+  } else {
+    none
+  }
+}
+
+// Applies each node's offset in turn.
+spec fn Tree.climbed(self, nodes: [NodeId], at: Moment) -> T? {
+  last = nodes.last() else return T.identity()
+  (outer, inner) = (try @sample(last, at)?.offset, try @climbed(nodes[..nodes.size - 1], at))
+  if can_compose(outer, inner) { composed(outer, inner) } else { none }
 }
 
 spec fn Tree.sample(self, node: NodeId, at: Moment) -> Sample<T>? {

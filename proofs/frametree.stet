@@ -49,6 +49,56 @@ proof fn goes_across<T: Transform>(top: T, up: T, down: T) {
   laws_hold(up, up, up)
 }
 
+// With exact transforms, climbing part of a lineage and then on to the root is going straight
+// there.
+proof fn climb_is_exact<T: Transform>(tree: Tree<T>, nodes: [NodeId], size: Int, at: Moment) {
+  require is_exact<T>(), at >= tree.horizon
+  require ancestry.is_lineage(tree.histories, nodes, at), 0 <= size < nodes.size
+  decreases size
+  claim tree.climbed(nodes[..size], at) is some(up)
+    and identical(composed(tree.place(nodes[size], at), up), tree.place(nodes[0], at))
+
+  if size == 0 {
+    laws_hold(tree.place(nodes[0], at), T.identity(), T.identity())
+  } else {
+    climb_is_exact(tree, nodes, size - 1, at)
+    place_by_parent(tree, nodes[size - 1], at)
+    prove nodes[..size][..size - 1] == nodes[..size - 1]
+    if tree.sample(nodes[size - 1], at) is some(sample)
+        and tree.climbed(nodes[..size - 1], at) is some(below) {
+      laws_hold(tree.place(nodes[size], at), sample.offset, below)
+      laws_hold(sample.offset, below, below)
+    }
+  }
+}
+
+// With exact transforms, the path's offsets agree with both nodes' positions relative to their
+// root.
+proof fn crossing_is_exact<T: Transform>(
+  tree: Tree<T>,
+  near: [NodeId],
+  far: [NodeId],
+  shared: Int,
+  at: Moment,
+) {
+  require is_exact<T>(), at >= tree.horizon, shared > 0, ancestry.is_shared_count(near, far, shared)
+  require ancestry.is_lineage(tree.histories, near, at)
+  require ancestry.is_lineage(tree.histories, far, at)
+  claim tree.root(near[0], at) == tree.root(far[0], at)
+  claim if tree.crossed(near[..near.size - shared], far[..far.size - shared], at) is some(across) {
+    identical(composed(tree.place(far[0], at), across), tree.place(near[0], at))
+  }
+
+  lineage_ends_at_root(tree, near, at)
+  lineage_ends_at_root(tree, far, at)
+  climb_is_exact(tree, near, near.size - shared, at)
+  climb_is_exact(tree, far, far.size - shared, at)
+  if tree.climbed(near[..near.size - shared], at) is some(up)
+      and tree.climbed(far[..far.size - shared], at) is some(down) {
+    goes_across(tree.place(near[near.size - shared], at), up, down)
+  }
+}
+
 // If `there` and `back` lead between two places, then one undoes the other.
 proof fn cancels<T: Transform>(start: T, end: T, there: T, back: T) {
   require is_exact<T>()

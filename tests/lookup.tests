@@ -1,4 +1,4 @@
-import frametree { Link, LookupError, Span, Tree, earliest, latest }
+import frametree { Link, LookupError, Span, Transform, Tree, earliest, latest }
 import ./helpers { Pose, time, workshop }
 
 test "a lookup works up the tree, down it and across it" {
@@ -135,4 +135,24 @@ test "each failure has a message" {
     == "the data from before 1970-01-01T00:00:01.000Z has been forgotten"
   expect "{LookupError.disconnected("a", "b")}"
     == "the nodes are in separate trees, whose roots are a and b"
+}
+
+// Writes down how it was made, so that a test can see the order and the grouping.
+data Formula { text: Text }
+
+Formula is Transform {
+  fn identity() -> Formula { Formula { text: "1" } }
+  fn compose(self, inner: Formula) -> Formula { Formula { text: "({@text} {inner.text})" } }
+  fn inverse(self) -> Formula { Formula { text: "~{@text}" } }
+}
+
+test "only the path's offsets are combined, from each node upward" {
+  var tree = Tree<Formula>.new()
+  for (child, parent) in [("a", "b"), ("b", "top"), ("c", "d"), ("d", "top"), ("top", "root")] {
+    tree.fix(child, parent, Formula { text: child })
+  }
+
+  expect tree.lookup("a", "c", time(0)).transform.text == "(~(d (c 1)) (b (a 1)))"
+  tree.reparent("a", "d", time(0))
+  expect tree.lookup("a", "d", time(0)).transform.text == "(~1 ((~(d 1) (b (a 1))) 1))"
 }
