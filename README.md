@@ -73,8 +73,10 @@ before you record it.
 
 ## What's proved
 - A sample is in force from its time until the node's next one, whatever order they came in, and
-  recording it changes no other. A fixed link never goes stale. Forgetting changes no sample that's
-  in force from then on.
+  recording it changes no other. A fixed link never goes stale. Forgetting drops just the samples
+  that a later one has replaced by then.
+- Only `record` and `fix` add names, and just the two that they're given. No call loses a name, and
+  only `forget_before` changes which moments are forgotten.
 - No node is its own ancestor at any moment that can be looked up. `record` only refuses a link that
   would make such a cycle, or that's from a node to itself. A change that's refused changes nothing.
 - A lookup succeeds exactly when the moment isn't forgotten, the nodes are connected and every link

@@ -100,6 +100,7 @@ pub type Tree<T: Transform> {
   }
   claim @names.size == @histories.size
   claim every name, id in @ids { id < @names.size and @names[id] == name }
+  claim every id, name in @names { @ids.get(name) == id }
   claim every node: NodeId {
     every at: Moment {
       if ancestry.parent_of(@histories, node, at) is some(parent) { parent < @histories.size }
@@ -107,6 +108,8 @@ pub type Tree<T: Transform> {
   }
 
 pub fn Tree.new() -> Tree<T> {
+  claim result.names.is_empty() and result.horizon == earliest
+
   Tree {
     ids: Map(),
     names: [],
@@ -126,7 +129,9 @@ pub fn Tree.record(edit self, child: Str, parent: Str, take offset: T, at: Momen
     any moment: Moment { (old self).closes_cycle(child, parent, at, moment) }
   }
 
-  claim if succeeds { @keeps_names_of(old self) and @horizon == old @horizon }
+  claim if succeeds {
+    @adds_names_to(old self, child, parent) and @horizon == old @horizon
+  }
 
   // The sample is in force until the child's next entry, and nothing else changes.
   claim if succeeds {
@@ -157,6 +162,10 @@ pub fn Tree.fix(edit self, child: Str, parent: Str, take offset: T, since: Momen
     fails Cycle {
   claim if fails { identical(self, old self) }
 
+  claim if succeeds {
+    @adds_names_to(old self, child, parent) and @horizon == old @horizon
+  }
+
   // The link is fresh for as long as it's in force.
   claim if succeeds {
     @ids.get(child) is some(child_id)
@@ -176,6 +185,7 @@ pub fn Tree.fix(edit self, child: Str, parent: Str, take offset: T, since: Momen
 pub fn Tree.reparent(edit self, child: Str, parent: Str, at: Moment, max_age: MaxAge = never_stale)
     fails LookupError | Cycle {
   claim if fails { identical(self, old self) }
+  claim @has_names_of(old self) and @horizon == old @horizon
   claim if succeeds {
     @ids.get(child) is some(id)
       and @sample(id, at) is some(sample)
@@ -204,6 +214,8 @@ pub fn Tree.reparent(edit self, child: Str, parent: Str, at: Moment, max_age: Ma
 pub fn Tree.detach(edit self, node: Str, at: Moment) fails LookupError {
   claim fails == not (old @ids).has(node)
   claim if fails { identical(self, old self) }
+  claim if fails LookupError(error) { error is :unknown(name) and name == node }
+  claim @has_names_of(old self) and @horizon == old @horizon
   claim if (old @ids).get(node) is some(id) { @is_after_put(old self, id, at, none) }
 
   @put(@id_of(node), at, none)
@@ -214,6 +226,12 @@ pub fn Tree.detach(edit self, node: Str, at: Moment) fails LookupError {
 pub fn Tree.forget_before(edit self, at: Moment) {
   claim @horizon == max(old @horizon, at) and identical(@ids, old @ids)
   claim every moment: Moment { moment < @horizon or @has_samples_of(old self, moment) }
+
+  // It drops just the entries that a later one has replaced by then.
+  claim every links in @histories { links.is_trimmed(@horizon) }
+  claim @histories.size == old @histories.size and every node in 0..@histories.size {
+    @histories[node].keeps_entries_of((old @histories)[node], @horizon)
+  }
 
   @horizon = max(@horizon, at)
   for edit links in @histories { links.forget_before(@horizon) }
@@ -435,6 +453,10 @@ fn Tree.add_node(edit self, name: Str) -> NodeId {
   claim @ids.get(name) == result and @keeps_names_of(old self) and @horizon == old @horizon
   claim every other: Text { other == name or @ids.get(other) == (old @ids).get(other) }
   claim (old @ids).has(name) or result >= old @histories.size
+  claim every node: NodeId {
+    every at: Moment { @has_entry(node, at) == (old self).has_entry(node, at) }
+  }
+
   claim every moment: Moment { @has_samples_of(old self, moment) }
   claim every node: NodeId {
     every at: Moment {

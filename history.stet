@@ -128,6 +128,10 @@ pub fn History.put(edit self, at: Moment, take sample: Sample<T>?) {
     )
   }
 
+  claim every moment: Moment {
+    @has_entry(moment) == (moment == at or (old self).has_entry(moment))
+  }
+
   var index = count_until(@times, at)
   if index > 0 and @times[index - 1] == at {
     index -= 1
@@ -163,7 +167,10 @@ pub fn History.forget_before(edit self, at: Moment) {
     @in_force(moment) is none or identical(@in_force(moment), (old self).in_force(moment))
   }
 
+  claim @keeps_entries_of(old self, at) and @is_trimmed(at)
+
   while @times.size > 1 and @times[1] <= at {
+    invariant @keeps_entries_of(old self, at)
     invariant every moment: Moment {
       (moment < at and @in_force(moment) is none)
         or identical(@in_force(moment), (old self).in_force(moment))
@@ -274,6 +281,19 @@ pub spec fn History.in_force(self, at: Moment) -> Sample<T>? {
 
 // Whether there's an entry for exactly this moment.
 pub spec fn History.has_entry(self, at: Moment) -> Bool { @times.items().has(at) }
+
+// Whether this has the entries of `before`, less any that a later one has replaced by `horizon`.
+pub spec fn History.keeps_entries_of(self, before: History<T>, horizon: Moment) -> Bool {
+  dropped = before.times.size - @times.size
+  dropped >= 0
+    and @times.items() == before.times.items()[dropped..]
+    and (dropped == 0 or (@times.size > 0 and @times[0] <= horizon))
+}
+
+// Whether at most one entry is from `horizon` or before.
+pub spec fn History.is_trimmed(self, horizon: Moment) -> Bool {
+  every index in 1..@times.size { horizon < @times.items()[index] }
+}
 
 // The time of the first entry, if there's none at or before `at`.
 pub spec fn History.late_start(self, at: Moment) -> Moment? {

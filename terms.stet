@@ -119,7 +119,7 @@ spec fn Tree.is_after_put(
   at: Moment,
   sample: Sample<T>?,
 ) -> Bool {
-  every node: NodeId {
+  @adds_entry_to(before, child, at) and every node: NodeId {
     every moment: Moment {
       identical(
         @sample(node, moment),
@@ -133,12 +133,38 @@ spec fn Tree.is_after_put(
   }
 }
 
+// An entry counts even if it changes no sample, since it ends an earlier one that's recorded later.
+spec fn Tree.adds_entry_to(self, before: Tree<T>, child: NodeId, at: Moment) -> Bool {
+  every node: NodeId {
+    every moment: Moment {
+      @has_entry(node, moment)
+        == ((node == child and moment == at) or before.has_entry(node, moment))
+    }
+  }
+}
+
+spec fn Tree.has_entry(self, node: NodeId, at: Moment) -> Bool {
+  node < @histories.size and @histories[node].has_entry(at)
+}
+
 spec fn Tree.has_samples_of(self, before: Tree<T>, at: Moment) -> Bool {
   every node: NodeId { identical(@sample(node, at), before.sample(node, at)) }
 }
 
 spec fn Tree.keeps_names_of(self, before: Tree<T>) -> Bool {
   every name, id in before.ids { @ids.get(name) == id }
+}
+
+// Whether this tree has just the names that `before` has, and each means the same node.
+spec fn Tree.has_names_of(self, before: Tree<T>) -> Bool {
+  every name: Text { @ids.get(name) == before.ids.get(name) }
+}
+
+// The same, but for two more names, if they're new.
+spec fn Tree.adds_names_to(self, before: Tree<T>, a: Str, b: Str) -> Bool {
+  @keeps_names_of(before) and every name: Text {
+    @ids.has(name) == (before.ids.has(name) or name == a or name == b)
+  }
 }
 
 // Whether a link that's recorded at `at` would be part of a cycle at `moment`.
