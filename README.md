@@ -77,8 +77,11 @@ before you record it.
   that a later one has replaced by then.
 - Only `record` and `fix` add names, and just the two that they're given. No call loses a name, and
   only `forget_before` changes which moments are forgotten.
-- No node is its own ancestor at any moment that can be looked up. `record` only refuses a link that
-  would make such a cycle, or that's from a node to itself. A change that's refused changes nothing.
+- No node is its own ancestor at any moment that can be looked up.
+- `record` and `fix` succeed unless the link is from a node to itself or would make such a cycle, and
+  then they name the link and the first such moment. `reparent` succeeds unless that happens or a
+  lookup between its two nodes would fail, and `detach` unless its node is unknown. A change that's
+  refused changes nothing.
 - A lookup succeeds exactly when the moment isn't forgotten, the nodes are connected and every link
   between them is fresh. Otherwise it fails for the right reason, with the right names and moment. A
   link that it calls stale is the first stale one on the path.

@@ -125,9 +125,8 @@ pub fn Tree.new() -> Tree<T> {
 pub fn Tree.record(edit self, child: Str, parent: Str, take offset: T, at: Moment, max_age: MaxAge)
     fails Cycle {
   claim if fails { identical(self, old self) }
-  claim if fails {
-    any moment: Moment { (old self).closes_cycle(child, parent, at, moment) }
-  }
+  claim fails == (old self).makes_cycle(child, parent, at)
+  claim if fails Cycle(cycle) { (old self).is_first_cycle(cycle, child, parent, at) }
 
   claim if succeeds {
     @adds_names_to(old self, child, parent) and @horizon == old @horizon
@@ -161,7 +160,8 @@ pub fn Tree.record(edit self, child: Str, parent: Str, take offset: T, at: Momen
 pub fn Tree.fix(edit self, child: Str, parent: Str, take offset: T, since: Moment = earliest)
     fails Cycle {
   claim if fails { identical(self, old self) }
-
+  claim fails == (old self).makes_cycle(child, parent, since)
+  claim if fails Cycle(cycle) { (old self).is_first_cycle(cycle, child, parent, since) }
   claim if succeeds {
     @adds_names_to(old self, child, parent) and @horizon == old @horizon
   }
@@ -186,6 +186,18 @@ pub fn Tree.reparent(edit self, child: Str, parent: Str, at: Moment, max_age: Ma
     fails LookupError | Cycle {
   claim if fails { identical(self, old self) }
   claim @has_names_of(old self) and @horizon == old @horizon
+
+  // It's only refused if the two can't be related, or else if the link would make a cycle.
+  spec can_relate = at >= old @horizon and (old self).has_fresh_path(child, parent, at)
+  claim succeeds == (can_relate and not (old self).makes_cycle(child, parent, at))
+  claim if fails LookupError(error) {
+    not can_relate and (old self).is_reason(error, child, parent, at)
+  }
+
+  claim if fails Cycle(cycle) {
+    can_relate and (old self).is_first_cycle(cycle, child, parent, at)
+  }
+
   claim if succeeds {
     @ids.get(child) is some(id)
       and @sample(id, at) is some(sample)
@@ -403,6 +415,14 @@ fn Tree.link(self, child: NodeId, parent: NodeId) -> Link {
 // Returns the first moment at which a link that's recorded at `at` would be part of a cycle.
 fn Tree.first_cycle(self, child: Str, parent: Str, at: Moment) -> Moment? {
   claim if result is some(moment) { @closes_cycle(child, parent, at, moment) }
+  claim every moment: Moment {
+    if @closes_cycle(child, parent, at, moment) { result is some(first) and first <= moment }
+  } by {
+    if moment >= @horizon and @ids.get(child) is some(child_id) {
+      ancestry.not_under_itself(@histories, child_id, moment, @height.count)
+    }
+  }
+
   claim if result is none { child != parent }
   claim if result is none
       and @ids.get(child) is some(child_id)

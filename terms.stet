@@ -169,12 +169,26 @@ spec fn Tree.adds_names_to(self, before: Tree<T>, a: Str, b: Str) -> Bool {
 
 // Whether a link that's recorded at `at` would be part of a cycle at `moment`.
 spec fn Tree.closes_cycle(self, child: Str, parent: Str, at: Moment, moment: Moment) -> Bool {
-  if child == parent { return true }
+  if child == parent { return moment == at }
   @ids.get(child) is some(child_id)
     and @ids.get(parent) is some(parent_id)
     and moment >= @horizon
     and @would_reach(child_id, at, moment)
     and ancestry.is_under(@histories, parent_id, child_id, moment)
+}
+
+spec fn Tree.makes_cycle(self, child: Str, parent: Str, at: Moment) -> Bool {
+  any moment: Moment { @closes_cycle(child, parent, at, moment) }
+}
+
+// Whether a refusal names a link, and the first moment at which that would be part of a cycle.
+spec fn Tree.is_first_cycle(self, cycle: Cycle, child: Str, parent: Str, at: Moment) -> Bool {
+  cycle.link.child == child
+    and cycle.link.parent == parent
+    and @closes_cycle(child, parent, at, cycle.at)
+    and every moment: Moment {
+      moment >= cycle.at or not @closes_cycle(child, parent, at, moment)
+    }
 }
 
 // Whether a link that's recorded at `at` is sure to make no cycle at `moment`.

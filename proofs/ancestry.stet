@@ -170,6 +170,41 @@ pub proof fn not_under_a_leaf<T: Owned>(
   }
 }
 
+// In a forest, a node's parent is never under that node.
+pub proof fn not_under_itself<T: Owned>(
+  histories: [History<T>],
+  node: NodeId,
+  at: Moment,
+  height: Int,
+) {
+  require is_forest(histories, at, height)
+  claim if parent_of(histories, node, at) is some(up) { not is_under(histories, up, node, at) }
+
+  is_rooted(histories, node, at, height)
+  if parent_of(histories, node, at) is some(up) and is_under(histories, up, node, at) {
+    cycle_has_no_root(histories, node, node, at, height)
+  }
+}
+
+// From a node whose parent leads back to the cycle, no number of steps reaches a root.
+proof fn cycle_has_no_root<T: Owned>(
+  histories: [History<T>],
+  start: NodeId,
+  node: NodeId,
+  at: Moment,
+  steps: Int,
+) {
+  require parent_of(histories, start, at) is some(up) and is_under(histories, up, start, at)
+  require node == start or is_under(histories, node, start, at)
+  decreases max(steps, 0)
+  claim not reaches_root(histories, node, at, steps)
+
+  under_by_parent(histories, node, start, at)
+  if steps > 0 and parent_of(histories, node, at) is some(up) {
+    cycle_has_no_root(histories, start, up, at, steps - 1)
+  }
+}
+
 pub proof fn is_rooted<T: Owned>(histories: [History<T>], node: NodeId, at: Moment, height: Int) {
   require is_forest(histories, at, height)
   claim height >= 0 and reaches_root(histories, node, at, height)
