@@ -89,6 +89,7 @@ before you record it.
   fails with `missing`, and names the link and its first moment. Otherwise it names their two roots.
 - Every link on the path is there and fresh throughout the span. Just outside either end, one of
   them isn't, or the moment is forgotten.
+- No call panics, unless your transform does or `max_age` is negative.
 - With any transform, even one that rounds or can overflow, a lookup returns the path's offsets
   combined in order. It composes each node's side from the node upward, and the result is
   `second.inverse().compose(first)`. `reparent` records just that offset.
@@ -101,7 +102,6 @@ Exact means that the type obeys the laws of a group (`is_exact`) for all of its 
 never rounds or overflows. The proofs are checked for an exact type whose order of composition
 matters (proved.stet), and cover calls that return.
 
-The rest is only tested, by comparing the package with a plain model at every moment: that calls end
-without a panic.
+Tests compare the package with a plain model at every moment.
 Other tests check that forgetting frees samples, and run a million samples and a tree that's 200,000
 deep. A negative `max_age` is checked at run time.

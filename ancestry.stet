@@ -8,7 +8,9 @@ import ./span { Span, tick }
 
 // Returns a node, its parent, and so on up to its root.
 pub fn lineage<T: Owned>(histories: [History<T>], node: NodeId, at: Moment) -> List<NodeId> {
+  proved require node < histories.size and has_known_parents(histories)
   claim is_lineage(histories, result, at) and result[0] == node
+  claim every member in result { member < histories.size }
 
   var nodes: List<NodeId> = [node]
   while histories[nodes[nodes.size - 1]].parent_at(at) is some(parent) { nodes.push(parent) }
@@ -40,7 +42,8 @@ pub fn late_link<T: Owned>(
   at: Moment,
 ) -> LateLink? {
   proved require is_lineage(histories, near, at) and is_lineage(histories, far, at)
-  proved require not are_connected(histories, near[0], far[0], at)
+  proved require near[0] < histories.size and far[0] < histories.size
+  proved require has_known_parents(histories) and not are_connected(histories, near[0], far[0], at)
   claim (result is not none) == would_connect(histories, near[0], far[0], at)
   claim if result is not none {
     result == awaited_between(histories, far[0], near[near.size - 1], far[far.size - 1], at)
@@ -63,6 +66,7 @@ pub fn late_link<T: Owned>(
 // Returns a node's lineage in order, as if every node already had its first parent. Links from
 // different times can form a cycle, so this stops at a node that it has seen.
 fn expected_lineage<T: Owned>(histories: [History<T>], node: NodeId, at: Moment) -> Set<NodeId> {
+  proved require node < histories.size and has_known_parents(histories)
   claim every other: NodeId {
     result.has(other) == would_be_under(histories, node, other, at)
   }
@@ -70,7 +74,7 @@ fn expected_lineage<T: Owned>(histories: [History<T>], node: NodeId, at: Moment)
   var nodes = Set<NodeId>(), current = node
   proof would_be_under_itself(histories, node, at)
   while not nodes.has(current) {
-    invariant current == node or nodes.has(node)
+    invariant current < histories.size and (current == node or nodes.has(node))
     invariant would_be_under(histories, node, current, at)
     invariant every seen: NodeId {
       if nodes.has(seen) { would_be_under(histories, node, seen, at) }
@@ -99,6 +103,7 @@ pub fn first_under<T: Owned>(
   ancestor: NodeId,
   during: Span,
 ) -> Moment? {
+  proved require node < histories.size and has_known_parents(histories)
   proved require during.first <= during.last
   claim if result is some(at) { during.has(at) and is_under(histories, node, ancestor, at) }
   claim every moment: Moment {
@@ -120,7 +125,7 @@ pub fn first_under<T: Owned>(
     // One climb speaks for every moment until one of its links may change.
     var current = node, same_until = during.last
     loop {
-      invariant at <= same_until <= during.last
+      invariant current < histories.size and at <= same_until <= during.last
       invariant every moment: Moment {
         if at <= moment <= same_until {
           is_under(histories, node, ancestor, moment)
@@ -158,6 +163,15 @@ pub spec fn sample_of<T: Owned>(histories: [History<T>], node: NodeId, at: Momen
 
 pub spec fn parent_of<T: Owned>(histories: [History<T>], node: NodeId, at: Moment) -> NodeId? {
   sample_of(histories, node, at)?.parent
+}
+
+// Whether every parent has a history of its own.
+pub spec fn has_known_parents<T: Owned>(histories: [History<T>]) -> Bool {
+  every node: NodeId {
+    every at: Moment {
+      if parent_of(histories, node, at) is some(parent) { parent < histories.size }
+    }
+  }
 }
 
 // Whether each of some nodes is the child of the next, and the last is a root.

@@ -5,6 +5,9 @@
 
 pub module
 
+// This doesn't cover a user's own transform, which may still overflow.
+must not panic
+
 part terms, proofs/frametree
 
 import ./ancestry { Steps }
@@ -101,11 +104,7 @@ pub type Tree<T: Transform> {
   claim @names.size == @histories.size
   claim every name, id in @ids { id < @names.size and @names[id] == name }
   claim every id, name in @names { @ids.get(name) == id }
-  claim every node: NodeId {
-    every at: Moment {
-      if ancestry.parent_of(@histories, node, at) is some(parent) { parent < @histories.size }
-    }
-  }
+  claim ancestry.has_known_parents(@histories)
 
 pub fn Tree.new() -> Tree<T> {
   claim result.names.is_empty() and result.horizon == earliest
@@ -389,6 +388,7 @@ fn Tree.why_apart(self, near: [NodeId], far: [NodeId], at: Moment) -> LookupErro
   proved require at >= @horizon
   proved require ancestry.is_lineage(@histories, near, at)
     and ancestry.is_lineage(@histories, far, at)
+  proved require every node in near + far { node < @histories.size }
   proved require not ancestry.are_connected(@histories, near[0], far[0], at)
   claim @is_why_apart(result, near[0], far[0], at)
 
@@ -409,6 +409,8 @@ fn Tree.id_of(self, name: Str) -> NodeId fails LookupError {
 }
 
 fn Tree.link(self, child: NodeId, parent: NodeId) -> Link {
+  proved require child < @names.size and parent < @names.size
+
   Link { child: @names[child], parent: @names[parent] }
 }
 

@@ -1,12 +1,13 @@
 // Runs the package at sizes that the generated tests never reach.
 import frametree { Span, Transform, Tree, latest }
 
+// Inside this project, the package's `must not panic` covers a transform too, so this one wraps.
 data Shift { by: Int }
 
 Shift is Transform {
   fn identity() -> Shift { Shift { by: 0 } }
-  fn compose(self, inner: Shift) -> Shift { Shift { by: @by + inner.by } }
-  fn inverse(self) -> Shift { Shift { by: -@by } }
+  fn compose(self, inner: Shift) -> Shift { Shift { by: @by +% inner.by } }
+  fn inverse(self) -> Shift { Shift { by: 0 -% @by } }
 }
 
 data WrongAnswer { check: Text }
