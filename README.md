@@ -89,7 +89,7 @@ before you record it.
   fails with `missing`, and names the link and its first moment. Otherwise it names their two roots.
 - Every link on the path is there and fresh throughout the span. Just outside either end, one of
   them isn't, or the moment is forgotten.
-- No call panics, unless your transform does or `max_age` is negative.
+- Every call ends, and none panics, unless your transform is at fault or `max_age` is negative.
 - With any transform, even one that rounds or can overflow, a lookup returns the path's offsets
   combined in order. It composes each node's side from the node upward, and the result is
   `second.inverse().compose(first)`. `reparent` records just that offset.

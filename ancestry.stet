@@ -9,11 +9,20 @@ import ./span { Span, tick }
 // Returns a node, its parent, and so on up to its root.
 pub fn lineage<T: Owned>(histories: [History<T>], node: NodeId, at: Moment) -> List<NodeId> {
   proved require node < histories.size and has_known_parents(histories)
+  proved require reaches_root(histories, node, at, histories.size - 1)
   claim is_lineage(histories, result, at) and result[0] == node
   claim every member in result { member < histories.size }
 
+  // A lineage has no node twice, so this always gets to the root.
   var nodes: List<NodeId> = [node]
-  while histories[nodes[nodes.size - 1]].parent_at(at) is some(parent) { nodes.push(parent) }
+  for steps in 0..histories.size {
+    invariant steps < histories.size
+    invariant reaches_root(histories, nodes[nodes.size - 1], at, histories.size - 1 - steps)
+
+    parent = histories[nodes[nodes.size - 1]].parent_at(at) else break
+    nodes.push(parent)
+  }
+
   nodes
 }
 
@@ -73,7 +82,8 @@ fn expected_lineage<T: Owned>(histories: [History<T>], node: NodeId, at: Moment)
 
   var nodes = Set<NodeId>(), current = node
   proof would_be_under_itself(histories, node, at)
-  while not nodes.has(current) {
+  for count in 0..histories.size {
+    invariant nodes.size == count and every seen in nodes { seen < histories.size }
     invariant current < histories.size and (current == node or nodes.has(node))
     invariant would_be_under(histories, node, current, at)
     invariant every seen: NodeId {
@@ -86,12 +96,14 @@ fn expected_lineage<T: Owned>(histories: [History<T>], node: NodeId, at: Moment)
       }
     }
 
-    nodes.add(current)
+    if not nodes.add(current) { break }
     links = histories[current]
     proof would_be_under_parent(histories, node, current, at)
     current = links.parent_at(links.start_after(at) else at) else break
   }
 
+  // If the loop ran to its end, then it has seen every node.
+  proof pigeonhole_in_range(nodes.keys(), seen => seen, 0, histories.size)
   proof has_all_expected(histories, node, at, other => nodes.has(other))
   nodes
 }
@@ -105,6 +117,10 @@ pub fn first_under<T: Owned>(
 ) -> Moment? {
   proved require node < histories.size and has_known_parents(histories)
   proved require during.first <= during.last
+  proved require every moment: Moment {
+    moment < during.first or reaches_root(histories, node, moment, histories.size - 1)
+  }
+
   claim if result is some(at) { during.has(at) and is_under(histories, node, ancestor, at) }
   claim every moment: Moment {
     if during.has(moment) and is_under(histories, node, ancestor, moment) {
@@ -122,9 +138,13 @@ pub fn first_under<T: Owned>(
       if during.first <= moment < at { not is_under(histories, node, ancestor, moment) }
     }
 
+    decreases (during.last - at).micros()
+
     // One climb speaks for every moment until one of its links may change.
     var current = node, same_until = during.last
-    loop {
+    for steps in 0..histories.size {
+      invariant steps < histories.size
+      invariant reaches_root(histories, current, at, histories.size - 1 - steps)
       invariant current < histories.size and at <= same_until <= during.last
       invariant every moment: Moment {
         if at <= moment <= same_until {
@@ -148,6 +168,10 @@ pub fn first_under<T: Owned>(
     }
 
     if same_until >= during.last { return none }
+    if same_until < at {
+      panic("a climb speaks for its own moment, so the search moves on")
+    }
+
     at = same_until + tick
   }
 }

@@ -305,6 +305,7 @@ pub fn Tree.lookup(self, node: Str, relative_to: Str, at: Moment) -> Relation<T>
   }
 
   if at < @horizon { fail :forgotten(@horizon) }
+  proof ancestry.is_shallow(@histories, at, @height.count)
   near = ancestry.lineage(@histories, @id_of(node), at)
   far = ancestry.lineage(@histories, @id_of(relative_to), at)
   shared = ancestry.count_shared(near, far)
@@ -442,6 +443,12 @@ fn Tree.first_cycle(self, child: Str, parent: Str, at: Moment) -> Moment? {
   if @histories[child_id].parent_at(at) == parent_id { return none }
   term = @histories[child_id].term_from(at)
   if term.last < @horizon { return none }
+  prove every moment: Moment {
+    moment < @horizon or ancestry.reaches_root(@histories, parent_id, moment, @histories.size - 1)
+  } by {
+    if moment >= @horizon { ancestry.is_shallow(@histories, moment, @height.count) }
+  }
+
   ancestry.first_under(@histories, parent_id, child_id, Span { ..term, first: max(at, @horizon) })
 }
 
@@ -507,10 +514,12 @@ fn Tree.add_node(edit self, name: Str) -> NodeId {
 // With exact transforms, going from one node to another and back is the identity.
 pub proof fn there_and_back<T: Transform>(tree: Tree<T>, a: Str, b: Str, at: Moment) {
   require is_exact<T>()
-  claim if tree.lookup(a, b, at) returns there {
-    identical(tree.lookup(b, a, at).transform.compose(there.transform), T.identity())
+  claim if tree.lookup(b, a, at) fails _ { not (tree.lookup(a, b, at) returns _) }
+  claim if tree.lookup(a, b, at) returns there and tree.lookup(b, a, at) returns back {
+    identical(back.transform.compose(there.transform), T.identity())
   }
 
+  path_is_symmetric(tree, a, b, at)
   if tree.lookup(a, b, at) returns there and tree.lookup(b, a, at) returns back {
     cancels(
       tree.place(tree.ids[a], at),

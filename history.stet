@@ -169,7 +169,9 @@ pub fn History.forget_before(edit self, at: Moment) {
 
   claim @keeps_entries_of(old self, at) and @is_trimmed(at)
 
-  while @times.size > 1 and @times[1] <= at {
+  // The last entry at or before that moment is still in force.
+  for next in 1..count_until(@times, at) {
+    invariant @times.size == old @times.size - (next - 1)
     invariant @keeps_entries_of(old self, at)
     invariant every moment: Moment {
       (moment < at and @in_force(moment) is none)

@@ -1,4 +1,9 @@
 // This file is only here for its proofs, and the package's users can't import it.
+
+// This covers the whole package. Beside `must not panic` in frametree.stet, it would have
+// `stet add` report the calls of `panic` that are proved unreachable.
+must terminate
+
 import ./frametree { Transform, Tree, is_exact }
 
 // Moves a point on a ring of 2^64 places, after mirroring it if asked. This is exact and can't

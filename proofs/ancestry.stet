@@ -210,6 +210,49 @@ pub proof fn is_rooted<T: Owned>(histories: [History<T>], node: NodeId, at: Mome
   claim height >= 0 and reaches_root(histories, node, at, height)
 }
 
+// A lineage has no node twice, so it has fewer links than there are nodes.
+pub proof fn is_shallow<T: Owned>(histories: [History<T>], at: Moment, height: Int) {
+  require is_forest(histories, at, height), has_known_parents(histories)
+  claim every node: NodeId { reaches_root(histories, node, at, histories.size - 1) }
+
+  prove every node: NodeId { reaches_root(histories, node, at, histories.size - 1) } by {
+    is_rooted(histories, node, at, height)
+    if node < histories.size { lineage_fits(histories, [], node, at, height) }
+  }
+}
+
+// Extends a chain of nodes upward until it's a lineage, whose nodes can then be counted.
+proof fn lineage_fits<T: Owned>(
+  histories: [History<T>],
+  below: [NodeId],
+  node: NodeId,
+  at: Moment,
+  steps: Int,
+) {
+  require has_known_parents(histories), reaches_root(histories, node, at, steps)
+  require every member in below + [node] { member < histories.size }
+  require every i in 0..below.size {
+    parent_of(histories, below[i], at) == (below + [node])[i + 1]
+  }
+
+  decreases max(steps, 0)
+  claim below.size < histories.size
+  claim reaches_root(histories, node, at, histories.size - 1 - below.size)
+
+  nodes = below + [node]
+  if parent_of(histories, node, at) is some(up) {
+    lineage_fits(histories, nodes, up, at, steps - 1)
+  } else {
+    prove every j in 0..nodes.size {
+      every i in 0..j { nodes[i] != nodes[j] }
+    } by {
+      if nodes[i] == nodes[j] { lineages_merge(histories, nodes, nodes, i, j, at) }
+    }
+
+    pigeonhole_in_range(nodes, member => member, 0, histories.size)
+  }
+}
+
 // The path between two nodes has the links of just those nodes that their lineages don't share.
 pub proof fn path_is_unshared<T: Owned>(
   histories: [History<T>],

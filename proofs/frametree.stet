@@ -104,6 +104,7 @@ proof fn cancels<T: Transform>(start: T, end: T, there: T, back: T) {
   require is_exact<T>()
   require identical(composed(end, there), start), identical(composed(start, back), end)
   claim identical(composed(back, there), T.identity())
+  claim identical(back.compose(there), T.identity())
 
   // Both steps together leave `start` as it is.
   laws_hold(start, back, there)
@@ -173,6 +174,10 @@ proof fn sides_are_unshared<T: Transform>(
   ancestry.lineage_has_ancestors(histories, near, far[far.size - shared], at)
   side_is_prefix(tree, near, far[0], near.size - shared, at, height)
   side_is_prefix(tree, far, near[0], far.size - shared, at, height)
+}
+
+proof fn path_is_symmetric<T: Transform>(tree: Tree<T>, a: Str, b: Str, at: Moment) {
+  claim tree.has_fresh_path(a, b, at) == tree.has_fresh_path(b, a, at)
 }
 
 proof fn stale_on_either_side<T: Transform>(tree: Tree<T>, a: [NodeId], b: [NodeId], at: Moment) {
