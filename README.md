@@ -95,8 +95,8 @@ before you record it.
   `second.inverse().compose(first)`. `reparent` records just that offset.
 - With exact transforms, a lookup agrees with both nodes' positions relative to their root, and
   going there and back is the identity.
-- With exact transforms, reparenting leaves every node's root, and its position relative to that
-  root, as they were at that moment.
+- Reparenting leaves every node under the root that it had at that moment. With exact transforms, it
+  leaves its position relative to that root as it was too.
 
 Exact means that the type obeys the laws of a group (`is_exact`) for all of its values, so it
 never rounds or overflows. The proofs are checked for an exact type whose order of composition

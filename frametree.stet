@@ -206,12 +206,17 @@ pub fn Tree.reparent(edit self, child: Str, parent: Str, at: Moment, max_age: Ma
       and @is_after_put(old self, id, at, sample)
   }
 
+  // Every node has the same root.
+  claim every node: NodeId {
+    if succeeds { @root(node, at) == (old self).root(node, at) }
+  } by {
+    ancestry.is_rooted(@histories, node, at, @height.count)
+    keeps_root(old self, self, @ids[child], node, at, @height.count)
+  }
+
   // No node has moved relative to its root.
   claim every node: NodeId {
-    if succeeds and is_exact<T>() {
-      @root(node, at) == (old self).root(node, at)
-        and identical(@place(node, at), (old self).place(node, at))
-    }
+    if succeeds and is_exact<T>() { identical(@place(node, at), (old self).place(node, at)) }
   } by {
     ancestry.is_rooted(@histories, node, at, @height.count)
     keeps_place(old self, self, @ids[child], node, at, @height.count)
@@ -275,11 +280,12 @@ pub fn Tree.lookup(self, node: Str, relative_to: Str, at: Moment) -> Relation<T>
   }
 
   // Going to `relative_to` and then on to the root is the same as going straight there.
-  claim if succeeds and is_exact<T>() {
+  claim if succeeds {
     @ids.get(node) is some(from)
       and @ids.get(relative_to) is some(to)
       and @root(from, at) == @root(to, at)
-      and identical(composed(@place(to, at), result.transform), @place(from, at))
+      and (not is_exact<T>()
+        or identical(composed(@place(to, at), result.transform), @place(from, at)))
   }
 
   // The span has just the moments around `at` when every link on the path is there and is fresh.

@@ -84,13 +84,10 @@ proof fn crossing_is_exact<T: Transform>(
   require is_exact<T>(), at >= tree.horizon, shared > 0, ancestry.is_shared_count(near, far, shared)
   require ancestry.is_lineage(tree.histories, near, at)
   require ancestry.is_lineage(tree.histories, far, at)
-  claim tree.root(near[0], at) == tree.root(far[0], at)
   claim if tree.crossed(near[..near.size - shared], far[..far.size - shared], at) is some(across) {
     identical(composed(tree.place(far[0], at), across), tree.place(near[0], at))
   }
 
-  lineage_ends_at_root(tree, near, at)
-  lineage_ends_at_root(tree, far, at)
   climb_is_exact(tree, near, near.size - shared, at)
   climb_is_exact(tree, far, far.size - shared, at)
   if tree.climbed(near[..near.size - shared], at) is some(up)
@@ -151,9 +148,12 @@ proof fn sides_are_unshared<T: Transform>(
   require at >= tree.horizon, shared > 0, ancestry.is_shared_count(near, far, shared)
   require ancestry.is_lineage(tree.histories, near, at),
     ancestry.is_lineage(tree.histories, far, at)
+  claim tree.root(near[0], at) == tree.root(far[0], at)
   claim tree.side(near[0], far[0], at) == near[..near.size - shared]
   claim tree.side(far[0], near[0], at) == far[..far.size - shared]
 
+  lineage_ends_at_root(tree, near, at)
+  lineage_ends_at_root(tree, far, at)
   (histories, height) = (tree.histories, tree.height.count)
   ancestry.path_is_unshared(histories, near, far, shared, at)
   ancestry.is_rooted(histories, near[0], at, height)
@@ -226,6 +226,30 @@ proof fn needs_no_more_steps<T: Transform>(tree: Tree<T>, node: NodeId, at: Mome
   }
 }
 
+// If the one link that changed stays within its tree, then no node has changed trees.
+proof fn keeps_root<T: Transform>(
+  before: Tree<T>,
+  after: Tree<T>,
+  child: NodeId,
+  node: NodeId,
+  at: Moment,
+  steps: Int,
+) {
+  require at >= before.horizon, at >= after.horizon
+  require ancestry.differ_only_in(before.histories, after.histories, child, at)
+  require after.sample(child, at) is some(link)
+    and before.root(link.parent, at) == before.root(child, at)
+  require ancestry.reaches_root(after.histories, node, at, steps)
+  decreases max(steps, 0)
+  claim after.root(node, at) == before.root(node, at)
+
+  place_by_parent(before, node, at)
+  place_by_parent(after, node, at)
+  if after.sample(node, at) is some(sample) {
+    keeps_root(before, after, child, sample.parent, at, steps - 1)
+  }
+}
+
 // If the one link that changed agrees with where its two nodes were, then no node has moved.
 proof fn keeps_place<T: Transform>(
   before: Tree<T>,
@@ -238,11 +262,9 @@ proof fn keeps_place<T: Transform>(
   require at >= before.horizon, at >= after.horizon
   require ancestry.differ_only_in(before.histories, after.histories, child, at)
   require after.sample(child, at) is some(link)
-    and before.root(link.parent, at) == before.root(child, at)
     and identical(composed(before.place(link.parent, at), link.offset), before.place(child, at))
   require ancestry.reaches_root(after.histories, node, at, steps)
   decreases max(steps, 0)
-  claim after.root(node, at) == before.root(node, at)
   claim identical(after.place(node, at), before.place(node, at))
 
   place_by_parent(before, node, at)
