@@ -97,6 +97,8 @@ before you record it.
   going there and back is the identity.
 - Reparenting leaves every node under the root that it had at that moment. With exact transforms, it
   leaves its position relative to that root as it was too.
+- With offsets that add up, like `Shift` above, going there and back comes to zero, and reparenting
+  moves no node relative to any other at that moment.
 
 Exact means that the type obeys the laws of a group (`is_exact`) for all of its values, so it
 never rounds or overflows. The proofs are checked for an exact type whose order of composition

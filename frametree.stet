@@ -8,7 +8,7 @@ pub module
 // This doesn't cover a user's own transform, which may still overflow.
 must not panic
 
-part terms, proofs/frametree
+part terms, proofs/frametree, proofs/additive
 
 import ./ancestry { Steps }
 import ./history { History, NodeId, Sample }
@@ -197,14 +197,7 @@ pub fn Tree.reparent(edit self, child: Str, parent: Str, at: Moment, max_age: Ma
     can_relate and (old self).is_first_cycle(cycle, child, parent, at)
   }
 
-  claim if succeeds {
-    @ids.get(child) is some(id)
-      and @sample(id, at) is some(sample)
-      and @ids.get(parent) == sample.parent
-      and identical(some(sample.offset), (old self).combined(child, parent, at))
-      and sample.fresh_until == at + max_age
-      and @is_after_put(old self, id, at, sample)
-  }
+  claim if succeeds { @is_reparented(old self, child, parent, at, max_age) }
 
   // Every node has the same root.
   claim every node: NodeId {
@@ -533,5 +526,47 @@ pub proof fn there_and_back<T: Transform>(tree: Tree<T>, a: Str, b: Str, at: Mom
       there.transform,
       back.transform,
     )
+  }
+}
+
+// With offsets that add up, such as integers, going from one node to another and back comes to
+// zero.
+pub proof fn there_and_back_adds_to_zero<T: Transform>(
+  tree: Tree<T>,
+  a: Str,
+  b: Str,
+  at: Moment,
+  measure: fn(T) -> Int,
+) {
+  require is_additive(measure)
+  claim if tree.lookup(a, b, at) returns there and tree.lookup(b, a, at) returns back {
+    measure(there.transform) + measure(back.transform) == 0
+  }
+
+  lookup_adds_up(tree, a, b, at, measure)
+  lookup_adds_up(tree, b, a, at, measure)
+}
+
+// With offsets that add up, reparenting moves no node `a` relative to any other, such as its root.
+pub proof fn reparenting_keeps_sums<T: Transform>(
+  before: Tree<T>,
+  after: Tree<T>,
+  child: Str,
+  parent: Str,
+  at: Moment,
+  max_age: MaxAge,
+  a: Str,
+  b: Str,
+  measure: fn(T) -> Int,
+) {
+  require is_additive(measure), after.is_reparented(before, child, parent, at, max_age)
+  claim if before.lookup(a, b, at) returns was and after.lookup(a, b, at) returns now {
+    measure(now.transform) == measure(was.transform)
+  }
+
+  if before.lookup(a, b, at) returns _ and after.lookup(a, b, at) returns _ {
+    lookup_adds_up(before, a, b, at, measure)
+    lookup_adds_up(after, a, b, at, measure)
+    keeps_totals(before, after, child, parent, at, max_age, measure)
   }
 }

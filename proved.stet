@@ -4,7 +4,7 @@
 // `stet add` report the calls of `panic` that are proved unreachable.
 must terminate
 
-import ./frametree { Transform, Tree, is_exact }
+import ./frametree { MaxAge, Transform, Tree, is_exact }
 
 // Moves a point on a ring of 2^64 places, after mirroring it if asked. This is exact and can't
 // overflow, and its order of composition matters.
@@ -33,6 +33,51 @@ pub proof fn there_and_back(tree: Tree<Ring>, a: Str, b: Str, at: Moment) {
   }
 
   frametree.there_and_back(tree, a, b, at)
+}
+
+// The README's position along a line. It isn't exact, since it can overflow.
+pub data Shift { meters: Int }
+
+pub Shift is Transform {
+  fn identity() -> Shift { Shift { meters: 0 } }
+  fn compose(self, inner: Shift) -> Shift { Shift { meters: @meters + inner.meters } }
+  fn inverse(self) -> Shift { Shift { meters: -@meters } }
+}
+
+pub proof fn shift_goes_there_and_back(tree: Tree<Shift>, a: Str, b: Str, at: Moment) {
+  claim if tree.lookup(a, b, at) returns there and tree.lookup(b, a, at) returns back {
+    there.transform.meters + back.transform.meters == 0
+  }
+
+  frametree.there_and_back_adds_to_zero(tree, a, b, at, shift => shift.meters)
+}
+
+pub proof fn shift_is_reparented_in_place(
+  before: Tree<Shift>,
+  after: Tree<Shift>,
+  child: Str,
+  parent: Str,
+  at: Moment,
+  max_age: MaxAge,
+  a: Str,
+  b: Str,
+) {
+  require after.is_reparented(before, child, parent, at, max_age)
+  claim if before.lookup(a, b, at) returns was and after.lookup(a, b, at) returns now {
+    now.transform == was.transform
+  }
+
+  frametree.reparenting_keeps_sums(
+    before,
+    after,
+    child,
+    parent,
+    at,
+    max_age,
+    a,
+    b,
+    shift => shift.meters,
+  )
 }
 
 // Only writes down how it was made, so it obeys no law at all. A proof can't lean on the order or

@@ -21,6 +21,21 @@ spec fn obey_laws<T: Transform>(a: T, b: T, c: T) -> Bool {
     and identical(composed(composed(a, b), c), composed(a, composed(b, c)))
 }
 
+// Whether `measure` gives each transform a number that composing adds and inverting negates. Those
+// only have to hold of the calls that return, so an integer that can overflow qualifies.
+pub spec fn is_additive<T: Transform>(measure: fn(T) -> Int) -> Bool {
+  opaque
+  every a: T {
+    every b: T { add_up(a, b, measure) }
+  }
+}
+
+spec fn add_up<T: Transform>(a: T, b: T, measure: fn(T) -> Int) -> Bool {
+  measure(T.identity()) == 0
+    and (not can_invert(a) or measure(inverted(a)) == -measure(a))
+    and (not can_compose(a, b) or measure(composed(a, b)) == measure(a) + measure(b))
+}
+
 spec fn can_compose<T: Transform>(outer: T, inner: T) -> Bool { outer.compose(inner) returns _ }
 
 spec fn can_invert<T: Transform>(transform: T) -> Bool { transform.inverse() returns _ }
@@ -145,6 +160,27 @@ spec fn Tree.adds_entry_to(self, before: Tree<T>, child: NodeId, at: Moment) -> 
 
 spec fn Tree.has_entry(self, node: NodeId, at: Moment) -> Bool {
   node < @histories.size and @histories[node].has_entry(at)
+}
+
+// Whether this tree is `before` with a new link, whose offset is that of the path between its
+// nodes.
+pub spec fn Tree.is_reparented(
+  self,
+  before: Tree<T>,
+  child: Str,
+  parent: Str,
+  at: Moment,
+  max_age: MaxAge,
+) -> Bool {
+  @has_names_of(before)
+    and @horizon == before.horizon
+    and before.has_fresh_path(child, parent, at)
+    and @ids.get(child) is some(id)
+    and @sample(id, at) is some(sample)
+    and @ids.get(parent) == sample.parent
+    and identical(some(sample.offset), before.combined(child, parent, at))
+    and sample.fresh_until == at + max_age
+    and @is_after_put(before, id, at, sample)
 }
 
 spec fn Tree.has_samples_of(self, before: Tree<T>, at: Moment) -> Bool {

@@ -253,6 +253,32 @@ proof fn lineage_fits<T: Owned>(
   }
 }
 
+// These two stand in for `lineage` and `count_shared` in a proof that doesn't run them.
+pub spec fn lineage_within<T: Owned>(
+  histories: [History<T>],
+  node: NodeId,
+  at: Moment,
+  steps: Int,
+) -> [NodeId] {
+  decreases max(steps, 0)
+  claim result.size > 0 and result[0] == node
+  claim if reaches_root(histories, node, at, steps) { is_lineage(histories, result, at) }
+
+  if steps > 0 and parent_of(histories, node, at) is some(up) {
+    [node] + lineage_within(histories, up, at, steps - 1)
+  } else {
+    [node]
+  }
+}
+
+pub spec fn shared_count(a: [NodeId], b: [NodeId]) -> Int {
+  decreases a.size
+  claim is_shared_count(a, b, result)
+
+  if a.is_empty() or a.last() != b.last() { return 0 }
+  1 + shared_count(a[..a.size - 1], b[..b.size - 1])
+}
+
 // The path between two nodes has the links of just those nodes that their lineages don't share.
 pub proof fn path_is_unshared<T: Owned>(
   histories: [History<T>],
