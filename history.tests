@@ -1,6 +1,6 @@
 fn time(seconds: Int) -> Moment { Moment.from_seconds(seconds) }
 
-data Entry { at: Moment, sample: Sample<Int> }
+data Entry { at: Moment, sample: Sample<Int> } where at <= sample.fresh_until
 
 fn sampled(parent: NodeId, seconds: Int, max_age: Duration) -> Entry {
   at = time(seconds)

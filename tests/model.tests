@@ -179,7 +179,8 @@ fn reparent(
   if not model.knows(child)
       or not model.knows(parent)
       or model.fresh_links(child, parent, at) is none {
-    expect tree.reparent(child.name, parent.name, time(at), max_age(age)) fails LookupError(_)
+    error = expected_failure(model, child, parent, at) else panic("the path has no fresh data")
+    expect tree.reparent(child.name, parent.name, time(at), max_age(age)) fails LookupError(error)
     return
   }
 
@@ -209,29 +210,32 @@ fn failure(tree: Tree<Pose>, from: Name, to: Name, at: Moment) -> LookupError? {
   none
 }
 
+fn expected_failure(model: Model, from: Name, to: Name, at: Int) -> LookupError? {
+  if at < model.horizon {
+    :forgotten(time(model.horizon))
+  } else if [from, to].first_where(name => not model.knows(name)) is some(stranger) {
+    :unknown(stranger.name)
+  } else if model.path(from, to, at) is some(path) {
+    line = try path.first_where(line => is_stale(line, at))
+    :stale(link_of(line), time(line.at) + max_age(line.age))
+  } else if model.awaited(from, to, at) is some(line) {
+    :missing(link_of(line), time(line.at))
+  } else {
+    :disconnected(model.root(from, at).name, model.root(to, at).name)
+  }
+}
+
 fn check_lookup(tree: Tree<Pose>, model: Model, from: Name, to: Name, at: Int) {
   when = moment(at)
-  if at < model.horizon {
-    expect failure(tree, from, to, when) == :forgotten(time(model.horizon))
-  } else if [from, to].first_where(name => not model.knows(name)) is some(stranger) {
-    expect failure(tree, from, to, when) == :unknown(stranger.name)
-  } else if model.path(from, to, at) is some(path) {
-    if path.first_where(line => is_stale(line, at)) is some(line) {
-      last = time(line.at) + max_age(line.age)
-      expect failure(tree, from, to, when) == :stale(link_of(line), last)
-      return
-    }
-
-    there = tree.lookup(from.name, to.name, when)
-    expect model.pose_in_root(to, at).compose(there.transform) == model.pose_in_root(from, at)
-    expect there.span == model.span(from, to, at)
-    expect tree.lookup(to.name, from.name, when).transform.compose(there.transform) == Pose {}
-  } else if model.awaited(from, to, at) is some(line) {
-    expect failure(tree, from, to, when) == :missing(link_of(line), time(line.at))
-  } else {
-    expect failure(tree, from, to, when)
-      == :disconnected(model.root(from, at).name, model.root(to, at).name)
+  if expected_failure(model, from, to, at) is some(error) {
+    expect failure(tree, from, to, when) == error
+    return
   }
+
+  there = tree.lookup(from.name, to.name, when)
+  expect model.pose_in_root(to, at).compose(there.transform) == model.pose_in_root(from, at)
+  expect there.span == model.span(from, to, at)
+  expect tree.lookup(to.name, from.name, when).transform.compose(there.transform) == Pose {}
 }
 
 fn check_steps(steps: [Step]) {

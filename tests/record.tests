@@ -1,4 +1,4 @@
-import frametree { Cycle, Link, Tree }
+import frametree { Cycle, Link, MaxAge, Span, Tree, earliest, latest, never_stale }
 import ./helpers { Pose, time }
 
 test "a node has the parent that was last recorded before the moment" {
@@ -46,4 +46,28 @@ test "a cycle's message names the link" {
   cycle = Cycle { link: Link { child: "a", parent: "b" }, at: time(1) }
   expect "{cycle}"
     == "the link from a to its parent b would make a cycle at 1970-01-01T00:00:01.000Z"
+}
+
+test "a detach that changes nothing yet still ends a link that's recorded later" {
+  var tree = Tree<Pose>.new()
+  tree.fix("hand", "cup", Pose {}, time(30))
+  tree.detach("cup", time(20))
+  tree.fix("cup", "table", Pose {}, time(10))
+  expect tree.parent("cup", time(19)) == "table" and tree.parent("cup", time(20)) is none
+}
+
+test "links work at both ends of time" {
+  var tree = Tree<Pose>.new()
+  tree.record("a", "b", Pose { x: 1 }, earliest, 0s)
+  tree.record("a", "c", Pose { x: 2 }, latest, each(0s, never_stale))
+  expect tree.lookup("a", "b", earliest).span == Span { first: earliest, last: earliest }
+  expect tree.lookup("a", "c", latest).span == Span { first: latest, last: latest }
+  link = Link { child: "c", parent: "a" }
+  expect tree.fix("c", "a", Pose {}) fails Cycle { link, at: latest }
+  tree.forget_before(latest)
+  expect tree.lookup("a", "c", latest).transform == Pose { x: 2 }
+}
+
+test "a greatest age can't be negative" {
+  expect MaxAge.of(0s - 1us) is none and MaxAge.of(0s) == 0s
 }
