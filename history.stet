@@ -169,8 +169,7 @@ pub fn History.forget_before(edit self, at: Moment) {
 
   claim @keeps_entries_of(old self, at) and @is_trimmed(at)
 
-  // The last entry at or before that moment is still in force.
-  for next in 1..count_until(@times, at) {
+  for next in 1..@times.size {
     invariant @times.size == old @times.size - (next - 1)
     invariant @keeps_entries_of(old self, at)
     invariant every moment: Moment {
@@ -178,6 +177,7 @@ pub fn History.forget_before(edit self, at: Moment) {
         or identical(@in_force(moment), (old self).in_force(moment))
     }
 
+    if @times[1] > at { break }
     @drop_first()
   }
 }
