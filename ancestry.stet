@@ -16,6 +16,7 @@ pub fn lineage<T: Owned>(histories: [History<T>], node: NodeId, at: Moment) -> L
   // A lineage has no node twice, so this always gets to the root.
   var nodes: List<NodeId> = [node]
   for steps in 0..histories.size {
+    // The loop never runs out of steps.
     invariant steps < histories.size
     invariant reaches_root(histories, nodes[nodes.size - 1], at, histories.size - 1 - steps)
 

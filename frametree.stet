@@ -203,7 +203,6 @@ pub fn Tree.reparent(edit self, child: Str, parent: Str, at: Moment, max_age: Ma
   claim every node: NodeId {
     if succeeds { @root(node, at) == (old self).root(node, at) }
   } by {
-    ancestry.is_rooted(@histories, node, at, @height.count)
     keeps_root(old self, self, @ids[child], node, at, @height.count)
   }
 
@@ -348,7 +347,6 @@ fn Tree.cross(self, near: [NodeId], far: [NodeId], at: Moment) -> Relation<T> fa
   proof stale_on_either_side(self, near, far, at)
   up = @climb(near, at)
   down = @climb(far, at)
-  proof spans_overlap(self, near, far, at, up.span, down.span)
   Relation {
     transform: down.transform.inverse().compose(up.transform),
     span: up.span.overlap(down.span),
@@ -392,6 +390,7 @@ fn Tree.why_apart(self, near: [NodeId], far: [NodeId], at: Moment) -> LookupErro
   proved require not ancestry.are_connected(@histories, near[0], far[0], at)
   claim @is_why_apart(result, near[0], far[0], at)
 
+  // The last node of each lineage is its root.
   proof {
     lineage_ends_at_root(self, near, at)
     lineage_ends_at_root(self, far, at)

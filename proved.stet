@@ -49,6 +49,7 @@ pub proof fn shift_goes_there_and_back(tree: Tree<Shift>, a: Str, b: Str, at: Mo
     there.transform.meters + back.transform.meters == 0
   }
 
+  // A Shift's measure is its meters.
   frametree.there_and_back_adds_to_zero(tree, a, b, at, shift => shift.meters)
 }
 

@@ -41,7 +41,6 @@ proof fn total_by_parent<T: Transform>(
       0
     }
 
-  ancestry.is_rooted(tree.histories, node, at, tree.height.count)
   if tree.sample(node, at) is some(sample) {
     total_needs_no_more_steps(tree, sample.parent, at, measure, tree.height.count - 1)
   }
@@ -78,12 +77,9 @@ proof fn climb_adds_up<T: Transform>(
     measure(up) == tree.total(nodes[0], at, measure) - tree.total(nodes[size], at, measure)
   }
 
-  if size == 0 {
-    sums_hold(T.identity(), T.identity(), measure)
-  } else {
+  if size > 0 {
     climb_adds_up(tree, nodes, size - 1, at, measure)
     total_by_parent(tree, nodes[size - 1], at, measure)
-    prove nodes[..size][..size - 1] == nodes[..size - 1]
     if tree.sample(nodes[size - 1], at) is some(sample)
         and tree.climbed(nodes[..size - 1], at) is some(below) {
       sums_hold(sample.offset, below, measure)
@@ -106,7 +102,7 @@ proof fn path_adds_up<T: Transform>(
 
   (histories, height) = (tree.histories, tree.height.count)
   ancestry.is_rooted(histories, a, at, height)
-  ancestry.is_rooted(histories, b, at, height)
+  ancestry.is_rooted(histories, b, at, height)  // Both lineages end within that height.
   near = ancestry.lineage_within(histories, a, at, height)
   far = ancestry.lineage_within(histories, b, at, height)
   shared = ancestry.shared_count(near, far)
@@ -185,7 +181,7 @@ proof fn keeps_total<T: Transform>(
   claim after.total(node, at, measure) == before.total(node, at, measure)
 
   total_by_parent(before, node, at, measure)
-  total_by_parent(after, node, at, measure)
+  total_by_parent(after, node, at, measure)  // In both trees, a total follows from the parent's.
   if after.sample(node, at) is some(sample) {
     keeps_total(before, after, child, sample.parent, at, measure, steps - 1)
   }

@@ -180,7 +180,6 @@ pub proof fn not_under_itself<T: Owned>(
   require is_forest(histories, at, height)
   claim if parent_of(histories, node, at) is some(up) { not is_under(histories, up, node, at) }
 
-  is_rooted(histories, node, at, height)
   if parent_of(histories, node, at) is some(up) and is_under(histories, up, node, at) {
     cycle_has_no_root(histories, node, node, at, height)
   }
@@ -199,7 +198,6 @@ proof fn cycle_has_no_root<T: Owned>(
   decreases max(steps, 0)
   claim not reaches_root(histories, node, at, steps)
 
-  under_by_parent(histories, node, start, at)
   if steps > 0 and parent_of(histories, node, at) is some(up) {
     cycle_has_no_root(histories, start, up, at, steps - 1)
   }
@@ -216,7 +214,6 @@ pub proof fn is_shallow<T: Owned>(histories: [History<T>], at: Moment, height: I
   claim every node: NodeId { reaches_root(histories, node, at, histories.size - 1) }
 
   prove every node: NodeId { reaches_root(histories, node, at, histories.size - 1) } by {
-    is_rooted(histories, node, at, height)
     if node < histories.size { lineage_fits(histories, [], node, at, height) }
   }
 }
@@ -243,6 +240,7 @@ proof fn lineage_fits<T: Owned>(
   if parent_of(histories, node, at) is some(up) {
     lineage_fits(histories, nodes, up, at, steps - 1)
   } else {
+    // A node that came twice would be at two distances from the root.
     prove every j in 0..nodes.size {
       every i in 0..j { nodes[i] != nodes[j] }
     } by {
@@ -361,8 +359,6 @@ proof fn would_be_under_within<T: Owned>(
 
 proof fn would_be_under_itself<T: Owned>(histories: [History<T>], node: NodeId, at: Moment) {
   claim would_be_under(histories, node, node, at)
-
-  would_be_under_within(histories, node, at, Steps { count: 0 })
 }
 
 proof fn would_be_under_parent<T: Owned>(
@@ -456,12 +452,6 @@ proof fn lineage_is_complete<T: Owned>(histories: [History<T>], nodes: [NodeId],
     if would_be_under(histories, nodes[0], other, at) { nodes.has(other) }
   }
 
-  prove every i in 0..nodes.size {
-    if expected_parent(histories, nodes[i], at) is some(up) {
-      i + 1 < nodes.size and up == nodes[i + 1]
-    }
-  }
-
   has_all_expected(histories, nodes[0], at, other => nodes.has(other))
 }
 
@@ -482,6 +472,8 @@ proof fn a_root_is_waiting<T: Owned>(
     if awaited(histories, far[far.size - 1], at) is none {
       lineage_is_complete(histories, far, at)
       lineage_has_ancestors(histories, near, near_root, at)
+
+      // Then both nodes are under the near root, so they're connected after all.
       lineage_has_ancestors(histories, far, near_root, at)
     }
   } else if awaited(histories, near_root, at) is none {

@@ -89,7 +89,7 @@ proof fn crossing_is_exact<T: Transform>(
   }
 
   climb_is_exact(tree, near, near.size - shared, at)
-  climb_is_exact(tree, far, far.size - shared, at)
+  climb_is_exact(tree, far, far.size - shared, at)  // Both climbs end at the same ancestor.
   if tree.climbed(near[..near.size - shared], at) is some(up)
       and tree.climbed(far[..far.size - shared], at) is some(down) {
     goes_across(tree.place(near[near.size - shared], at), up, down)
@@ -153,11 +153,11 @@ proof fn sides_are_unshared<T: Transform>(
   claim tree.side(far[0], near[0], at) == far[..far.size - shared]
 
   lineage_ends_at_root(tree, near, at)
-  lineage_ends_at_root(tree, far, at)
+  lineage_ends_at_root(tree, far, at)  // The two lineages end with the same node.
   (histories, height) = (tree.histories, tree.height.count)
   ancestry.path_is_unshared(histories, near, far, shared, at)
   ancestry.is_rooted(histories, near[0], at, height)
-  ancestry.is_rooted(histories, far[0], at, height)
+  ancestry.is_rooted(histories, far[0], at, height)  // Neither side is cut short by the height.
   prove every i in 0..near.size - shared {
     not ancestry.is_under(histories, far[0], near[i], at)
   } by {
@@ -190,9 +190,6 @@ proof fn stale_on_either_side<T: Transform>(tree: Tree<T>, a: [NodeId], b: [Node
       if tree.is_first_stale(error, b, at) { tree.is_first_stale(error, a + b, at) }
     }
   }
-
-  prove every i in 0..a.size { (a + b)[i] == a[i] }
-  prove every i in 0..b.size { (a + b)[a.size + i] == b[i] }
 }
 
 proof fn side_is_prefix<T: Transform>(
@@ -272,16 +269,4 @@ proof fn keeps_place<T: Transform>(
   if after.sample(node, at) is some(sample) {
     keeps_place(before, after, child, sample.parent, at, steps - 1)
   }
-}
-
-proof fn spans_overlap<T: Transform>(
-  tree: Tree<T>,
-  a: [NodeId],
-  b: [NodeId],
-  at: Moment,
-  of_a: Span,
-  of_b: Span,
-) {
-  require tree.is_common_span(a, at, of_a), tree.is_common_span(b, at, of_b)
-  claim tree.is_common_span(a + b, at, of_a.overlap(of_b))
 }
