@@ -4,7 +4,8 @@ scene's objects or nested timelines. You supply the transform type, and record w
 its parent's frame. A lookup finds the path as it stood at some moment, and returns the combined
 transform and the span of time for which that path has data.
 
-Add it with `stet add DIR local/frametree`, where DIR is this folder.
+Add it with `stet add DIR local/frametree`, where DIR is this folder. That proves that the package
+can't panic, which can take a minute the first time.
 
 ```stet
 import local/frametree { Transform, Tree }
@@ -72,38 +73,57 @@ proportion to its distance from the nearer end of its link's history, so sort a 
 before you record it.
 
 ## What's proved
-- A sample is in force from its time until the node's next one, whatever order they came in, and
-  recording it changes no other. A fixed link never goes stale. Forgetting drops just the samples
-  that a later one has replaced by then.
-- Only `record` and `fix` add names, and just the two that they're given. No call loses a name, and
-  only `forget_before` changes which moments are forgotten.
+**Changes**
+- A sample or a `detach` is in force from its time until the node's next one, whatever order they
+  came in, and adding it changes no other. A fixed link never goes stale. Forgetting drops just the
+  entries that a later one has replaced by then.
 - No node is its own ancestor at any moment that can be looked up.
-- `record` and `fix` succeed unless the link is from a node to itself or would make such a cycle, and
-  then they name the link and the first such moment. `reparent` succeeds unless that happens or a
-  lookup between its two nodes would fail, and `detach` unless its node is unknown. A change that's
-  refused changes nothing.
+- `record` and `fix` succeed unless the link is from a node to itself or would make such a cycle. A
+  refusal names the link and the first such moment. `reparent` succeeds unless that happens or a
+  lookup between its two nodes would fail, and `detach` unless its node is unknown.
+- A change that's refused changes nothing. Only `record` and `fix` add names, and just the two that
+  they're given. No call loses a name, and only `forget_before` changes which moments are forgotten.
+
+**Lookups**
 - A lookup succeeds exactly when the moment isn't forgotten, the nodes are connected and every link
-  between them is fresh. Otherwise it fails for the right reason, with the right names and moment. A
-  link that it calls stale is the first stale one on the path.
-- If two nodes aren't connected, but would be once every node's first entry was in force, the lookup
-  fails with `missing`, and names the link and its first moment. Otherwise it names their two roots.
+  between them is fresh. Otherwise it fails with the case in the table above, with the right names
+  and moment, and so does a `reparent` that can't relate its nodes.
+- If two nodes aren't connected, but would be once every node's first entry was in force, the
+  failure is `missing`, and names the first link that they're waiting for. If they're connected, it
+  names the first stale link on the path. NOTES.md says which link counts as first.
 - Every link on the path is there and fresh throughout the span. Just outside either end, one of
   them isn't, or the moment is forgotten.
-- Every call ends, and none panics, unless your transform is at fault or `max_age` is negative.
+- `parent` returns the parent of the sample that's in force, unless the moment is forgotten.
+
+**Transforms**
 - With any transform, even one that rounds or can overflow, a lookup returns the path's offsets
-  combined in order. It composes each node's side from the node upward, and the result is
-  `second.inverse().compose(first)`. `reparent` records just that offset.
-- With exact transforms, a lookup agrees with both nodes' positions relative to their root, and
-  going there and back is the identity.
-- Reparenting leaves every node under the root that it had at that moment. With exact transforms, it
-  leaves its position relative to that root as it was too.
-- With offsets that add up, like `Shift` above, going there and back comes to zero, and reparenting
-  moves no node relative to any other at that moment.
+  combined in order. Each node's side of the path is composed from that node upward, and the result
+  is `second.inverse().compose(first)`. `reparent` records just that offset, and leaves every node
+  under the root that it had at that moment.
+- With exact transforms, a lookup agrees with both nodes' positions relative to their root, going
+  there and back is the identity, and reparenting leaves every node's position relative to its root
+  as it was at that moment. Exact means that the type obeys the laws of a group for all of its
+  values (`is_exact`), so it never rounds or overflows.
+- With integer offsets that simply add up (`is_additive`), like `Shift` above, going there and back
+  comes to zero. A lookup at the moment of a reparenting gives the same offset before and after it,
+  if both succeed.
 
-Exact means that the type obeys the laws of a group (`is_exact`) for all of its values, so it
-never rounds or overflows. The proofs are checked for an exact type whose order of composition
-matters (proved.stet), and cover calls that return.
+**Every call ends, and none panics,** unless your transform does that itself or memory runs out. A
+negative `max_age` is checked at run time, and panics at your call.
 
-Tests compare the package with a plain model at every moment.
-Other tests check that forgetting frees samples, and run a million samples and a tree that's 200,000
-deep. A negative `max_age` is checked at run time.
+### Where the proofs stop
+- They cover calls that return or fail, so they say nothing of one in which your transform
+  overflows.
+- They're checked for an exact type whose order of composition matters, a type that obeys no laws
+  (both in proved.stet) and the demo's floats, and those about lookups for `Shift` too. A claim of
+  your own that relies on one has it proved for your type, as slow/importing.sh shows.
+- Nothing limits rounding, so with floats, going there and back may not be quite the identity, and a
+  reparented node may move a little.
+- For integer poses that also turn, only the order of the offsets is proved. Going there and back,
+  and reparenting in place, are tested.
+
+### What's only tested
+The failures' messages, the default arguments, and that a million samples or a tree that's 200,000
+deep finish in good time. The tests also compare every call but `fix` with a plain model, at every
+moment. slow/importing.sh runs the example above, and checks that adding the package reports no
+panic and no loop that may not end. It isn't part of `stet test`, so run it by hand.
