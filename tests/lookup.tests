@@ -100,6 +100,17 @@ test "two nodes that each start under the other are waiting for the second one's
   expect tree.lookup("b", "a", time(0)) fails :missing(Link { child: "a", parent: "b" }, time(10))
 }
 
+test "turning a link around later doesn't change which link is missing before it starts" {
+  var tree = Tree<Pose>.new()
+  tree.fix("robot", "map", Pose {}, time(10))
+  tree.detach("robot", time(1000))
+  tree.fix("map", "robot", Pose {}, time(1000))
+  link = Link { child: "robot", parent: "map" }
+  expect tree.lookup("robot", "map", time(10)).span.first == time(10)
+  expect tree.lookup("robot", "map", time(0)) fails :missing(link, time(10))
+  expect tree.lookup("map", "robot", time(0)) fails :missing(link, time(10))
+}
+
 test "a node that's first known to be detached isn't waiting for a link" {
   var tree = workshop()
   tree.detach("base", time(5))
