@@ -296,6 +296,36 @@ pub spec fn awaited_between<T: Owned>(
   awaited(histories, if would_be_under(histories, b, a_root, at) { b_root } else { a_root }, at)
 }
 
+// Whether two nodes aren't connected before `until`, unless a link is moved after `at`.
+pub spec fn stay_apart<T: Owned>(
+  histories: [History<T>],
+  a: NodeId,
+  b: NodeId,
+  at: Moment,
+  until: Moment,
+) -> Bool {
+  opaque
+  every later: Moment {
+    if at <= later < until and only_awaited_links_start(histories, at, later) {
+      not are_connected(histories, a, b, later)
+    }
+  }
+}
+
+// Whether each node has the same parent at both moments, or else has got the one that it awaited.
+spec fn only_awaited_links_start<T: Owned>(
+  histories: [History<T>],
+  at: Moment,
+  later: Moment,
+) -> Bool {
+  every node: NodeId {
+    parent_of(histories, node, later) == parent_of(histories, node, at)
+      or (awaited(histories, node, at) is some(late)
+        and late.since <= later
+        and parent_of(histories, node, later) == late.parent)
+  }
+}
+
 // Whether following at most `steps` links leads to a root, which it never does from a cycle.
 pub spec fn reaches_root<T: Owned>(
   histories: [History<T>],

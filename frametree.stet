@@ -266,6 +266,9 @@ pub fn Tree.lookup(self, node: Str, relative_to: Str, at: Moment) -> Relation<T>
   // A failure gives the right reason, and names the right link or nodes.
   claim if fails LookupError(error) { @is_reason(error, node, relative_to, at) }
 
+  // A caller who waits until a missing link starts passes over no answer.
+  claim if fails :missing(_, first) { @stay_apart(@ids[node], @ids[relative_to], at, first) }
+
   // For any type of transform, the result is the path's offsets combined in order.
   claim if succeeds {
     identical(some(result.transform), @combined(node, relative_to, at))
@@ -389,6 +392,7 @@ fn Tree.why_apart(self, near: [NodeId], far: [NodeId], at: Moment) -> LookupErro
   proved require every node in near + far { node < @histories.size }
   proved require not ancestry.are_connected(@histories, near[0], far[0], at)
   claim @is_why_apart(result, near[0], far[0], at)
+  claim if result is :missing(_, first) { @stay_apart(near[0], far[0], at, first) }
 
   // The last node of each lineage is its root.
   proof {
@@ -397,6 +401,7 @@ fn Tree.why_apart(self, near: [NodeId], far: [NodeId], at: Moment) -> LookupErro
   }
 
   if ancestry.late_link(@histories, near, far, at) is some(late) {
+    proof ancestry.wait_is_needed(@histories, near, far, at)
     return :missing(@link(late.child, late.parent), late.since)
   }
 

@@ -316,6 +316,10 @@ spec fn Tree.is_why_apart(self, error: LookupError, a: NodeId, b: NodeId, at: Mo
   }
 }
 
+spec fn Tree.stay_apart(self, a: NodeId, b: NodeId, at: Moment, until: Moment) -> Bool {
+  ancestry.stay_apart(@histories, a, b, at, until)
+}
+
 // Whether a span is the longest around `at` that the links of some nodes all last through.
 spec fn Tree.is_common_span(self, nodes: [NodeId], at: Moment, common: Span) -> Bool {
   common.has(at)

@@ -485,3 +485,142 @@ proof fn a_root_is_waiting<T: Owned>(
     }
   }
 }
+
+// A set that has a node, and each member's parent, has all that the node is under.
+proof fn has_all_ancestors<T: Owned>(
+  histories: [History<T>],
+  node: NodeId,
+  at: Moment,
+  is_member: fn(NodeId) -> Bool,
+) {
+  require is_member(node)
+  require every member: NodeId {
+    if is_member(member) and parent_of(histories, member, at) is some(up) { is_member(up) }
+  }
+
+  claim every other: NodeId {
+    if is_under(histories, node, other, at) { is_member(other) }
+  }
+
+  prove every other: NodeId {
+    every steps: Steps {
+      if reaches(histories, node, other, at, steps.count) { is_member(other) }
+    }
+  } by {
+    has_ancestor(histories, node, other, at, is_member, steps.count)
+  }
+}
+
+proof fn has_ancestor<T: Owned>(
+  histories: [History<T>],
+  node: NodeId,
+  ancestor: NodeId,
+  at: Moment,
+  is_member: fn(NodeId) -> Bool,
+  steps: Int,
+) {
+  require is_member(node)
+  require every member: NodeId {
+    if is_member(member) and parent_of(histories, member, at) is some(up) { is_member(up) }
+  }
+
+  decreases max(steps, 0)
+  claim if reaches(histories, node, ancestor, at, steps) { is_member(ancestor) }
+
+  if steps > 0 and parent_of(histories, node, at) is some(up) {
+    has_ancestor(histories, up, ancestor, at, is_member, steps - 1)
+  }
+}
+
+// A lineage stays as it is until its root gets a link.
+proof fn keeps_lineage<T: Owned>(
+  histories: [History<T>],
+  nodes: [NodeId],
+  at: Moment,
+  later: Moment,
+) {
+  require is_lineage(histories, nodes, at), only_awaited_links_start(histories, at, later)
+  require parent_of(histories, nodes[nodes.size - 1], later) is none
+  claim is_lineage(histories, nodes, later)
+  claim every top: NodeId {
+    is_under(histories, nodes[0], top, later) == is_under(histories, nodes[0], top, at)
+  } by {
+    lineage_has_ancestors(histories, nodes, top, at)
+    lineage_has_ancestors(histories, nodes, top, later)
+  }
+}
+
+// Another node can only join such a lineage if it was expected to come under that root.
+proof fn joins_as_expected<T: Owned>(
+  histories: [History<T>],
+  nodes: [NodeId],
+  other: NodeId,
+  at: Moment,
+  later: Moment,
+) {
+  require is_lineage(histories, nodes, at), is_lineage(histories, nodes, later)
+  require only_awaited_links_start(histories, at, later)
+  require are_connected(histories, nodes[0], other, later)
+  claim would_be_under(histories, other, nodes[nodes.size - 1], at)
+
+  would_be_under_itself(histories, other, at)
+  prove every member: NodeId {
+    if would_be_under(histories, other, member, at)
+        and parent_of(histories, member, later) is some(up) {
+      would_be_under(histories, other, up, at)
+    }
+  } by {
+    if would_be_under(histories, other, member, at) {
+      would_be_under_parent(histories, other, member, at)
+    }
+  }
+
+  has_all_ancestors(histories, other, later, top => would_be_under(histories, other, top, at))
+  prove every top: NodeId {
+    if is_under(histories, nodes[0], top, later) and is_under(histories, other, top, later) {
+      would_be_under(histories, other, nodes[nodes.size - 1], at)
+    }
+  } by {
+    lineage_has_ancestors(histories, nodes, top, later)
+    if would_be_under(histories, other, top, at) and nodes.find(top) is some(index) {
+      would_be_under_root(histories, other, nodes, index, at)
+    }
+  }
+}
+
+// Two separate trees don't connect before the link that they're said to be waiting for.
+pub proof fn wait_is_needed<T: Owned>(
+  histories: [History<T>],
+  near: [NodeId],
+  far: [NodeId],
+  at: Moment,
+) {
+  require is_lineage(histories, near, at), is_lineage(histories, far, at)
+  require not are_connected(histories, near[0], far[0], at)
+
+  spec (near_root, far_root) = (near[near.size - 1], far[far.size - 1])
+  claim if awaited_between(histories, far[0], near_root, far_root, at) is some(late) {
+    stay_apart(histories, near[0], far[0], at, late.since)
+  }
+
+  if awaited_between(histories, far[0], near_root, far_root, at) is some(late) {
+    prove every later: Moment {
+      if at <= later < late.since and only_awaited_links_start(histories, at, later) {
+        not are_connected(histories, near[0], far[0], later)
+      }
+    } by {
+      if only_awaited_links_start(histories, at, later)
+          and are_connected(histories, near[0], far[0], later) {
+        if parent_of(histories, near_root, later) is none {
+          keeps_lineage(histories, near, at, later)
+          joins_as_expected(histories, near, far[0], at, later)
+        }
+
+        if parent_of(histories, far_root, later) is none {
+          keeps_lineage(histories, far, at, later)
+          joins_as_expected(histories, far, near[0], at, later)
+        }
+      }
+    }
+  }
+}
