@@ -28,8 +28,9 @@
 - If two nodes would be connected once every node's first entry was in force, the lookup fails with
   `missing`. Otherwise they're `disconnected`. An entry is a sample or a `detach`.
 - If several links are bad, a missing one is named before a stale one. Among those, it's the first on
-  the way up from the first node, or else the first on the way up from the second. If each node's
-  root is waiting for a link into the other's tree, it's the second one's.
+  the way up from the first node, or else the first on the way up from the second. If each node
+  would be under the other's root, it's the root's link that starts first, or in a tie the first
+  node's.
 - `reparent` works out its offset once. Data that arrives later doesn't revise it, and a later sample
   of the child takes over from it, even one under the old parent.
 - After `forget_before`, samples from earlier moments are still accepted, since one may hold past that

@@ -91,6 +91,8 @@ before you record it.
 - If two nodes aren't connected, but would be once every node's first entry was in force, the
   failure is `missing`, and names the first link that they're waiting for. If they're connected, it
   names the first stale link on the path. NOTES.md says which link counts as first.
+- Waiting until a `missing` link starts passes over no answer. The nodes aren't connected any
+  sooner, unless some node is moved or detached in between.
 - Every link on the path is there and fresh throughout the span. Just outside either end, one of
   them isn't, or the moment is forgotten.
 - `parent` returns the parent of the sample that's in force, unless the moment is forgotten.

@@ -56,7 +56,8 @@ pub fn late_link<T: Owned>(
   proved require has_known_parents(histories) and not are_connected(histories, near[0], far[0], at)
   claim (result is not none) == would_connect(histories, near[0], far[0], at)
   claim if result is not none {
-    result == awaited_between(histories, far[0], near[near.size - 1], far[far.size - 1], at)
+    result
+      == awaited_between(histories, near[0], far[0], near[near.size - 1], far[far.size - 1], at)
   }
 
   above_near = expected_lineage(histories, near[0], at)
@@ -64,8 +65,13 @@ pub fn late_link<T: Owned>(
   if not above_near.has_any(above_far) { return none }
 
   // Only a root can be waiting. The path leaves by the near one, unless the far side comes to it.
-  near_root = near[near.size - 1]
-  child = if above_far.has(near_root) { far[far.size - 1] } else { near_root }
+  // If each side comes to the other, then the path leaves by the link that starts first.
+  (near_root, far_root) = (near[near.size - 1], far[far.size - 1])
+  is_near_first = histories[near_root].start_after(at) is some(near_start)
+    and histories[far_root].start_after(at) is some(far_start)
+    and near_start <= far_start
+  leaves_by_near = not above_far.has(near_root) or (above_near.has(far_root) and is_near_first)
+  child = if leaves_by_near { near_root } else { far_root }
   proof a_root_is_waiting(histories, near, far, at)
   prove awaited(histories, child, at) is not none
   since = histories[child].start_after(at) else panic("a root on the path has a later link")
@@ -284,16 +290,21 @@ pub spec fn would_connect<T: Owned>(
   }
 }
 
-// The first link that's missing on the way between two trees, from a node under `a_root` to `b`.
-// That's the one above `a_root`, unless `b` would be under that root, which puts it off the path.
+// The first link that's missing on the way between two trees, from `a` to `b`. That's the one above
+// `a_root`, unless `b` would be under that root, which puts it off the path. If each node would be
+// under the other's root, then there are two ways, and it's the link that starts first.
 pub spec fn awaited_between<T: Owned>(
   histories: [History<T>],
+  a: NodeId,
   b: NodeId,
   a_root: NodeId,
   b_root: NodeId,
   at: Moment,
 ) -> LateLink? {
-  awaited(histories, if would_be_under(histories, b, a_root, at) { b_root } else { a_root }, at)
+  (above_a, above_b) = (awaited(histories, a_root, at), awaited(histories, b_root, at))
+  if not would_be_under(histories, b, a_root, at) { return above_a }
+  if not would_be_under(histories, a, b_root, at) { return above_b }
+  if (try above_a).since <= (try above_b).since { above_a } else { above_b }
 }
 
 // Whether two nodes aren't connected before `until`, unless a link is moved after `at`.

@@ -306,7 +306,7 @@ spec fn Tree.is_why_apart(self, error: LookupError, a: NodeId, b: NodeId, at: Mo
   (a_root, b_root) = (@root(a, at), @root(b, at))
   if ancestry.would_connect(@histories, a, b, at) {
     error is :missing(link, first)
-      and ancestry.awaited_between(@histories, b, a_root, b_root, at) is some(late)
+      and ancestry.awaited_between(@histories, a, b, a_root, b_root, at) is some(late)
       and @is_named(link, late.child, late.parent)
       and first == late.since
   } else {

@@ -465,7 +465,8 @@ proof fn a_root_is_waiting<T: Owned>(
   require is_lineage(histories, near, at), is_lineage(histories, far, at)
   require not are_connected(histories, near[0], far[0], at)
   require would_connect(histories, near[0], far[0], at)
-  claim awaited_between(histories, far[0], near[near.size - 1], far[far.size - 1], at) is not none
+  claim awaited_between(histories, near[0], far[0], near[near.size - 1], far[far.size - 1], at)
+    is not none
 
   near_root = near[near.size - 1]
   if would_be_under(histories, far[0], near_root, at) {
@@ -475,6 +476,13 @@ proof fn a_root_is_waiting<T: Owned>(
 
       // Then both nodes are under the near root, so they're connected after all.
       lineage_has_ancestors(histories, far, near_root, at)
+    }
+
+    // The same goes for the near side, if it would come to the far root.
+    if awaited(histories, near_root, at) is none {
+      lineage_is_complete(histories, near, at)
+      lineage_has_ancestors(histories, far, far[far.size - 1], at)
+      lineage_has_ancestors(histories, near, far[far.size - 1], at)
     }
   } else if awaited(histories, near_root, at) is none {
     lineage_is_complete(histories, near, at)
@@ -599,11 +607,11 @@ pub proof fn wait_is_needed<T: Owned>(
   require not are_connected(histories, near[0], far[0], at)
 
   spec (near_root, far_root) = (near[near.size - 1], far[far.size - 1])
-  claim if awaited_between(histories, far[0], near_root, far_root, at) is some(late) {
+  claim if awaited_between(histories, near[0], far[0], near_root, far_root, at) is some(late) {
     stay_apart(histories, near[0], far[0], at, late.since)
   }
 
-  if awaited_between(histories, far[0], near_root, far_root, at) is some(late) {
+  if awaited_between(histories, near[0], far[0], near_root, far_root, at) is some(late) {
     prove every later: Moment {
       if at <= later < late.since and only_awaited_links_start(histories, at, later) {
         not are_connected(histories, near[0], far[0], later)

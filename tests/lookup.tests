@@ -91,13 +91,15 @@ test "a missing link is named before a stale one" {
   expect tree.lookup("camera", "fly", time(35)) fails :missing(link, time(40))
 }
 
-test "two nodes that each start under the other are waiting for the second one's link" {
+test "if two trees each await a link into the other at one moment, the first node's is named" {
   var tree = Tree<Pose>.new()
-  tree.fix("a", "b", Pose {}, time(10))
-  tree.detach("a", time(20))
-  tree.fix("b", "a", Pose {}, time(20))
-  expect tree.lookup("a", "b", time(0)) fails :missing(Link { child: "b", parent: "a" }, time(20))
-  expect tree.lookup("b", "a", time(0)) fails :missing(Link { child: "a", parent: "b" }, time(10))
+  tree.fix("leaf", "b", Pose {})
+  tree.detach("leaf", time(5))
+  tree.fix("a", "leaf", Pose {}, time(10))
+  tree.fix("b", "a", Pose {}, time(10))
+  (above_a, above_b) = (Link { child: "a", parent: "leaf" }, Link { child: "b", parent: "a" })
+  expect tree.lookup("a", "b", time(0)) fails :missing(above_a, time(10))
+  expect tree.lookup("b", "a", time(0)) fails :missing(above_b, time(10))
 }
 
 test "turning a link around later doesn't change which link is missing before it starts" {

@@ -120,9 +120,17 @@ fn Model.awaited(self, from: Name, to: Name, at: Int) -> Line? {
   early = @backdated(at)
   up = early.ancestors(from, at)
   down = early.ancestors(to, at)
+  (from_root, to_root) = (@root(from, at), @root(to, at))
+  if up.has(to_root) and down.has(from_root) {
+    return [from_root, to_root].filter_map(root => @first_line(root)).min_by(line => line.at)
+  }
+
   meeting = try up.first_where(name => down.has(name))
   below = up[..try up.find(meeting)].list() + down[..try down.find(meeting)].list()
-  child = try below.first_where(name => @line_at(name, at) is none)
+  @first_line(try below.first_where(name => @line_at(name, at) is none))
+}
+
+fn Model.first_line(self, child: Name) -> Line? {
   @line_at(child, try @log.filter(line => line.child == child).map(line => line.at).min())
 }
 
