@@ -43,6 +43,21 @@ fn many_moves_under_gaps(size: Int) {
   check("many moves", tree.lookup("cup", "base", Moment.epoch()).transform.by == 2)
 }
 
+// Each of the cup's links lasts for good until its next one comes, so it spans the tray's moves.
+fn one_log_after_another(size: Int) {
+  deadline = Clock.monotonic() + 30s
+  var tree = Tree<Shift>.new()
+  tree.fix("robot", "table", Shift { by: 1 })
+  for (child, even, odd) in [("tray", "robot", "table"), ("cup", "tray", "table")] {
+    for ms in 0..size {
+      tree.fix(child, if ms % 2 == 0 { even } else { odd }, Shift { by: 1 }, Moment.from_ms(ms))
+      check("one log after another, in good time", Clock.monotonic() < deadline)
+    }
+  }
+
+  check("one log after another", tree.lookup("cup", "table", Moment.epoch()).transform.by == 3)
+}
+
 fn deep_chain(depth: Int) {
   var tree = Tree<Shift>.new()
   for level in 1..=depth { tree.fix("{level}", "{level - 1}", Shift { by: 1 }) }
@@ -54,5 +69,6 @@ fn deep_chain(depth: Int) {
 fn main() {
   long_history(1_000_000)
   many_moves_under_gaps(100_000)
+  one_log_after_another(100_000)
   deep_chain(200_000)
 }
