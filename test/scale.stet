@@ -58,6 +58,70 @@ fn one_log_after_another(size: Int) {
   check("one log after another", tree.lookup("cup", "table", Moment.epoch()).transform.by == 3)
 }
 
+// What a log says at each millisecond. A parent of none is a detach.
+type Mover = robot | tray | cup | parcels
+
+fn link_at(mover: Mover, ms: Int) -> (Text, Str?) {
+  match mover {
+    :robot => ("robot", if ms % 5 == 4 { none } else { "room" })
+    :tray => ("tray", if ms % 2 == 0 { "robot" } else { "table" })
+    :cup => ("cup", if ms % 3 == 0 { "tray" } else if ms % 3 == 1 { "robot" } else { "table" })
+    :parcels => ("parcel {ms / 2}", if ms % 2 == 0 { "table" } else { "tray" })
+  }
+}
+
+fn replay(edit tree: Tree<Shift>, mover: Mover, ms: Int) {
+  (child, parent) = link_at(mover, ms)
+  if parent is some(name) {
+    tree.fix(child, name, Shift { by: ms }, Moment.from_ms(ms))
+  } else {
+    tree.detach(child, Moment.from_ms(ms))
+  }
+}
+
+fn furnished_room() -> Tree<Shift> {
+  var tree = Tree<Shift>.new()
+  for (child, parent) in [("room", "0"), ("table", "room"), ("robot", "room"), ("spoon", "cup")] {
+    tree.fix(child, parent, Shift { by: 1 })
+  }
+
+  for level in 0..10 { tree.fix("{level}", "{level + 1}", Shift { by: 1 }) }
+  tree
+}
+
+fn spoon_in_room(tree: Tree<Shift>, ms: Int) -> Int? {
+  tree.lookup("spoon", "room", Moment.from_ms(ms)).transform.by catch _ { none }
+}
+
+// Sorted logs load quickly and give the same answers, whichever comes first and from either end.
+fn logs_in_any_order(size: Int) {
+  var in_time_order = furnished_room()
+  for ms in 0..size {
+    for mover in Mover.all { replay(edit in_time_order, mover, ms) }
+  }
+
+  for first in 0..Mover.all.size {
+    turns = Mover.all[first..] + Mover.all[..first]
+    for movers in [turns, turns.reversed()] {
+      for is_newest_first in [false, true] {
+        order = "{movers}, newest first: {is_newest_first}"
+        deadline = Clock.monotonic() + 10s
+        var tree = furnished_room()
+        for mover in movers {
+          for step in 0..size {
+            replay(edit tree, mover, if is_newest_first { size - 1 - step } else { step })
+            check(order, Clock.monotonic() < deadline)
+          }
+        }
+
+        for ms in 0..size {
+          check(order, spoon_in_room(tree, ms) == spoon_in_room(in_time_order, ms))
+        }
+      }
+    }
+  }
+}
+
 fn deep_chain(depth: Int) {
   var tree = Tree<Shift>.new()
   for level in 1..=depth { tree.fix("{level}", "{level - 1}", Shift { by: 1 }) }
@@ -69,6 +133,7 @@ fn deep_chain(depth: Int) {
 fn main() {
   long_history(1_000_000)
   many_moves_under_gaps(100_000)
+  logs_in_any_order(30_000)
   one_log_after_another(100_000)
   deep_chain(200_000)
 }
