@@ -72,6 +72,12 @@ A lookup does a few binary searches for each ancestor of the two nodes. A late s
 proportion to its distance from the nearer end of its link's history, so sort a large shuffled log
 before you record it.
 
+A sample that changes a node's parent is checked for a cycle until that node's next sample. That's
+quick if all nodes' samples come in order of time, or if they move among a few parents. But it may
+visit each later move above the new parent, if those go to many different nodes or one ever led
+under the child. Record such logs together, in order of time. `forget_before` visits every node that
+has ever been named, so don't call it for each sample.
+
 ## What's proved
 **Changes**
 - A sample or a `detach` is in force from its time until the node's next one, whatever order they

@@ -115,6 +115,9 @@ fn expected_lineage<T: Owned>(histories: [History<T>], node: NodeId, at: Moment)
   nodes
 }
 
+// A search that climbs fewer links than this takes less time than trying to cut it short.
+const short_search = 32
+
 // Returns the first moment of `during` at which `ancestor` is `node` or is above it.
 pub fn first_under<T: Owned>(
   histories: [History<T>],
@@ -123,6 +126,7 @@ pub fn first_under<T: Owned>(
   during: Span,
 ) -> Moment? {
   proved require node < histories.size and has_known_parents(histories)
+  proved require lists_known_parents(histories)
   proved require during.first <= during.last
   proved require every moment: Moment {
     moment < during.first or reaches_root(histories, node, moment, histories.size - 1)
@@ -135,7 +139,7 @@ pub fn first_under<T: Owned>(
     }
   }
 
-  var at = during.first
+  var at = during.first, links_climbed = 0, next_try = short_search
   loop {
     // The search stays within the span.
     invariant during.has(at)
@@ -172,15 +176,65 @@ pub fn first_under<T: Owned>(
       if current == ancestor { return at }
       same_until = min(same_until, histories[current].same_parent_until(at))
       current = histories[current].parent_at(at) else break
+      links_climbed = links_climbed.saturating_add(1)
     }
 
     if same_until >= during.last { return none }
+
+    // There may be a long series of moves ahead, among nodes that never lead to `ancestor`. Finding
+    // that out can take long too, so it's tried each time that the work of climbing has doubled.
+    if links_climbed >= next_try {
+      if rules_out(histories, node, ancestor, max_links: links_climbed) { return none }
+      next_try = links_climbed.saturating_mul(2)
+    }
+
     if same_until < at {
       panic("a climb speaks for its own moment, so the search moves on")
     }
 
     at = same_until + tick
   }
+}
+
+// Whether `ancestor` is out of reach of `node` by the links of all moments together. It's false too
+// if that would take following more than `max_links`.
+fn rules_out<T: Owned>(
+  histories: [History<T>],
+  node: NodeId,
+  ancestor: NodeId,
+  max_links: Int,
+) -> Bool {
+  proved require node < histories.size and lists_known_parents(histories)
+  claim every at: Moment {
+    if result { not is_under(histories, node, ancestor, at) }
+  }
+
+  var above = Set.of([node]), links_left = max_links
+  for index in 0..=histories.size {
+    invariant index <= above.size and above.has(node)
+    invariant every member: NodeId {
+      if above.has(member) { member < histories.size }
+    }
+
+    invariant every i in 0..index { above.has_all(histories[above.key_at(i)].parents) }
+
+    if index == above.size {
+      prove every at: Moment {
+        above.has(ancestor) or not is_under(histories, node, ancestor, at)
+      } by {
+        has_all_ancestors(histories, node, at, other => above.has(other))
+      }
+
+      return not above.has(ancestor)
+    }
+
+    parents = histories[above.key_at(index)].parents
+    if parents.size > links_left { break }
+    links_left -= parents.size
+    above.add_all(parents)
+  }
+
+  false
 }
 
 // The claims here and in frametree.stet are written in terms of these definitions.
@@ -201,6 +255,15 @@ pub spec fn has_known_parents<T: Owned>(histories: [History<T>]) -> Bool {
   every node: NodeId {
     every at: Moment {
       if parent_of(histories, node, at) is some(parent) { parent < histories.size }
+    }
+  }
+}
+
+// The same, for each history's set of parents.
+pub spec fn lists_known_parents<T: Owned>(histories: [History<T>]) -> Bool {
+  every links in histories {
+    every parent: NodeId {
+      if links.parents.has(parent) { parent < histories.size }
     }
   }
 }

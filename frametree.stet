@@ -105,6 +105,7 @@ pub type Tree<T: Transform> {
   claim every name, id in @ids { id < @names.size and @names[id] == name }
   claim every id, name in @names { @ids.get(name) == id }
   claim ancestry.has_known_parents(@histories)
+  claim ancestry.lists_known_parents(@histories)
 
 pub fn Tree.new() -> Tree<T> {
   claim result.names.is_empty() and result.horizon == earliest

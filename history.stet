@@ -18,11 +18,17 @@ pub type History<T: Owned> {
   samples: Deque<Sample<T>?>,
 
   marks: Marks,
+
+  // Every sample's parent, and perhaps some of those of samples that have been dropped.
+  pub readonly parents: Set<NodeId>,
 }
   claim @samples.size == @times.size
   claim is_ascending(@times.items())
   claim every index in 0..@times.size {
     if @samples.items()[index] is some(sample) { @times[index] <= sample.fresh_until }
+  }
+  claim every entry in @samples.items() {
+    if entry is some(sample) { @parents.has(sample.parent) }
   }
   claim are_among(@marks, @times.items())
   claim every index in 0..@times.size {
@@ -43,9 +49,10 @@ type Marks {
 
 pub fn History.new() -> History<T> {
   claim every at: Moment { result.in_force(at) is none }
-  claim result.times.is_empty()
+  claim result.times.is_empty() and result.parents.is_empty()
 
-  History { times: Deque(), samples: Deque(), marks: Marks { moves: Deque(), run_starts: Deque() } }
+  marks = Marks { moves: Deque(), run_starts: Deque() }
+  History { times: Deque(), samples: Deque(), marks, parents: Set() }
 }
 
 // Returns the sample that's in force at a moment, even if it's stale.
@@ -132,6 +139,11 @@ pub fn History.put(edit self, at: Moment, take sample: Sample<T>?) {
     @has_entry(moment) == (moment == at or (old self).has_entry(moment))
   }
 
+  claim every id: NodeId {
+    if @parents.has(id) { (old @parents).has(id) or (old sample)?.parent == id }
+  }
+
+  if sample is some(link) { @parents.add(link.parent) }
   var index = count_until(@times, at)
   if index > 0 and @times[index - 1] == at {
     index -= 1
@@ -143,6 +155,10 @@ pub fn History.put(edit self, at: Moment, take sample: Sample<T>?) {
 
   @marks.update(@times, @samples, index)
   if index + 1 < @times.size { @marks.update(@times, @samples, index + 1) }
+
+  prove are_among(@marks, @times.items()) by {
+    prove every time in (old @times).items() { @times.items().has(time) }
+  }
 
   spec added = @times.size - old @times.size
   prove every i in 0..index { is_marked_right(@marks, @times.items(), @samples.items(), i) } by {
@@ -169,6 +185,12 @@ pub fn History.forget_before(edit self, at: Moment) {
 
   claim @keeps_entries_of(old self, at) and @is_trimmed(at)
 
+  // The set of parents doesn't outgrow what's left.
+  claim @parents.size <= 2 * @samples.size
+  claim every id: NodeId {
+    if @parents.has(id) { (old @parents).has(id) }
+  }
+
   for next in 1..@times.size {
     invariant @times.size == old @times.size - (next - 1)
     invariant @keeps_entries_of(old self, at)
@@ -180,6 +202,23 @@ pub fn History.forget_before(edit self, at: Moment) {
     if @times[1] > at { break }
     @drop_first()
   }
+
+  // This waits until it would halve the set, so that the time is paid for by what's dropped.
+  if @parents.size > 2 * @samples.size { @parents = parents_in(@samples) }
+}
+
+fn parents_in<T: Owned>(samples: Deque<Sample<T>?>) -> Set<NodeId> {
+  claim result.size <= samples.size
+  claim every id: NodeId {
+    result.has(id) == any entry in samples.items() { entry?.parent == id }
+  }
+
+  var parents = Set<NodeId>()
+  for entry in samples {
+    if entry is some(sample) { parents.add(sample.parent) }
+  }
+
+  parents
 }
 
 fn History.drop_first(edit self) {

@@ -65,6 +65,16 @@ test "forgetting keeps only what's still in force, so a stream needs no more mem
   }
 }
 
+test "forgetting frees old parents too, and keeps those that are still in force" {
+  var history = History<Int>.new()
+  for seconds in 0..100 {
+    add(edit history, sampled(seconds, seconds, 1s))
+    history.forget_before(time(seconds) - 1s)
+    expect history.parents.size <= 4
+    expect history.parents.has(seconds) and history.parents.has(max(seconds - 1, 0))
+  }
+}
+
 test "a gap in the data isn't a change of parent" {
   history = history_of([sampled(0, 0, 1s), sampled(0, 10, 1s), sampled(1, 20, 1s)])
   expect history.same_parent_until(time(-5)) == time(0) - tick

@@ -34,6 +34,22 @@ test "a late link is refused if it would close a cycle at a later moment" {
   expect tree.fix("a", "b", Pose {}, time(10)) fails Cycle { link, at: time(20) }
 }
 
+test "a cycle is found at the end of a long series of moves" {
+  var tree = Tree<Pose>.new()
+  tree.fix("saucer", "cup", Pose {})
+  tree.fix("robot", "room", Pose {})
+  for seconds in 0..1000 {
+    tree.fix("tray", if seconds % 2 == 0 { "table" } else { "robot" }, Pose {}, time(seconds))
+  }
+
+  tree.fix("robot", "saucer", Pose {}, time(999))
+  link = Link { child: "cup", parent: "tray" }
+  expect tree.fix("cup", "tray", Pose {}, time(0)) fails Cycle { link, at: time(999) }
+  tree.detach("cup", time(999))
+  tree.fix("cup", "tray", Pose {}, time(0))
+  expect tree.parent("cup", time(998)) == "tray"
+}
+
 test "two nodes can each be the other's parent at different times" {
   var tree = Tree<Pose>.new()
   tree.fix("b", "a", Pose {}, time(20))
