@@ -94,6 +94,11 @@ pub fn History.same_parent_until(self, at: Moment) -> Moment {
     if at <= moment <= result { keeps_parent(self, at, moment) }
   }
 
+  // It only stops for a change of parent or the first entry, so a search doesn't crawl.
+  claim result == latest
+    or @in_force(result + tick)?.parent != @in_force(at)?.parent
+    or @late_start(at) == result + tick
+
   end_before_next(@marks.moves, at)
 }
 
