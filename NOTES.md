@@ -11,9 +11,18 @@
 - **Is a link missing if the first thing known of its child is a `detach`?** We say no. The node
   counts as a root before then too, so a lookup across it is `disconnected`, even if it later gets a
   parent.
+- **Should late data revise a `reparent`?** We say no: it works out its offset once. So if a cart's
+  sample for the moment of loading arrives after its crate was reparented, the crate jumps by as much
+  as the cart had moved. The alternative is to work the offset out at each lookup.
+- **Should a link be refused for a cycle that a later sample would undo?** We refuse it, since a link
+  lasts until the child's next sample. So a log in which two nodes swap places loads in some orders
+  and not in others. The alternative is to accept every link, and fail the lookups that meet a cycle.
+- **Should a node be removable?** None is, so a program that keeps making up names keeps growing, and
+  `forget_before` gets slower.
 
 ## Rules that always hold
-1. I get the path as it stood at the moment that I asked for, whatever order the data came in.
+1. I get the path as it stood at the moment that I asked for, whatever order the accepted samples
+   came in.
 2. With exact transforms, going from one node to another and back is the identity.
 3. With exact transforms, reparenting in place moves nothing relative to the root at that moment.
 4. I never get an answer from missing or stale data. The lookup fails, and names the link.
@@ -24,14 +33,15 @@
 ## Other rules
 - A stale link still says who the parent is, so it counts toward a cycle.
 - A link lasts until the child's next sample, so it's refused if it would close a cycle at any moment
-  before then. If two nodes swap places, record their links in order of time.
+  before then. If two nodes swap places, record their links in order of time, and at the same moment
+  move or detach the old child first.
 - If two nodes would be connected once every node's first entry was in force, the lookup fails with
   `missing`. Otherwise they're `disconnected`. An entry is a sample or a `detach`.
 - If several links are bad, a missing one is named before a stale one. Among those, it's the first on
   the way up from the first node, or else the first on the way up from the second. If each node
   would be under the other's root, it's the root's link that starts first, or in a tie the first
   node's.
-- `reparent` works out its offset once. Data that arrives later doesn't revise it, and a later sample
-  of the child takes over from it, even one under the old parent.
+- A later sample of the child takes over from a `reparent`, even one under the old parent.
 - After `forget_before`, samples from earlier moments are still accepted, since one may hold past that
-  moment. Only a cycle at a moment that can still be looked up is refused.
+  moment. Only a cycle at a moment that can still be looked up is refused, or a link from a node to
+  itself.

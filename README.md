@@ -49,7 +49,7 @@ use a transform type from another package, wrap it in a record of your own.
 |-|-|
 | `record(child, parent, offset, at, max_age)` | Adds a sample, which holds until the child's next one, and is stale once it's older than `max_age`. Samples may come in any order, and one replaces another for the same moment. |
 | `fix(child, parent, offset, since = earliest)` | Adds a sample that never goes stale. |
-| `reparent(child, parent, at, max_age = never_stale)` | Adds the sample that puts a node under a new parent without moving it. |
+| `reparent(child, parent, at, max_age = never_stale)` | Adds the sample that puts a node under a new parent without moving it. It uses the data that's there, so record the moment's other samples first. |
 | `detach(node, at)` | Makes a node a root until its next sample. |
 | `lookup(node, relative_to, at)` | Returns a `transform` from the first node's frame to the second's, and a `span` whose `first` and `last` moments are both included. |
 | `parent(node, at)` | Returns the node's parent at that moment, if it had one. |
@@ -131,7 +131,8 @@ negative `max_age` is checked at run time, and panics at your call.
   and reparenting in place, are tested.
 
 ### What's only tested
-The failures' messages, the default arguments, and that a million samples or a tree that's 200,000
-deep finish in good time. The tests also compare every call but `fix` with a plain model, at every
-moment. slow/importing.sh runs the example above, and checks that adding the package reports no
-panic and no loop that may not end. It isn't part of `stet test`, so run it by hand.
+The failures' messages, the default arguments, and that a million samples, a tree that's 200,000
+deep or several long logs of moves finish in good time. The tests also compare every call but `fix`
+with a plain model, at every moment. slow/importing.sh runs the example above, and checks that
+adding the package reports no panic and no loop that may not end. It isn't part of `stet test`, so
+run it by hand.

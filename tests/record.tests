@@ -58,6 +58,16 @@ test "two nodes can each be the other's parent at different times" {
   expect tree.parent("a", time(20) - 1us) == "b" and tree.parent("b", time(20)) == "a"
 }
 
+test "to swap two nodes at one moment, the old child has to move first" {
+  var tree = Tree<Pose>.new()
+  tree.fix("a", "b", Pose {})
+  link = Link { child: "b", parent: "a" }
+  expect tree.fix("b", "a", Pose {}, time(10)) fails Cycle { link, at: time(10) }
+  tree.fix("a", "world", Pose {}, time(10))
+  tree.fix("b", "a", Pose {}, time(10))
+  expect tree.parent("b", time(10)) == "a"
+}
+
 test "a cycle's message names the link" {
   cycle = Cycle { link: Link { child: "a", parent: "b" }, at: time(1) }
   expect "{cycle}"

@@ -31,6 +31,13 @@ test "the new link can be given a greatest age" {
   expect tree.lookup("cup", "hand", time(16)).span == Span { first: time(15), last: time(17) }
 }
 
+test "a sample that arrives after a reparenting carries the node along" {
+  var tree = workshop()
+  tree.reparent("cup", "base", time(25))
+  tree.record("base", "room", Pose { x: 8, y: 5 }, time(25), 10s)
+  expect tree.lookup("cup", "room", time(25)).transform == Pose { x: 12, y: 5 }
+}
+
 test "reparenting is refused without fresh data" {
   var tree = workshop()
   link = Link { child: "base", parent: "room" }
