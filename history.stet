@@ -99,7 +99,9 @@ pub fn History.same_parent_until(self, at: Moment) -> Moment {
     or @in_force(result + tick)?.parent != @in_force(at)?.parent
     or @late_start(at) == result + tick
 
-  end_before_next(@marks.moves, at)
+  last = end_before_next(@marks.moves, at)
+  proof keeps_parent(self, at, last)  // The move that comes next is away from this parent.
+  last
 }
 
 // Returns the longest span around `at` in which the node has the same parent and fresh data. It has
@@ -161,9 +163,7 @@ pub fn History.put(edit self, at: Moment, take sample: Sample<T>?) {
   @marks.update(@times, @samples, index)
   if index + 1 < @times.size { @marks.update(@times, @samples, index + 1) }
 
-  prove are_among(@marks, @times.items()) by {
-    prove every time in (old @times).items() { @times.items().has(time) }
-  }
+  prove are_among(@marks, @times.items())
 
   spec added = @times.size - old @times.size
   prove every i in 0..index { is_marked_right(@marks, @times.items(), @samples.items(), i) } by {

@@ -554,7 +554,7 @@ proof fn keeps_lineage<T: Owned>(
     is_under(histories, nodes[0], top, later) == is_under(histories, nodes[0], top, at)
   } by {
     lineage_has_ancestors(histories, nodes, top, at)
-    lineage_has_ancestors(histories, nodes, top, later)
+    lineage_has_ancestors(histories, nodes, top, later)  // It's the same list at both moments.
   }
 }
 
@@ -621,10 +621,11 @@ pub proof fn wait_is_needed<T: Owned>(
           and are_connected(histories, near[0], far[0], later) {
         if parent_of(histories, near_root, later) is none {
           keeps_lineage(histories, near, at, later)
-          joins_as_expected(histories, near, far[0], at, later)
+          joins_as_expected(histories, near, far[0], at, later)  // The far side came to it.
         }
 
         if parent_of(histories, far_root, later) is none {
+          // The same goes the other way around.
           keeps_lineage(histories, far, at, later)
           joins_as_expected(histories, far, near[0], at, later)
         }
