@@ -1,47 +1,61 @@
 # Notes
 
 ## Open questions
-- **Should a lookup blend between two samples?** The spec only asks that a transform can be composed
-  and inverted, so a link holds its latest sample, and nothing is interpolated.
-- **When is data stale?** The spec doesn't say. Each sample is recorded with a greatest age. It's
-  stale once it's older than that, and still fresh at exactly that age.
-- **What is "the span of time for which that path has data"?** We take it as the longest unbroken
-  span around the moment in which the same path connects the two nodes and all of its links are
-  fresh. It reaches across samples, so the transform may change within it.
-- **Is a link missing if the first thing known of its child is a `detach`?** We say no. The node
-  counts as a root before then too, so a lookup across it is `disconnected`, even if it later gets a
-  parent.
-- **Should late data revise a `reparent`?** We say no: it works out its offset once. So if a cart's
-  sample for the moment of loading arrives after its crate was reparented, the crate jumps by as much
-  as the cart had moved. The alternative is to work the offset out at each lookup.
-- **Should a link be refused for a cycle that a later sample would undo?** We refuse it, since a link
-  lasts until the child's next sample. So a log in which two nodes swap places loads in some orders
-  and not in others. The alternative is to accept every link, and fail the lookups that meet a cycle.
-- **Should a node be removable?** None is, so a program that keeps making up names keeps growing, and
-  `forget_before` gets slower.
+- **What should smooth samples do if the transform type supplies no blend?** The ticket doesn't say.
+  We accept them, and the link holds the earlier offset. It still counts as waiting after its newest
+  sample. The alternative is to refuse them.
 
 ## Rules that always hold
-1. I get the path as it stood at the moment that I asked for, whatever order the accepted samples
-   came in.
-2. With exact transforms, going from one node to another and back is the identity.
-3. With exact transforms, reparenting in place moves nothing relative to the root at that moment.
+1. I get the path as it stood at the moment that I asked for, and the same answer whatever order the
+   accepted samples came in.
+2. With exact transforms, going from one node to another and back is the identity, whatever the
+   blend returns.
+3. With exact transforms, reparenting in place moves nothing relative to the root at that moment,
+   whatever the blend returns.
 4. I never get an answer from missing or stale data. The lookup fails, and names the link.
 5. The path has data at every moment of the span that I'm given, and no longer span would do.
 6. No node is ever its own ancestor, at any moment that I can look up.
 7. A change that's refused changes nothing.
+8. An answer that isn't waiting keeps its transform as more entries arrive, so long as each is later
+   than both the moment that I asked for and its node's newest entry.
+9. Forgetting changes no transform that can still be looked up.
+10. If I record no smooth samples, nothing is blended and nothing is waiting. Blending changes no
+    path, span or lookup failure.
 
 ## Other rules
+- An entry is a sample or a `detach`. A sample is held unless it's recorded as smooth, and fixed
+  links and a reparenting's sample are always held.
+- Each sample has its own greatest age. It's stale once it's older than that, and still fresh at
+  exactly that age.
+- The span is the longest unbroken one around the moment in which the same path connects the two
+  nodes and all of its links are fresh. It reaches across samples, so the transform may change in it.
+- A link blends strictly between two neighboring entries of its child if both are smooth samples,
+  both name the same parent, and they're no further apart than the earlier one's greatest age.
+  Everywhere else it holds its latest sample. Each link blends on its own, from child to parent,
+  before the offsets are combined.
+- A link is waiting at a moment if its child's newest entry is a smooth sample from before then. Of
+  those on its path, an answer names the one whose newest sample is oldest. In a tie, it's the first
+  on the way up from the first node, or else from the second.
+- `reparent` keeps a node at its blended position. It's refused if a link between the two nodes is
+  waiting, other than the child's own, and names one as a lookup would. A failed lookup and a cycle
+  both come before that refusal.
+- Late data doesn't revise a `reparent`, which works out its offset once. So if a cart's sample for
+  the moment of loading arrives after its crate was reparented, the crate jumps with it.
+- A later sample of the child takes over from a `reparent`, even one under the old parent.
 - A stale link still says who the parent is, so it counts toward a cycle.
-- A link lasts until the child's next sample, so it's refused if it would close a cycle at any moment
-  before then. If two nodes swap places, record their links in order of time, and at the same moment
-  move or detach the old child first.
+- A cycle is refused when it's recorded, even if a later sample would undo it. A link lasts until the
+  child's next entry, so it's refused if it would close a cycle at any moment before then. If two
+  nodes swap places, record their links in order of time, and at the same moment move or detach the
+  old child first.
 - If two nodes would be connected once every node's first entry was in force, the lookup fails with
-  `missing`. Otherwise they're `disconnected`. An entry is a sample or a `detach`.
+  `missing`. Otherwise they're `disconnected`. So a node whose first entry is a `detach` is
+  disconnected before it, even if it later gets a parent.
 - If several links are bad, a missing one is named before a stale one. Among those, it's the first on
   the way up from the first node, or else the first on the way up from the second. If each node
   would be under the other's root, it's the root's link that starts first, or in a tie the first
   node's.
-- A later sample of the child takes over from a `reparent`, even one under the old parent.
 - After `forget_before`, samples from earlier moments are still accepted, since one may hold past that
   moment. Only a cycle at a moment that can still be looked up is refused, or a link from a node to
   itself.
+- Names are kept, and no node can be removed. A program that keeps making up names keeps growing, and
+  `forget_before` gets slower.
