@@ -11,7 +11,7 @@ must not panic
 part terms, proofs/frametree, proofs/additive
 
 import ./ancestry { Steps }
-import ./history { History, NodeId, Sample }
+import ./history { Blend, History, NodeId, Sample }
 import ./span { tick }
 
 // Converts positions from one frame to another. The order of composition may matter.
@@ -24,6 +24,15 @@ pub trait Transform: Owned + Copy {
 
   // The transform that undoes this one.
   inverse(self) -> Self
+
+  // The offset `elapsed` after this smooth sample, when the `later` one comes `interval` after it.
+  // A type that leaves this out holds the earlier offset. It isn't called `blend`, since a type
+  // with its own method of that name would then be refused.
+  blend_samples(self, later: Self, elapsed: Duration, interval: Duration) -> Self {
+    require 0s < elapsed < interval
+
+    self
+  }
 }
 
 // The first and last moments that there are.
@@ -122,8 +131,18 @@ pub fn Tree.new() -> Tree<T> {
 // Records that `child` was under `parent` at a moment, and adds either node if it's new. `offset`
 // converts from the child's frame to the parent's. The sample holds until the child's next one, but
 // is stale once it's older than `max_age`. It replaces any that the child has for the same moment.
-pub fn Tree.record(edit self, child: Str, parent: Str, take offset: T, at: Moment, max_age: MaxAge)
-    fails Cycle {
+//
+// A smooth sample is blended with the child's next entry, if that's a smooth sample under the same
+// parent, and is no more than `max_age` later.
+pub fn Tree.record(
+  edit self,
+  child: Str,
+  parent: Str,
+  take offset: T,
+  at: Moment,
+  max_age: MaxAge,
+  is_smooth: Bool = false,
+) fails Cycle {
   claim if fails { identical(self, old self) }
   claim fails == (old self).makes_cycle(child, parent, at)
   claim if fails Cycle(cycle) { (old self).is_first_cycle(cycle, child, parent, at) }
@@ -140,6 +159,7 @@ pub fn Tree.record(edit self, child: Str, parent: Str, take offset: T, at: Momen
         parent: parent_id,
         offset: old offset,
         fresh_until: at + max_age,
+        is_smooth,
       })
   }
 
@@ -153,7 +173,7 @@ pub fn Tree.record(edit self, child: Str, parent: Str, take offset: T, at: Momen
     stays_safe(old self, self, child, parent, at, moment)
   }
 
-  @put(child_id, at, Sample { parent: parent_id, offset, fresh_until: at + max_age })
+  @put(child_id, at, Sample { parent: parent_id, offset, fresh_until: at + max_age, is_smooth })
 }
 
 // Records a link that never goes stale, such as a bolted joint.
@@ -174,6 +194,7 @@ pub fn Tree.fix(edit self, child: Str, parent: Str, take offset: T, since: Momen
         parent: parent_id,
         offset: old offset,
         fresh_until: latest,
+        is_smooth: false,
       })
   }
 
@@ -181,7 +202,7 @@ pub fn Tree.fix(edit self, child: Str, parent: Str, take offset: T, since: Momen
 }
 
 // Puts `child` under `parent` from a moment on, with the offset that keeps it where it was then.
-// This needs fresh data on the path between the two. The new link is an ordinary sample.
+// This needs fresh data on the path between the two. The new link is a held sample.
 pub fn Tree.reparent(edit self, child: Str, parent: Str, at: Moment, max_age: MaxAge = never_stale)
     fails LookupError | Cycle {
   claim if fails { identical(self, old self) }
@@ -378,7 +399,12 @@ fn Tree.climb(self, nodes: [NodeId], at: Moment) -> Relation<T> fails LookupErro
     links = @histories[node]
     sample = links.sample_at(at) else panic("a node that has a parent has a sample")
     if at > sample.fresh_until { fail :stale(@link(node, sample.parent), sample.fresh_until) }
-    transform = sample.offset.compose(transform)
+    transform = if sample.is_smooth and links.blend_at(at) is some(blend) {
+      sample.offset.blend_samples(blend.later, blend.elapsed, blend.interval).compose(transform)
+    } else {
+      sample.offset.compose(transform)
+    }
+
     common = common.overlap(links.span_at(at))
   }
 

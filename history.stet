@@ -6,7 +6,11 @@ import ./span { Span, earliest, latest, tick }
 // A node's position in its tree's list of nodes.
 pub type NodeId = Size
 
-pub data Sample<T: Owned> { parent: NodeId, offset: T, fresh_until: Moment }
+pub data Sample<T: Owned> { parent: NodeId, offset: T, fresh_until: Moment, is_smooth: Bool }
+
+// How far a link has come on its way from one sample to the next, whose offset is `later`.
+pub data Blend<T: Owned> { later: T, elapsed: Duration, interval: Duration }
+  where 0s < elapsed < interval
 
 // A series of entries, each of which is in force from its time until the next one's. Every queue is
 // in order of time.
@@ -68,6 +72,26 @@ pub fn History.parent_at(self, at: Moment) -> NodeId? {
   claim result == @in_force(at)?.parent
 
   @sample_at(at)?.parent
+}
+
+// Returns what the sample that's in force is blended with. It's none where that sample holds.
+pub fn History.blend_at<T: Owned + Copy>(self, at: Moment) -> Blend<T>? {
+  claim identical(result, @blend(at))
+
+  next = count_until(@times, at)
+  if next == 0 or next == @times.size { return none }
+  (start, end) = (@times[next - 1], @times[next])
+  if start < at
+      and @samples[next - 1] is some(earlier)
+      and @samples[next] is some(later)
+      and earlier.is_smooth
+      and later.is_smooth
+      and earlier.parent == later.parent
+      and end <= earlier.fresh_until {
+    Blend { later: later.offset, elapsed: at - start, interval: end - start }
+  } else {
+    none
+  }
 }
 
 // Returns the time of the first entry, if that comes after `at`.
@@ -327,6 +351,39 @@ pub spec fn History.in_force(self, at: Moment) -> Sample<T>? {
 
 // Whether there's an entry for exactly this moment.
 pub spec fn History.has_entry(self, at: Moment) -> Bool { @times.items().has(at) }
+
+// The time of the last entry at or before a moment.
+pub spec fn History.entry_until(self, at: Moment) -> Moment? {
+  claim if result is some(last) { last <= at and @has_entry(last) }
+  claim every time: Moment {
+    if time <= at and @has_entry(time) { result is some(last) and time <= last }
+  }
+
+  @times.items().get(entries_until(@times.items(), at) - 1)
+}
+
+// The time of the first entry after a moment.
+pub spec fn History.entry_after(self, at: Moment) -> Moment? {
+  claim if result is some(next) { at < next and @has_entry(next) }
+  claim every time: Moment {
+    if at < time and @has_entry(time) { result is some(next) and next <= time }
+  }
+
+  @times.items().get(entries_until(@times.items(), at))
+}
+
+// A link blends strictly between two neighboring entries that are smooth samples under one parent,
+// if the earlier is still fresh at the time of the later.
+pub spec fn History.blend(self, at: Moment) -> Blend<T>? {
+  (start, end) = (try @entry_until(at), try @entry_after(at))
+  (earlier, later) = (try @in_force(at), try @in_force(end))
+  are_joined = earlier.is_smooth and later.is_smooth and earlier.parent == later.parent
+  if are_joined and start < at < end <= earlier.fresh_until {
+    Blend { later: later.offset, elapsed: at - start, interval: end - start }
+  } else {
+    none
+  }
+}
 
 // Whether this has the entries of `before`, less any that a later one has replaced by `horizon`.
 pub spec fn History.keeps_entries_of(self, before: History<T>, horizon: Moment) -> Bool {

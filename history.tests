@@ -4,7 +4,10 @@ data Entry { at: Moment, sample: Sample<Int> } where at <= sample.fresh_until
 
 fn sampled(parent: NodeId, seconds: Int, max_age: Duration) -> Entry {
   at = time(seconds)
-  Entry { at, sample: Sample { parent, offset: seconds, fresh_until: at + max_age } }
+  Entry {
+    at,
+    sample: Sample { parent, offset: seconds, fresh_until: at + max_age, is_smooth: false },
+  }
 }
 
 fn add(edit history: History<Int>, entry: Entry) { history.put(entry.at, entry.sample) }
@@ -50,7 +53,7 @@ test "a single stale moment breaks a span" {
 }
 
 test "a span can cover all of time" {
-  sample = Sample { parent: 0, offset: 1, fresh_until: latest }
+  sample = Sample { parent: 0, offset: 1, fresh_until: latest, is_smooth: false }
   history = history_of([Entry { at: earliest, sample }])
   expect history.span_at(each(earliest, latest)) == Span { first: earliest, last: latest }
 }

@@ -40,8 +40,12 @@ spec fn can_compose<T: Transform>(outer: T, inner: T) -> Bool { outer.compose(in
 
 spec fn can_invert<T: Transform>(transform: T) -> Bool { transform.inverse() returns _ }
 
-// A user's transform may panic, as when it overflows, but a term needs a value for every input. An
-// exact one never panics, so it doesn't matter what these two give in that case.
+spec fn can_blend<T: Transform>(earlier: T, blend: Blend<T>) -> Bool {
+  earlier.blend_samples(blend.later, blend.elapsed, blend.interval) returns _
+}
+
+// A user's transform may panic, as when it overflows, but a term needs a value for every input. No
+// claim is about a call that panics, so it doesn't matter what these three give in that case.
 spec fn composed<T: Transform>(outer: T, inner: T) -> T {
   opaque
   if can_compose(outer, inner) { outer.compose(inner) } else { outer }
@@ -52,6 +56,18 @@ spec fn inverted<T: Transform>(transform: T) -> T {
   if can_invert(transform) { transform.inverse() } else { transform }
 }
 
+spec fn blended<T: Transform>(earlier: T, blend: Blend<T>) -> T {
+  opaque
+  if not can_blend(earlier, blend) { return earlier }
+  earlier.blend_samples(blend.later, blend.elapsed, blend.interval)
+}
+
+// A node's position relative to its parent.
+spec fn Tree.offset(self, node: NodeId, at: Moment) -> T {
+  sample = @sample(node, at) else return T.identity()
+  if @blend(node, at) is some(blend) { blended(sample.offset, blend) } else { sample.offset }
+}
+
 // A node's position relative to its root.
 spec fn Tree.place(self, node: NodeId, at: Moment) -> T { @place_within(node, at, @height.count) }
 
@@ -59,7 +75,7 @@ spec fn Tree.place_within(self, node: NodeId, at: Moment, steps: Int) -> T {
   decreases max(steps, 0)
 
   if steps > 0 and @sample(node, at) is some(sample) {
-    composed(@place_within(sample.parent, at, steps - 1), sample.offset)
+    composed(@place_within(sample.parent, at, steps - 1), @offset(node, at))
   } else {
     T.identity()
   }
@@ -93,8 +109,8 @@ spec fn Tree.side_within(self, node: NodeId, other: NodeId, at: Moment, steps: I
   [node] + @side_within(sample.parent, other, at, steps - 1)
 }
 
-// The offsets on the path from `a` to `b`, combined in order. It's none if one of the transform's
-// own methods would panic along the way.
+// The offsets on the path from `a` to `b`, combined in order. It's none if composing or inverting
+// would panic along the way.
 spec fn Tree.combined(self, a: Str, b: Str, at: Moment) -> T? {
   (from, to) = (try @ids.get(a), try @ids.get(b))
   @crossed(@side(from, to, at), @side(to, from, at), at)
@@ -113,12 +129,16 @@ spec fn Tree.crossed(self, near: [NodeId], far: [NodeId], at: Moment) -> T? {
 // Applies each node's offset in turn.
 spec fn Tree.climbed(self, nodes: [NodeId], at: Moment) -> T? {
   last = nodes.last() else return T.identity()
-  (outer, inner) = (try @sample(last, at)?.offset, try @climbed(nodes[..nodes.size - 1], at))
+  (outer, inner) = (@offset(last, at), try @climbed(nodes[..nodes.size - 1], at))
   if can_compose(outer, inner) { composed(outer, inner) } else { none }
 }
 
 spec fn Tree.sample(self, node: NodeId, at: Moment) -> Sample<T>? {
   ancestry.sample_of(@histories, node, at)
+}
+
+spec fn Tree.blend(self, node: NodeId, at: Moment) -> Blend<T>? {
+  if node < @histories.size { @histories[node].blend(at) } else { none }
 }
 
 // Whether an entry that's put at `at` would be the node's last one at or before `moment`.
@@ -180,6 +200,7 @@ pub spec fn Tree.is_reparented(
     and @ids.get(parent) == sample.parent
     and identical(some(sample.offset), before.combined(child, parent, at))
     and sample.fresh_until == at + max_age
+    and not sample.is_smooth
     and @is_after_put(before, id, at, sample)
 }
 

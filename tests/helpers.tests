@@ -17,6 +17,12 @@ pub Pose is Transform {
     (x, y) = turned(-@x, -@y, turns)
     Pose { x, y, turns }
   }
+
+  // This is nonsense on purpose. The laws have to hold whatever a blend returns, and a wrong
+  // argument shows in the result.
+  fn blend_samples(self, later: Pose, elapsed: Duration, interval: Duration) -> Pose {
+    @compose(Pose { x: elapsed.micros(), y: interval.micros(), turns: 1 }).compose(later)
+  }
 }
 
 fn turned(x: Int, y: Int, turns: Int) -> (Int, Int) {
@@ -41,4 +47,34 @@ pub fn workshop() -> Tree<Pose> {
   tree.record("hand", "base", Pose { x: 3 }, time(12), 30s)
   tree.fix("camera", "base", Pose { y: 1, turns: 2 })
   tree
+}
+
+// Whole meters along a line. Its blend is linear, and rounds down.
+pub data Shift { meters: Int }
+
+pub Shift is Transform {
+  fn identity() -> Shift { Shift { meters: 0 } }
+  fn compose(self, inner: Shift) -> Shift { Shift { meters: @meters + inner.meters } }
+  fn inverse(self) -> Shift { Shift { meters: -@meters } }
+
+  fn blend_samples(self, later: Shift, elapsed: Duration, interval: Duration) -> Shift {
+    moved = ((later.meters - @meters) * elapsed.micros()).floor_div(interval.micros())
+    Shift { meters: @meters + moved }
+  }
+}
+
+pub fn smooth(edit tree: Tree<Shift>, child: Str, parent: Str, meters: Int, seconds: Int) {
+  tree.record(child, parent, Shift { meters }, time(seconds), 10s, is_smooth: true)
+}
+
+// A cart that goes smoothly from 0 m at 0 s to 80 m at 10 s.
+pub fn railway() -> Tree<Shift> {
+  var tree = Tree<Shift>.new()
+  smooth(edit tree, "cart", "track", 0, 0)
+  smooth(edit tree, "cart", "track", 80, 10)
+  tree
+}
+
+pub fn meters(tree: Tree<Shift>, node: Str, relative_to: Str, at: Moment) -> Int {
+  tree.lookup(node, relative_to, at).transform.meters
 }

@@ -9,9 +9,11 @@ type Age = Int where 0 <= it <= 3
 type Small = Int where -3 <= it <= 3
 type Turns = Int where 0 <= it <= 3
 
+type Motion = smooth | held
+
 // An age of none never goes stale.
 type Step =
-  | record(Name, Name, (Small, Small, Turns), Time, Age?)
+  | record(Name, Name, (Small, Small, Turns), Time, Age?, Motion)
   | reparent(Name, Name, Time, Age?)
   | detach(Name, Time)
   | forget(Time)
@@ -21,7 +23,7 @@ type Step =
 const first_time = -1
 const last_time = 11
 
-data Line { child: Name, parent: Name?, offset: Pose, at: Int, age: Int? }
+data Line { child: Name, parent: Name?, offset: Pose, at: Int, age: Int?, motion: Motion = :held }
 
 type Model { log: List<Line> = [], horizon: Int = first_time }
 
@@ -41,6 +43,20 @@ fn Model.line_at(self, child: Name, at: Int) -> Line? {
   found
 }
 
+// Returns the offset of a line that's in force, blended with its child's next line if they allow
+// it.
+fn Model.offset(self, line: Line, at: Int) -> Pose {
+  later_lines = @log.filter(other => other.child == line.child and other.at > at)
+  next_at = later_lines.map(other => other.at).min() else return line.offset
+  next = @line_at(line.child, next_at) else panic("a line is in force at its own time")
+  if at == line.at or line.motion is :held or next.motion is :held { return line.offset }
+  if next.parent != line.parent or (line.age is some(age) and next.at - line.at > age) {
+    return line.offset
+  }
+
+  line.offset.blend_samples(next.offset, (at - line.at) * 1us, (next.at - line.at) * 1us)
+}
+
 // Returns the lines from a node up to its root, or too many of them if there's a cycle.
 fn Model.lines_above(self, name: Name, at: Int) -> List<Line> {
   var lines = List<Line>(), current = name
@@ -58,7 +74,7 @@ fn Model.root(self, name: Name, at: Int) -> Name { @lines_above(name, at).last()
 // This goes all the way to the root, where the package stops at the common ancestor.
 fn Model.pose_in_root(self, name: Name, at: Int) -> Pose {
   var pose = Pose {}
-  for line in reverse @lines_above(name, at) { pose = pose.compose(line.offset) }
+  for line in reverse @lines_above(name, at) { pose = pose.compose(@offset(line, at)) }
   pose
 }
 
@@ -150,16 +166,12 @@ fn link_of(line: Line) -> Link {
 
 fn take_step(edit tree: Tree<Pose>, edit model: Model, step: Step) {
   match step {
-    :record(child, parent, (x, y, turns), at, age) => {
-      offset = Pose { x, y, turns }
-      line = Line { child, parent, offset, at, age }
+    :record(child, parent, (x, y, turns), at, age, motion) => {
+      line = Line { child, parent, offset: Pose { x, y, turns }, at, age, motion }
       if model.add(line) is some(first) {
-        expect tree.record(child.name, parent.name, offset, time(at), max_age(age)) fails Cycle {
-          link: link_of(line),
-          at: time(first),
-        }
+        expect record(edit tree, line) fails Cycle { link: link_of(line), at: time(first) }
       } else {
-        tree.record(child.name, parent.name, offset, time(at), max_age(age))
+        record(edit tree, line)
       }
     }
     :reparent(child, parent, at, age) => reparent(edit tree, edit model, child, parent, at, age)
@@ -174,6 +186,11 @@ fn take_step(edit tree: Tree<Pose>, edit model: Model, step: Step) {
       model.horizon = max(model.horizon, at)
     }
   }
+}
+
+fn record(edit tree: Tree<Pose>, line: Line) {
+  (link, is_smooth) = (link_of(line), line.motion is :smooth)
+  tree.record(link.child, link.parent, line.offset, time(line.at), max_age(line.age), is_smooth)
 }
 
 fn reparent(
@@ -263,11 +280,31 @@ test "a tree agrees with the model after any steps" (steps: List<Step>) { check_
 // Generated steps seldom build a deep tree with fresh links, so this test starts from one.
 test "a connected tree agrees with the model after any steps" (steps: List<Step>) {
   start: List<Step> = [
-    :record(:b, :a, (1, 2, 1), 0, none),
-    :record(:c, :b, (-3, 1, 2), 0, none),
-    :record(:d, :c, (2, 0, 3), 0, none),
-    :record(:e, :b, (0, -1, 1), 0, none),
+    :record(:b, :a, (1, 2, 1), 0, none, :held),
+    :record(:c, :b, (-3, 1, 2), 0, none, :held),
+    :record(:d, :c, (2, 0, 3), 0, none, :held),
+    :record(:e, :b, (0, -1, 1), 0, none, :held),
   ]
 
   check_steps(start + steps)
+}
+
+// Nor do they often give a link two smooth samples, so these are added to each link of that tree.
+fn smooth_tree(samples: [(Time, Age?)]) -> List<Step> {
+  links: List<(Name, Name)> = [(:b, :a), (:c, :b), (:d, :c), (:e, :b)]
+  var steps =
+    links.map(((child, parent)) => Step.record(child, parent, (1, 2, 1), 0, none, :smooth))
+  for index, (at, age) in samples {
+    (child, parent) = links[index % links.size]
+    steps.push(:record(child, parent, (index % 7 - 3, 1, index % 4), at, age, :smooth))
+  }
+
+  steps
+}
+
+test "a smooth tree agrees with the model after any steps" (
+  samples: List<(Time, Age?)>,
+  steps: List<Step>,
+) {
+  check_steps(smooth_tree(samples) + steps)
 }
