@@ -60,6 +60,14 @@ Cycle is Shown {
   fn text(self) -> Text { "{@link} would make a cycle at {@at}" }
 }
 
+// A link's newest entry is a smooth sample from `newest`, which is before the moment that was asked
+// for. Its next sample may change its offset at that moment.
+pub data Waiting { link: Link, newest: Moment }
+
+Waiting is Shown {
+  fn text(self) -> Text { "{@link} is waiting for a sample after {@newest}" }
+}
+
 pub type LookupError =
   // No link has ever mentioned this name.
   | unknown(Text)
@@ -92,6 +100,10 @@ pub data Relation<T: Transform> {
   // The longest span around that moment in which the same path connects the nodes and has fresh
   // data. The transform may change within it.
   span: Span,
+
+  // The waiting link on the path whose newest sample is oldest. If there's none, the transform can
+  // only be changed by a late entry: one that isn't after both the moment and its node's newest.
+  waiting: Waiting? = none,
 }
 
 // Named nodes, each of which has at most one parent at any moment. There may be several roots.
@@ -327,6 +339,17 @@ pub fn Tree.lookup(self, node: Str, relative_to: Str, at: Moment) -> Relation<T>
     }
   }
 
+  // The answer is waiting just when a link on its path is, and names the right one.
+  claim if succeeds {
+    (result.waiting is none) == every child: NodeId {
+      if @is_on_path(child, node, relative_to, at) { @wait_start(child, at) is none }
+    }
+  }
+
+  claim if succeeds {
+    @is_longest_wait(result.waiting, @path(node, relative_to, at), at)
+  }
+
   if at < @horizon { fail :forgotten(@horizon) }
   proof ancestry.is_shallow(@histories, at, @height.count)
   near = ancestry.lineage(@histories, @id_of(node), at)
@@ -339,7 +362,8 @@ pub fn Tree.lookup(self, node: Str, relative_to: Str, at: Moment) -> Relation<T>
   spec path = near[..near.size - shared] + far[..far.size - shared]
   prove every child in path { @is_on_path(child, node, relative_to, at) }
   proof if is_exact<T>() { crossing_is_exact(self, near, far, shared, at) }
-  @cross(near[..near.size - shared], far[..far.size - shared], at)
+  (up, down) = (near[..near.size - shared], far[..far.size - shared])
+  Relation { ..@cross(up, down, at), waiting: @waiting_across(up, down, at) }
 }
 
 // Returns a node's parent at a moment, even if that link was stale. Returns none if it had no
@@ -409,6 +433,31 @@ fn Tree.climb(self, nodes: [NodeId], at: Moment) -> Relation<T> fails LookupErro
   }
 
   Relation { transform, span: common }
+}
+
+// Returns the link that has waited longest on either side of a path. A tie goes to the near side.
+fn Tree.waiting_across(self, near: [NodeId], far: [NodeId], at: Moment) -> Waiting? {
+  proved require every node in near + far { @sample(node, at) is not none }
+  claim @is_longest_wait(result, near + far, at)
+
+  up = @longest_wait(near, at) else return @longest_wait(far, at)
+  if @longest_wait(far, at) is some(down) and down.newest < up.newest { down } else { up }
+}
+
+// Returns the first of some nodes' links to have waited longest.
+fn Tree.longest_wait(self, nodes: [NodeId], at: Moment) -> Waiting? {
+  proved require every node in nodes { @sample(node, at) is not none }
+  claim @is_longest_wait(result, nodes, at)
+
+  var longest: (NodeId, Moment)? = none
+  for node in nodes {
+    since = @histories[node].waiting_since(at) else continue
+    if since < (longest?.1 else at) { longest = (node, since) }
+  }
+
+  (child, newest) = try longest
+  parent = @histories[child].parent_at(at) else panic("a link that's waiting has a parent")
+  Waiting { link: @link(child, parent), newest }
 }
 
 // Says why two lineages don't meet.

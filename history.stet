@@ -94,6 +94,18 @@ pub fn History.blend_at<T: Owned + Copy>(self, at: Moment) -> Blend<T>? {
   }
 }
 
+// Returns the time of the newest entry, if that's a smooth sample from before `at`.
+pub fn History.waiting_since(self, at: Moment) -> Moment? {
+  claim result == @wait_start(at)
+
+  newest = try @times.last()
+  if newest < at and @samples[@samples.size - 1] is some(sample) and sample.is_smooth {
+    newest
+  } else {
+    none
+  }
+}
+
 // Returns the time of the first entry, if that comes after `at`.
 pub fn History.start_after(self, at: Moment) -> Moment? {
   claim result == @late_start(at)
@@ -383,6 +395,12 @@ pub spec fn History.blend(self, at: Moment) -> Blend<T>? {
   } else {
     none
   }
+}
+
+// A link is waiting if its newest entry is a smooth sample from before the moment.
+pub spec fn History.wait_start(self, at: Moment) -> Moment? {
+  (start, sample) = (try @entry_until(at), try @in_force(at))
+  if @entry_after(at) is none and sample.is_smooth and start < at { start } else { none }
 }
 
 // Whether this has the entries of `before`, less any that a later one has replaced by `horizon`.

@@ -109,6 +109,13 @@ spec fn Tree.side_within(self, node: NodeId, other: NodeId, at: Moment, steps: I
   [node] + @side_within(sample.parent, other, at, steps - 1)
 }
 
+// The children of the links between two nodes, on the way up from `a`, and then on that from `b`.
+spec fn Tree.path(self, a: Str, b: Str, at: Moment) -> [NodeId] {
+  from = @ids.get(a) else return []
+  to = @ids.get(b) else return []
+  @side(from, to, at) + @side(to, from, at)
+}
+
 // The offsets on the path from `a` to `b`, combined in order. It's none if composing or inverting
 // would panic along the way.
 spec fn Tree.combined(self, a: Str, b: Str, at: Moment) -> T? {
@@ -139,6 +146,10 @@ spec fn Tree.sample(self, node: NodeId, at: Moment) -> Sample<T>? {
 
 spec fn Tree.blend(self, node: NodeId, at: Moment) -> Blend<T>? {
   if node < @histories.size { @histories[node].blend(at) } else { none }
+}
+
+spec fn Tree.wait_start(self, node: NodeId, at: Moment) -> Moment? {
+  if node < @histories.size { @histories[node].wait_start(at) } else { none }
 }
 
 // Whether an entry that's put at `at` would be the node's last one at or before `moment`.
@@ -319,6 +330,21 @@ spec fn Tree.is_first_stale(self, error: LookupError, nodes: [NodeId], at: Momen
   opaque
   error is :stale(link, last) and any i in 0..nodes.size {
     @went_stale(nodes[i], link, last, at) and every j in 0..i { @holds_at(nodes[j], at, at) }
+  }
+}
+
+// Whether `named` is the first of some nodes' links to have waited longest, or none if none waits.
+spec fn Tree.is_longest_wait(self, named: Waiting?, nodes: [NodeId], at: Moment) -> Bool {
+  waiting = named else return every node in nodes { @wait_start(node, at) is none }
+  any i in 0..nodes.size {
+    @wait_start(nodes[i], at) == waiting.newest
+      and @sample(nodes[i], at) is some(sample)
+      and @is_named(waiting.link, nodes[i], sample.parent)
+      and every j in 0..nodes.size {
+        if @wait_start(nodes[j], at) is some(since) {
+          waiting.newest < since or (waiting.newest == since and i <= j)
+        }
+      }
   }
 }
 

@@ -1,5 +1,5 @@
 import frametree { Cycle, Link, Span, Transform, Tree, earliest, latest, never_stale }
-import ./helpers { Shift, meters, railway, smooth, time }
+import ./helpers { Shift, meters, railway, smooth, time, waiting_for }
 
 const cart_link = Link { child: "cart", parent: "track" }
 
@@ -10,6 +10,7 @@ test "a link blends between smooth samples, whichever came first, and holds afte
     found = tree.lookup("cart", "track", time(seconds))
     expect found.transform.meters == expected
     expect found.span == Span { first: time(0), last: time(20) }
+    expect found.waiting == if seconds == 12 { waiting_for("cart", "track", 10) } else { none }
   }
 
   expect tree.lookup("cart", "track", time(21)) fails :stale(cart_link, time(20))
@@ -20,6 +21,7 @@ test "a new sample is blended with the one before it, which forgetting keeps" {
   var tree = railway()
   smooth(edit tree, "cart", "track", 90, 15)
   expect meters(tree, "cart", "track", time(12)) == 84
+  expect tree.lookup("cart", "track", time(12)).waiting is none
   expect meters(tree, "cart", "track", time(4)) == 32
   tree.forget_before(time(12))
   expect meters(tree, "cart", "track", time(12)) == 84
@@ -43,7 +45,8 @@ test "a link holds unless its neighbors are smooth, under one parent and close e
     }
   }
 
-  expect meters(tree, "cart", "track", time(4)) == 0
+  found = tree.lookup("cart", "track", time(4))
+  expect found.transform.meters == 0 and found.waiting is none
 }
 
 test "samples a microsecond too far apart don't blend, though the span is unbroken" {
@@ -138,5 +141,6 @@ test "a type that supplies no blend holds the earlier offset" {
   tree.record("clip", "film", first, time(0), 10s, is_smooth: true)
   tree.record("clip", "film", second, time(10), 10s, is_smooth: true)
   expect tree.lookup("clip", "film", time(5)).transform == first
+  expect tree.lookup("clip", "film", time(11)).waiting == waiting_for("clip", "film", 10)
   expect first.blend(second).ticks == 5
 }

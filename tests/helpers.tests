@@ -1,4 +1,4 @@
-import frametree { Transform, Tree }
+import frametree { Link, Transform, Tree, Waiting }
 
 // A pose on a grid, which turns left by some quarter turns and then moves. It's exact, and its
 // order of composition matters.
@@ -77,4 +77,8 @@ pub fn railway() -> Tree<Shift> {
 
 pub fn meters(tree: Tree<Shift>, node: Str, relative_to: Str, at: Moment) -> Int {
   tree.lookup(node, relative_to, at).transform.meters
+}
+
+pub fn waiting_for(child: Str, parent: Str, seconds: Int) -> Waiting {
+  Waiting { link: Link { child, parent }, newest: time(seconds) }
 }

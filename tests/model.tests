@@ -1,6 +1,6 @@
 // Compares the package with a model that keeps a flat log, and works everything out afresh for each
 // moment. Moments here are a microsecond apart, so every edge of every span is tried.
-import frametree { Cycle, Link, LookupError, Span, Tree, earliest, latest, never_stale }
+import frametree { Cycle, Link, LookupError, Span, Tree, Waiting, earliest, latest, never_stale }
 import ./helpers { Pose }
 
 type Name = a | b | c | d | e
@@ -100,6 +100,20 @@ fn Model.span(self, from: Name, to: Name, at: Int) -> Span {
   while first > first_time and @fresh_links(from, to, first - 1) == links { first -= 1 }
   while last < last_time and @fresh_links(from, to, last + 1) == links { last += 1 }
   Span { first: moment(first), last: moment(last) }
+}
+
+fn Model.newest_time(self, child: Name) -> Int? {
+  @log.filter(line => line.child == child).map(line => line.at).max()
+}
+
+// Of the lines on a path, returns the first of the oldest that are waiting.
+fn Model.waiting(self, path: [Line], at: Int) -> Waiting? {
+  lines = path.filter(line => {
+    line.motion is :smooth and line.at < at and @newest_time(line.child) == line.at
+  })
+
+  oldest = try lines.sorted_by(line => line.at).first()
+  Waiting { link: link_of(oldest), newest: time(oldest.at) }
 }
 
 // Adds a line, unless that makes a cycle. Then it returns the first time at which it would.
@@ -260,6 +274,8 @@ fn check_lookup(tree: Tree<Pose>, model: Model, from: Name, to: Name, at: Int) {
   there = tree.lookup(from.name, to.name, when)
   expect model.pose_in_root(to, at).compose(there.transform) == model.pose_in_root(from, at)
   expect there.span == model.span(from, to, at)
+  path = model.path(from, to, at) else panic("a lookup that succeeds has a path")
+  expect there.waiting == model.waiting(path, at)
   expect tree.lookup(to.name, from.name, when).transform.compose(there.transform) == Pose {}
 }
 
@@ -307,4 +323,37 @@ test "a smooth tree agrees with the model after any steps" (
   steps: List<Step>,
 ) {
   check_steps(smooth_tree(samples) + steps)
+}
+
+// Returns the first moment whose answers a step may change, if they weren't waiting.
+fn first_unsettled(model: Model, step: Step) -> Int {
+  (child, at) = match step {
+    :record(child, _, _, at, _, _) | :reparent(child, _, at, _) | :detach(child, at) => (child, at)
+    :forget(_) => return last_time
+  }
+
+  if model.newest_time(child) is some(newest) and at <= newest { first_time } else { at }
+}
+
+test "an answer that isn't waiting outlasts forgetting and later entries" (
+  samples: List<(Time, Age?)>,
+  steps: List<Step>,
+) {
+  var tree = Tree<Pose>.new(), model = Model {}
+  for step in smooth_tree(samples) { take_step(edit tree, edit model, step) }
+  for step in steps {
+    before = copy tree
+    until = first_unsettled(model, step)
+    take_step(edit tree, edit model, step)
+    for at in model.horizon..until {
+      for from in Name.all {
+        for to in Name.all {
+          was = before.lookup(from.name, to.name, time(at)) catch _ { continue }
+          if was.waiting is not none { continue }
+          now = tree.lookup(from.name, to.name, time(at))
+          expect now.transform == was.transform and now.waiting is none
+        }
+      }
+    }
+  }
 }
