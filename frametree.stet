@@ -214,21 +214,28 @@ pub fn Tree.fix(edit self, child: Str, parent: Str, take offset: T, since: Momen
 }
 
 // Puts `child` under `parent` from a moment on, with the offset that keeps it where it was then.
-// This needs fresh data on the path between the two. The new link is a held sample.
+// This needs fresh data on the path between the two, and no link there but the child's own may be
+// waiting, since its next sample would make the child jump. The new link is a held sample.
 pub fn Tree.reparent(edit self, child: Str, parent: Str, at: Moment, max_age: MaxAge = never_stale)
-    fails LookupError | Cycle {
+    fails LookupError | Cycle | Waiting {
   claim if fails { identical(self, old self) }
   claim @has_names_of(old self) and @horizon == old @horizon
 
-  // It's only refused if the two can't be related, or else if the link would make a cycle.
+  // It's only refused if the two can't be related, or else if the link would make a cycle, or else
+  // if a link between them is waiting.
   spec can_relate = at >= old @horizon and (old self).has_fresh_path(child, parent, at)
-  claim succeeds == (can_relate and not (old self).makes_cycle(child, parent, at))
+  spec can_link = can_relate and not (old self).makes_cycle(child, parent, at)
+  claim succeeds == (can_link and not (old self).could_jump(child, parent, at))
   claim if fails LookupError(error) {
     not can_relate and (old self).is_reason(error, child, parent, at)
   }
 
   claim if fails Cycle(cycle) {
     can_relate and (old self).is_first_cycle(cycle, child, parent, at)
+  }
+
+  claim if fails Waiting(waiting) {
+    can_link and (old self).is_longest_other_wait(waiting, child, parent, at)
   }
 
   claim if succeeds { @is_reparented(old self, child, parent, at, max_age) }
@@ -248,8 +255,14 @@ pub fn Tree.reparent(edit self, child: Str, parent: Str, at: Moment, max_age: Ma
     keeps_place(old self, self, @ids[child], node, at, @height.count)
   }
 
-  offset = @lookup(child, parent, at).transform
-  @record(child, parent, offset, at, max_age)
+  relation = @lookup(child, parent, at)
+
+  // A cycle comes before waiting, and is left for `record` to refuse.
+  if relation.waiting is not none and @first_cycle(child, parent, at) is none {
+    if @other_waiting(child, parent, at) is some(waiting) { fail waiting }
+  }
+
+  @record(child, parent, relation.transform, at, max_age)
 }
 
 // Makes a node a root from a moment until its next sample. Its descendants stay under it.
@@ -433,6 +446,22 @@ fn Tree.climb(self, nodes: [NodeId], at: Moment) -> Relation<T> fails LookupErro
   }
 
   Relation { transform, span: common }
+}
+
+// Returns the link that has waited longest between two nodes, leaving out the child's own.
+fn Tree.other_waiting(self, child: Str, parent: Str, at: Moment) -> Waiting? {
+  proved require at >= @horizon and @has_fresh_path(child, parent, at)
+  proved require not @closes_cycle(child, parent, at, at)
+  claim (result is not none) == @could_jump(child, parent, at)
+  claim @is_longest_other_wait(result, child, parent, at)
+
+  proof ancestry.is_shallow(@histories, at, @height.count)
+  near = ancestry.lineage(@histories, @ids[child], at)
+  far = ancestry.lineage(@histories, @ids[parent], at)
+  shared = ancestry.count_shared(near, far)
+  proof ancestry.path_is_unshared(@histories, near, far, shared, at)
+  proof sides_are_unshared(self, near, far, shared, at)
+  @waiting_across(near[1..near.size - shared], far[..far.size - shared], at)
 }
 
 // Returns the link that has waited longest on either side of a path. A tie goes to the near side.

@@ -348,6 +348,27 @@ spec fn Tree.is_longest_wait(self, named: Waiting?, nodes: [NodeId], at: Moment)
   }
 }
 
+// The same, for the links between two nodes other than the first, which is the child's own.
+spec fn Tree.is_longest_other_wait(
+  self,
+  named: Waiting?,
+  child: Str,
+  parent: Str,
+  at: Moment,
+) -> Bool {
+  path = @path(child, parent, at)
+  path.size > 0 and @ids.get(child) == path[0] and @is_longest_wait(named, path[1..], at)
+}
+
+// Whether any link between two nodes is waiting, other than the child's own.
+spec fn Tree.could_jump(self, child: Str, parent: Str, at: Moment) -> Bool {
+  any node: NodeId {
+    @is_on_path(node, child, parent, at)
+      and @ids.get(child) != node
+      and @wait_start(node, at) is not none
+  }
+}
+
 // Whether a failure says why two nodes aren't connected.
 spec fn Tree.is_why_apart(self, error: LookupError, a: NodeId, b: NodeId, at: Moment) -> Bool {
   (a_root, b_root) = (@root(a, at), @root(b, at))

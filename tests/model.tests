@@ -224,6 +224,8 @@ fn reparent(
   }
 
   offset = model.pose_in_root(parent, at).inverse().compose(model.pose_in_root(child, at))
+  path = model.path(child, parent, at) else panic("the two nodes are connected")
+  others_waiting = model.waiting(path.filter(line => line.child != child), at)
   before = copy tree
   if model.add(Line { child, parent, offset, at, age }) is some(first) {
     expect tree.reparent(child.name, parent.name, time(at), max_age(age)) fails Cycle {
@@ -234,7 +236,17 @@ fn reparent(
     return
   }
 
+  if others_waiting is some(waiting) {
+    _ = model.log.pop()
+    expect tree.reparent(child.name, parent.name, time(at), max_age(age)) fails Waiting(waiting)
+    return
+  }
+
   tree.reparent(child.name, parent.name, time(at), max_age(age))
+
+  // No sample that's still to come can make the child jump from where it was under its old parent.
+  was_under = before.parent(child.name, time(at)) else panic("a root can't be reparented")
+  expect tree.lookup(child.name, was_under, time(at)).waiting is none
 
   // Every node that could be placed relative to its root is still in the same place.
   for name in Name.all {
