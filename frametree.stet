@@ -375,8 +375,7 @@ pub fn Tree.lookup(self, node: Str, relative_to: Str, at: Moment) -> Relation<T>
   spec path = near[..near.size - shared] + far[..far.size - shared]
   prove every child in path { @is_on_path(child, node, relative_to, at) }
   proof if is_exact<T>() { crossing_is_exact(self, near, far, shared, at) }
-  (up, down) = (near[..near.size - shared], far[..far.size - shared])
-  Relation { ..@cross(up, down, at), waiting: @waiting_across(up, down, at) }
+  @cross(near[..near.size - shared], far[..far.size - shared], at)
 }
 
 // Returns a node's parent at a moment, even if that link was stale. Returns none if it had no
@@ -405,6 +404,7 @@ fn Tree.cross(self, near: [NodeId], far: [NodeId], at: Moment) -> Relation<T> fa
   claim if fails LookupError(error) { @is_first_stale(error, near + far, at) }
   claim if succeeds { @is_common_span(near + far, at, result.span) }
   claim if succeeds { identical(some(result.transform), @crossed(near, far, at)) }
+  claim if succeeds { @is_longest_wait(result.waiting, near + far, at) }
 
   proof stale_on_either_side(self, near, far, at)
   up = @climb(near, at)
@@ -412,6 +412,7 @@ fn Tree.cross(self, near: [NodeId], far: [NodeId], at: Moment) -> Relation<T> fa
   Relation {
     transform: down.transform.inverse().compose(up.transform),
     span: up.span.overlap(down.span),
+    waiting: longer_wait(up.waiting, down.waiting),
   }
 }
 
@@ -427,8 +428,9 @@ fn Tree.climb(self, nodes: [NodeId], at: Moment) -> Relation<T> fails LookupErro
   claim if fails LookupError(error) { @is_first_stale(error, nodes, at) }
   claim if succeeds { @is_common_span(nodes, at, result.span) }
   claim if succeeds { identical(some(result.transform), @climbed(nodes, at)) }
+  claim if succeeds { @is_longest_wait(result.waiting, nodes, at) }
 
-  var transform = T.identity(), common = Span { first: @horizon, last: latest }
+  var transform = T.identity(), common = Span { first: @horizon, last: latest }, has_smooth = false
   for index, node in nodes {
     invariant @is_common_span(nodes[..index], at, common)
     invariant identical(some(transform), @climbed(nodes[..index], at))
@@ -443,9 +445,12 @@ fn Tree.climb(self, nodes: [NodeId], at: Moment) -> Relation<T> fails LookupErro
     }
 
     common = common.overlap(links.span_at(at))
+    if sample.is_smooth { has_smooth = true }
   }
 
-  Relation { transform, span: common }
+  // A held sample never waits, so a path that has no others is spared a second pass.
+  waiting = if has_smooth { @longest_wait(nodes, at) } else { none }
+  Relation { transform, span: common, waiting }
 }
 
 // Returns the link that has waited longest between two nodes, leaving out the child's own.
@@ -461,16 +466,17 @@ fn Tree.other_waiting(self, child: Str, parent: Str, at: Moment) -> Waiting? {
   shared = ancestry.count_shared(near, far)
   proof ancestry.path_is_unshared(@histories, near, far, shared, at)
   proof sides_are_unshared(self, near, far, shared, at)
-  @waiting_across(near[1..near.size - shared], far[..far.size - shared], at)
+  (up, down) = (near[1..near.size - shared], far[..far.size - shared])
+  longer_wait(@longest_wait(up, at), @longest_wait(down, at))
 }
 
-// Returns the link that has waited longest on either side of a path. A tie goes to the near side.
-fn Tree.waiting_across(self, near: [NodeId], far: [NodeId], at: Moment) -> Waiting? {
-  proved require every node in near + far { @sample(node, at) is not none }
-  claim @is_longest_wait(result, near + far, at)
-
-  up = @longest_wait(near, at) else return @longest_wait(far, at)
-  if @longest_wait(far, at) is some(down) and down.newest < up.newest { down } else { up }
+// Returns whichever link has waited longer, or in a tie the one on the near side of the path.
+fn longer_wait(take near: Waiting?, take far: Waiting?) -> Waiting? {
+  if near is some(up) and far is some(down) and down.newest < up.newest {
+    far
+  } else {
+    near else far
+  }
 }
 
 // Returns the first of some nodes' links to have waited longest.
