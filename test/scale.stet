@@ -1,5 +1,5 @@
 // Runs the package at sizes that the generated tests never reach.
-import frametree { Span, Transform, Tree, latest }
+import frametree { Span, Transform, Tree, latest, never_stale }
 
 // Inside this project, the package's `must not panic` covers a transform too, so this one wraps.
 data Shift { by: Int }
@@ -8,6 +8,11 @@ Shift is Transform {
   fn identity() -> Shift { Shift { by: 0 } }
   fn compose(self, inner: Shift) -> Shift { Shift { by: @by +% inner.by } }
   fn inverse(self) -> Shift { Shift { by: 0 -% @by } }
+
+  // This is linear for offsets that grow by one each microsecond.
+  fn blend_samples(self, _later: Shift, elapsed: Duration, _interval: Duration) -> Shift {
+    Shift { by: @by +% elapsed.micros() }
+  }
 }
 
 data WrongAnswer { check: Text }
@@ -26,6 +31,22 @@ fn long_history(size: Int) {
   for ms in 0..size {
     found = tree.lookup("base", "arm", Moment.from_ms(ms))
     check("a long history", found.transform.by == -ms and found.span == whole)
+  }
+}
+
+fn long_smooth_history(size: Int) {
+  deadline = Clock.monotonic() + 30s
+  var tree = Tree<Shift>.new()
+  for ms in 0..size {
+    tree.record("arm", "base", Shift { by: ms *% 1000 }, Moment.from_ms(ms), 1ms, is_smooth: true)
+  }
+
+  for ms in 0..size {
+    found = tree.lookup("arm", "base", Moment.from_ms(ms) + 250us)
+    is_last = ms == size - 1
+    check("a long blend", found.transform.by == ms *% 1000 +% if is_last { 0 } else { 250 })
+    check("a long wait", (found.waiting is not none) == is_last)
+    check("a long smooth history, in good time", Clock.monotonic() < deadline)
   }
 }
 
@@ -130,10 +151,30 @@ fn deep_chain(depth: Int) {
   check("a long move", tree.lookup("{depth}", "1", latest).transform.by == depth - 1)
 }
 
+// Each link has waited longer than the one below it.
+fn deep_waiting_chain(depth: Int) {
+  var tree = Tree<Shift>.new()
+  for level in 1..=depth {
+    at = Moment.epoch() + level * 1us
+    tree.record("{level}", "{level - 1}", Shift { by: 1 }, at, never_stale, is_smooth: true)
+  }
+
+  found = tree.lookup("{depth}", "0", latest)
+  check("a deep wait", found.transform.by == depth and found.waiting?.link.child == "1")
+  tree.reparent("{depth}", "0", latest) catch frametree.Waiting(waiting) {
+    check("a long move that has to wait", waiting == found.waiting)
+    return
+  }
+
+  fail WrongAnswer { check: "a long move that has to wait" }
+}
+
 fn main() {
   long_history(1_000_000)
+  long_smooth_history(1_000_000)
   many_moves_under_gaps(100_000)
   logs_in_any_order(30_000)
   one_log_after_another(100_000)
   deep_chain(200_000)
+  deep_waiting_chain(200_000)
 }
