@@ -252,6 +252,7 @@ pub fn Tree.reparent(edit self, child: Str, parent: Str, at: Moment, max_age: Ma
     if succeeds and is_exact<T>() { identical(@place(node, at), (old self).place(node, at)) }
   } by {
     ancestry.is_rooted(@histories, node, at, @height.count)
+    keeps_other_links(old self, self, @ids[child], at, at)
     keeps_place(old self, self, @ids[child], node, at, @height.count)
   }
 
@@ -409,6 +410,7 @@ fn Tree.cross(self, near: [NodeId], far: [NodeId], at: Moment) -> Relation<T> fa
   proof stale_on_either_side(self, near, far, at)
   up = @climb(near, at)
   down = @climb(far, at)
+  proof waits_on_either_side(self, near, far, up.waiting, down.waiting, at)
   Relation {
     transform: down.transform.inverse().compose(up.transform),
     span: up.span.overlap(down.span),
@@ -434,6 +436,7 @@ fn Tree.climb(self, nodes: [NodeId], at: Moment) -> Relation<T> fails LookupErro
   for index, node in nodes {
     invariant @is_common_span(nodes[..index], at, common)
     invariant identical(some(transform), @climbed(nodes[..index], at))
+    invariant has_smooth or every below in nodes[..index] { @wait_start(below, at) is none }
 
     links = @histories[node]
     sample = links.sample_at(at) else panic("a node that has a parent has a sample")
@@ -465,9 +468,11 @@ fn Tree.other_waiting(self, child: Str, parent: Str, at: Moment) -> Waiting? {
   far = ancestry.lineage(@histories, @ids[parent], at)
   shared = ancestry.count_shared(near, far)
   proof ancestry.path_is_unshared(@histories, near, far, shared, at)
-  proof sides_are_unshared(self, near, far, shared, at)
-  (up, down) = (near[1..near.size - shared], far[..far.size - shared])
-  longer_wait(@longest_wait(up, at), @longest_wait(down, at))
+  proof path_starts_at_child(self, child, parent, near, far, shared, at)
+  (near_side, far_side) = (near[1..near.size - shared], far[..far.size - shared])
+  (up, down) = (@longest_wait(near_side, at), @longest_wait(far_side, at))
+  proof waits_on_either_side(self, near_side, far_side, up, down, at)
+  longer_wait(up, down)
 }
 
 // Returns whichever link has waited longer, or in a tie the one on the near side of the path.
@@ -485,7 +490,13 @@ fn Tree.longest_wait(self, nodes: [NodeId], at: Moment) -> Waiting? {
   claim @is_longest_wait(result, nodes, at)
 
   var longest: (NodeId, Moment)? = none
-  for node in nodes {
+  for index, node in nodes {
+    invariant if longest is some((child, newest)) {
+      @has_waited_longest(child, newest, nodes[..index], at)
+    } else {
+      every below in nodes[..index] { @wait_start(below, at) is none }
+    }
+
     since = @histories[node].waiting_since(at) else continue
     if since < (longest?.1 else at) { longest = (node, since) }
   }

@@ -21,6 +21,12 @@ pub Ring is Transform {
   fn inverse(self) -> Ring {
     Ring { ..self, shift: if @is_mirrored { @shift } else { 0 -% @shift } }
   }
+
+  // This lands nowhere near either sample, since the laws don't depend on what a blend returns.
+  fn blend_samples(self, later: Ring, elapsed: Duration, interval: Duration) -> Ring {
+    jolt = Ring { is_mirrored: true, shift: u64.wrap(interval / elapsed) }
+    @compose(jolt).compose(later)
+  }
 }
 
 // The claims about exact transforms would say nothing if no type were exact.
@@ -42,6 +48,11 @@ pub Shift is Transform {
   fn identity() -> Shift { Shift { meters: 0 } }
   fn compose(self, inner: Shift) -> Shift { Shift { meters: @meters + inner.meters } }
   fn inverse(self) -> Shift { Shift { meters: -@meters } }
+
+  fn blend_samples(self, later: Shift, elapsed: Duration, interval: Duration) -> Shift {
+    moved = ((later.meters - @meters) * elapsed.micros()).floor_div(interval.micros())
+    Shift { meters: @meters + moved }
+  }
 }
 
 pub proof fn shift_goes_there_and_back(tree: Tree<Shift>, a: Str, b: Str, at: Moment) {
@@ -83,12 +94,21 @@ pub proof fn shift_is_reparented_in_place(
 
 // Only writes down how it was made, so it obeys no law at all. A proof can't lean on the order or
 // the grouping of its offsets not mattering, as it could with a real transform.
-pub type Formula = identity | offset(Int) | composed(Formula, Formula) | inverted(Formula)
+pub type Formula =
+  | identity
+  | offset(Int)
+  | composed(Formula, Formula)
+  | inverted(Formula)
+  | blended(Formula, Formula, Duration, Duration)
 
 pub Formula is Transform {
   fn identity() -> Formula { :identity }
   fn compose(self, inner: Formula) -> Formula { :composed(self, copy inner) }
   fn inverse(self) -> Formula { :inverted(self) }
+
+  fn blend_samples(self, later: Formula, elapsed: Duration, interval: Duration) -> Formula {
+    :blended(self, copy later, elapsed, interval)
+  }
 }
 
 // A generic function is proved for the types that it's called with.

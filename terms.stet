@@ -64,6 +64,7 @@ spec fn blended<T: Transform>(earlier: T, blend: Blend<T>) -> T {
 
 // A node's position relative to its parent.
 spec fn Tree.offset(self, node: NodeId, at: Moment) -> T {
+  opaque
   sample = @sample(node, at) else return T.identity()
   if @blend(node, at) is some(blend) { blended(sample.offset, blend) } else { sample.offset }
 }
@@ -336,15 +337,23 @@ spec fn Tree.is_first_stale(self, error: LookupError, nodes: [NodeId], at: Momen
 // Whether `named` is the first of some nodes' links to have waited longest, or none if none waits.
 spec fn Tree.is_longest_wait(self, named: Waiting?, nodes: [NodeId], at: Moment) -> Bool {
   waiting = named else return every node in nodes { @wait_start(node, at) is none }
-  any i in 0..nodes.size {
-    @wait_start(nodes[i], at) == waiting.newest
-      and @sample(nodes[i], at) is some(sample)
-      and @is_named(waiting.link, nodes[i], sample.parent)
-      and every j in 0..nodes.size {
-        if @wait_start(nodes[j], at) is some(since) {
-          waiting.newest < since or (waiting.newest == since and i <= j)
-        }
-      }
+  @ids.get(waiting.link.child) is some(child)
+    and @sample(child, at) is some(sample)
+    and @is_named(waiting.link, child, sample.parent)
+    and @has_waited_longest(child, waiting.newest, nodes, at)
+}
+
+spec fn Tree.has_waited_longest(
+  self,
+  child: NodeId,
+  newest: Moment,
+  nodes: [NodeId],
+  at: Moment,
+) -> Bool {
+  @wait_start(child, at) == newest and any i in 0..nodes.size {
+    nodes[i] == child and every j in 0..nodes.size {
+      if @wait_start(nodes[j], at) is some(since) { newest < since or (newest == since and i <= j) }
+    }
   }
 }
 

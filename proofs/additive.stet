@@ -16,7 +16,7 @@ spec fn Tree.total_within(
   decreases max(steps, 0)
 
   if steps > 0 and @sample(node, at) is some(sample) {
-    @total_within(sample.parent, at, measure, steps - 1) + measure(sample.offset)
+    @total_within(sample.parent, at, measure, steps - 1) + measure(@offset(node, at))
   } else {
     0
   }
@@ -36,7 +36,7 @@ proof fn total_by_parent<T: Transform>(
   require at >= tree.horizon
   claim tree.total(node, at, measure)
     == if tree.sample(node, at) is some(sample) {
-      tree.total(sample.parent, at, measure) + measure(sample.offset)
+      tree.total(sample.parent, at, measure) + measure(tree.offset(node, at))
     } else {
       0
     }
@@ -80,9 +80,8 @@ proof fn climb_adds_up<T: Transform>(
   if size > 0 {
     climb_adds_up(tree, nodes, size - 1, at, measure)
     total_by_parent(tree, nodes[size - 1], at, measure)
-    if tree.sample(nodes[size - 1], at) is some(sample)
-        and tree.climbed(nodes[..size - 1], at) is some(below) {
-      sums_hold(sample.offset, below, measure)
+    if tree.climbed(nodes[..size - 1], at) is some(below) {
+      sums_hold(tree.offset(nodes[size - 1], at), below, measure)
     }
   }
 }
@@ -153,6 +152,7 @@ proof fn keeps_totals<T: Transform>(
   }
 
   path_adds_up(before, before.ids[child], before.ids[parent], at, measure)
+  keeps_other_links(before, after, before.ids[child], at, at)
   prove every node: NodeId {
     after.total(node, at, measure) == before.total(node, at, measure)
   } by {
@@ -173,7 +173,9 @@ proof fn keeps_total<T: Transform>(
 ) {
   require at >= before.horizon, at >= after.horizon
   require ancestry.differ_only_in(before.histories, after.histories, child, at)
+  require after.has_other_offsets_of(before, child, at)
   require after.sample(child, at) is some(link)
+    and not link.is_smooth
     and before.total(link.parent, at, measure) + measure(link.offset)
       == before.total(child, at, measure)
   require ancestry.reaches_root(after.histories, node, at, steps)

@@ -64,10 +64,10 @@ proof fn climb_is_exact<T: Transform>(tree: Tree<T>, nodes: [NodeId], size: Int,
     climb_is_exact(tree, nodes, size - 1, at)
     place_by_parent(tree, nodes[size - 1], at)
     prove nodes[..size][..size - 1] == nodes[..size - 1]
-    if tree.sample(nodes[size - 1], at) is some(sample)
-        and tree.climbed(nodes[..size - 1], at) is some(below) {
-      laws_hold(tree.place(nodes[size], at), sample.offset, below)
-      laws_hold(sample.offset, below, below)
+    if tree.climbed(nodes[..size - 1], at) is some(below) {
+      offset = tree.offset(nodes[size - 1], at)
+      laws_hold(tree.place(nodes[size], at), offset, below)
+      laws_hold(offset, below, below)
     }
   }
 }
@@ -117,7 +117,10 @@ proof fn place_by_parent<T: Transform>(tree: Tree<T>, node: NodeId, at: Moment) 
   require at >= tree.horizon
   claim if tree.sample(node, at) is some(sample) {
     tree.root(node, at) == tree.root(sample.parent, at)
-      and identical(tree.place(node, at), composed(tree.place(sample.parent, at), sample.offset))
+      and identical(
+        tree.place(node, at),
+        composed(tree.place(sample.parent, at), tree.offset(node, at)),
+      )
   } else {
     tree.root(node, at) == node and identical(tree.place(node, at), T.identity())
   }
@@ -223,6 +226,90 @@ proof fn needs_no_more_steps<T: Transform>(tree: Tree<T>, node: NodeId, at: Mome
   }
 }
 
+spec fn Tree.has_other_offsets_of(self, before: Tree<T>, child: NodeId, at: Moment) -> Bool {
+  every node: NodeId {
+    node == child or identical(@offset(node, at), before.offset(node, at))
+  }
+}
+
+// An entry changes no link but its own node's.
+proof fn keeps_other_links<T: Transform>(
+  before: Tree<T>,
+  after: Tree<T>,
+  child: NodeId,
+  since: Moment,
+  at: Moment,
+) {
+  require after.is_after_put(before, child, since, after.sample(child, since))
+  claim after.has_other_offsets_of(before, child, at)
+
+  prove every node: NodeId {
+    node == child or identical(after.offset(node, at), before.offset(node, at))
+  } by {
+    if node != child { follows_from_entries(before, after, node, at) }
+  }
+}
+
+// How a link blends and waits depends only on its child's entries.
+proof fn follows_from_entries<T: Transform>(a: Tree<T>, b: Tree<T>, node: NodeId, at: Moment) {
+  require every moment: Moment { a.has_entry(node, moment) == b.has_entry(node, moment) }
+  require every moment: Moment { identical(a.sample(node, moment), b.sample(node, moment)) }
+  claim identical(a.offset(node, at), b.offset(node, at))
+  claim a.wait_start(node, at) == b.wait_start(node, at)
+
+  if node < a.histories.size and node < b.histories.size {
+    prove a.histories[node].entry_until(at) == b.histories[node].entry_until(at)
+    prove a.histories[node].entry_after(at) == b.histories[node].entry_after(at)
+  }
+}
+
+// The longest wait on a path is the longer of those on its two sides.
+proof fn waits_on_either_side<T: Transform>(
+  tree: Tree<T>,
+  near: [NodeId],
+  far: [NodeId],
+  up: Waiting?,
+  down: Waiting?,
+  at: Moment,
+) {
+  require tree.is_longest_wait(up, near, at), tree.is_longest_wait(down, far, at)
+  claim tree.is_longest_wait(longer_wait(up, down), near + far, at)
+}
+
+// The path to a node that isn't under `child` starts with the child's own link, and has it once.
+proof fn path_starts_at_child<T: Transform>(
+  tree: Tree<T>,
+  child: Str,
+  parent: Str,
+  near: [NodeId],
+  far: [NodeId],
+  shared: Int,
+  at: Moment,
+) {
+  require at >= tree.horizon, shared > 0, ancestry.is_shared_count(near, far, shared)
+  require ancestry.is_lineage(tree.histories, near, at), tree.ids.get(child) == near[0]
+  require ancestry.is_lineage(tree.histories, far, at), tree.ids.get(parent) == far[0]
+  require not ancestry.is_under(tree.histories, far[0], near[0], at)
+  claim shared < near.size
+
+  spec others = near[1..max(1, near.size - shared)] + far[..far.size - shared]
+  claim tree.path(child, parent, at) == [near[0]] + others
+  claim tree.could_jump(child, parent, at)
+    == any node in others { tree.wait_start(node, at) is not none }
+
+  ancestry.path_is_unshared(tree.histories, near, far, shared, at)
+  sides_are_unshared(tree, near, far, shared, at)
+  ancestry.lineage_has_ancestors(tree.histories, far, near[0], at)
+  prove shared < near.size
+
+  // The child isn't among its own ancestors.
+  ancestry.not_under_itself(tree.histories, near[0], at, tree.height.count)
+  ancestry.lineage_has_ancestors(tree.histories, near[1..], near[0], at)
+  prove every node: NodeId {
+    others.has(node) == (tree.is_on_path(node, child, parent, at) and node != near[0])
+  }
+}
+
 // If the one link that changed stays within its tree, then no node has changed trees.
 proof fn keeps_root<T: Transform>(
   before: Tree<T>,
@@ -258,7 +345,9 @@ proof fn keeps_place<T: Transform>(
 ) {
   require at >= before.horizon, at >= after.horizon
   require ancestry.differ_only_in(before.histories, after.histories, child, at)
+  require after.has_other_offsets_of(before, child, at)
   require after.sample(child, at) is some(link)
+    and not link.is_smooth
     and identical(composed(before.place(link.parent, at), link.offset), before.place(child, at))
   require ancestry.reaches_root(after.histories, node, at, steps)
   decreases max(steps, 0)
