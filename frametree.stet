@@ -11,7 +11,7 @@ must not panic
 part terms, proofs/frametree, proofs/additive
 
 import ./ancestry { Steps }
-import ./history { Blend, History, NodeId, Sample }
+import ./history { History, NodeId, Progress, Sample }
 import ./span { tick }
 
 // Converts positions from one frame to another. The order of composition may matter.
@@ -25,14 +25,22 @@ pub trait Transform: Owned + Copy {
   // The transform that undoes this one.
   inverse(self) -> Self
 
-  // The offset `elapsed` after this smooth sample, when the `later` one comes `interval` after it.
-  // A type that leaves this out holds the earlier offset. It isn't called `blend`, since a type
-  // with its own method of that name would then be refused.
-  blend_samples(self, later: Self, elapsed: Duration, interval: Duration) -> Self {
-    require 0s < elapsed < interval
+  // What blends this type's smooth samples. This names a type because a default method would clash
+  // with a user's own of that name, and the prover would then give up on `must not panic`.
+  type Blend: Blender<Self> = Hold
+}
 
-    self
-  }
+pub trait Blender<T: Owned + Copy> {
+  // The offset `elapsed` after the `earlier` sample, when the `later` one comes `interval` after
+  // it. It's only called with `0s < elapsed < interval`.
+  blend(earlier: T, later: T, elapsed: Duration, interval: Duration) -> T
+}
+
+// The blend of a type that supplies none.
+pub data Hold {}
+
+pub Hold is Blender {
+  fn blend(earlier: T, _later: T, _elapsed: Duration, _interval: Duration) -> T { earlier }
 }
 
 // The first and last moments that there are.
@@ -441,8 +449,9 @@ fn Tree.climb(self, nodes: [NodeId], at: Moment) -> Relation<T> fails LookupErro
     links = @histories[node]
     sample = links.sample_at(at) else panic("a node that has a parent has a sample")
     if at > sample.fresh_until { fail :stale(@link(node, sample.parent), sample.fresh_until) }
-    transform = if sample.is_smooth and links.blend_at(at) is some(blend) {
-      sample.offset.blend_samples(blend.later, blend.elapsed, blend.interval).compose(transform)
+    transform = if sample.is_smooth and links.progress_at(at) is some(progress) {
+      T.Blend.blend(sample.offset, progress.later, progress.elapsed, progress.interval)
+        .compose(transform)
     } else {
       sample.offset.compose(transform)
     }

@@ -9,7 +9,7 @@ pub type NodeId = Size
 pub data Sample<T: Owned> { parent: NodeId, offset: T, fresh_until: Moment, is_smooth: Bool }
 
 // How far a link has come on its way from one sample to the next, whose offset is `later`.
-pub data Blend<T: Owned> { later: T, elapsed: Duration, interval: Duration }
+pub data Progress<T: Owned> { later: T, elapsed: Duration, interval: Duration }
   where 0s < elapsed < interval
 
 // A series of entries, each of which is in force from its time until the next one's. Every queue is
@@ -75,9 +75,9 @@ pub fn History.parent_at(self, at: Moment) -> NodeId? {
   @sample_at(at)?.parent
 }
 
-// Returns what the sample that's in force is blended with. It's none where that sample holds.
-pub fn History.blend_at<T: Owned + Copy>(self, at: Moment) -> Blend<T>? {
-  claim identical(result, @blend(at))
+// Returns how far the link is between two samples that blend. It's none wherever a sample holds.
+pub fn History.progress_at<T: Owned + Copy>(self, at: Moment) -> Progress<T>? {
+  claim identical(result, @progress(at))
 
   next = count_until(@times, at)
   if next == 0 or next == @times.size { return none }
@@ -89,7 +89,7 @@ pub fn History.blend_at<T: Owned + Copy>(self, at: Moment) -> Blend<T>? {
       and later.is_smooth
       and earlier.parent == later.parent
       and end <= earlier.fresh_until {
-    Blend { later: later.offset, elapsed: at - start, interval: end - start }
+    Progress { later: later.offset, elapsed: at - start, interval: end - start }
   } else {
     none
   }
@@ -387,12 +387,12 @@ pub spec fn History.entry_after(self, at: Moment) -> Moment? {
 
 // A link blends strictly between two neighboring entries that are smooth samples under one parent,
 // if the earlier is still fresh at the time of the later.
-pub spec fn History.blend(self, at: Moment) -> Blend<T>? {
+pub spec fn History.progress(self, at: Moment) -> Progress<T>? {
   (start, end) = (try @entry_until(at), try @entry_after(at))
   (earlier, later) = (try @in_force(at), try @in_force(end))
   are_joined = earlier.is_smooth and later.is_smooth and earlier.parent == later.parent
   if are_joined and start < at < end <= earlier.fresh_until {
-    Blend { later: later.offset, elapsed: at - start, interval: end - start }
+    Progress { later: later.offset, elapsed: at - start, interval: end - start }
   } else {
     none
   }

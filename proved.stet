@@ -4,13 +4,15 @@
 // `stet add` report the calls of `panic` that are proved unreachable.
 must terminate
 
-import ./frametree { MaxAge, Transform, Tree, is_exact }
+import ./frametree { Blender, MaxAge, Transform, Tree, is_exact }
 
 // Moves a point on a ring of 2^64 places, after mirroring it if asked. This is exact and can't
 // overflow, and its order of composition matters.
 pub data Ring { is_mirrored: Bool, shift: u64 }
 
 pub Ring is Transform {
+  Blend = Jolt
+
   fn identity() -> Ring { Ring { is_mirrored: false, shift: 0 } }
 
   fn compose(self, inner: Ring) -> Ring {
@@ -21,11 +23,15 @@ pub Ring is Transform {
   fn inverse(self) -> Ring {
     Ring { ..self, shift: if @is_mirrored { @shift } else { 0 -% @shift } }
   }
+}
 
-  // This lands nowhere near either sample, since the laws don't depend on what a blend returns.
-  fn blend_samples(self, later: Ring, elapsed: Duration, interval: Duration) -> Ring {
-    jolt = Ring { is_mirrored: true, shift: u64.wrap(interval / elapsed) }
-    @compose(jolt).compose(later)
+// This lands nowhere near either sample, since the laws don't depend on what a blend returns.
+pub data Jolt {}
+
+pub Jolt is Blender<Ring> {
+  fn blend(earlier: Ring, later: Ring, elapsed: Duration, interval: Duration) -> Ring {
+    jolt = Ring { is_mirrored: true, shift: u64.wrap((interval - elapsed).micros()) }
+    earlier.compose(jolt).compose(later)
   }
 }
 
@@ -45,13 +51,19 @@ pub proof fn there_and_back(tree: Tree<Ring>, a: Str, b: Str, at: Moment) {
 pub data Shift { meters: Int }
 
 pub Shift is Transform {
+  Blend = Linear
+
   fn identity() -> Shift { Shift { meters: 0 } }
   fn compose(self, inner: Shift) -> Shift { Shift { meters: @meters + inner.meters } }
   fn inverse(self) -> Shift { Shift { meters: -@meters } }
+}
 
-  fn blend_samples(self, later: Shift, elapsed: Duration, interval: Duration) -> Shift {
-    moved = ((later.meters - @meters) * elapsed.micros()).floor_div(interval.micros())
-    Shift { meters: @meters + moved }
+pub data Linear {}
+
+pub Linear is Blender<Shift> {
+  fn blend(earlier: Shift, later: Shift, elapsed: Duration, interval: Duration) -> Shift {
+    moved = ((later.meters - earlier.meters) * elapsed.micros()).floor_div(interval.micros())
+    Shift { meters: earlier.meters + moved }
   }
 }
 
@@ -102,12 +114,18 @@ pub type Formula =
   | blended(Formula, Formula, Duration, Duration)
 
 pub Formula is Transform {
+  Blend = Spelled
+
   fn identity() -> Formula { :identity }
   fn compose(self, inner: Formula) -> Formula { :composed(self, copy inner) }
   fn inverse(self) -> Formula { :inverted(self) }
+}
 
-  fn blend_samples(self, later: Formula, elapsed: Duration, interval: Duration) -> Formula {
-    :blended(self, copy later, elapsed, interval)
+pub data Spelled {}
+
+pub Spelled is Blender<Formula> {
+  fn blend(earlier: Formula, later: Formula, elapsed: Duration, interval: Duration) -> Formula {
+    :blended(copy earlier, copy later, elapsed, interval)
   }
 }
 

@@ -40,8 +40,8 @@ spec fn can_compose<T: Transform>(outer: T, inner: T) -> Bool { outer.compose(in
 
 spec fn can_invert<T: Transform>(transform: T) -> Bool { transform.inverse() returns _ }
 
-spec fn can_blend<T: Transform>(earlier: T, blend: Blend<T>) -> Bool {
-  earlier.blend_samples(blend.later, blend.elapsed, blend.interval) returns _
+spec fn can_blend<T: Transform>(earlier: T, progress: Progress<T>) -> Bool {
+  T.Blend.blend(earlier, progress.later, progress.elapsed, progress.interval) returns _
 }
 
 // A user's transform may panic, as when it overflows, but a term needs a value for every input. No
@@ -56,17 +56,21 @@ spec fn inverted<T: Transform>(transform: T) -> T {
   if can_invert(transform) { transform.inverse() } else { transform }
 }
 
-spec fn blended<T: Transform>(earlier: T, blend: Blend<T>) -> T {
+spec fn blended<T: Transform>(earlier: T, progress: Progress<T>) -> T {
   opaque
-  if not can_blend(earlier, blend) { return earlier }
-  earlier.blend_samples(blend.later, blend.elapsed, blend.interval)
+  if not can_blend(earlier, progress) { return earlier }
+  T.Blend.blend(earlier, progress.later, progress.elapsed, progress.interval)
 }
 
 // A node's position relative to its parent.
 spec fn Tree.offset(self, node: NodeId, at: Moment) -> T {
   opaque
   sample = @sample(node, at) else return T.identity()
-  if @blend(node, at) is some(blend) { blended(sample.offset, blend) } else { sample.offset }
+  if @progress(node, at) is some(progress) {
+    blended(sample.offset, progress)
+  } else {
+    sample.offset
+  }
 }
 
 // A node's position relative to its root.
@@ -145,8 +149,8 @@ spec fn Tree.sample(self, node: NodeId, at: Moment) -> Sample<T>? {
   ancestry.sample_of(@histories, node, at)
 }
 
-spec fn Tree.blend(self, node: NodeId, at: Moment) -> Blend<T>? {
-  if node < @histories.size { @histories[node].blend(at) } else { none }
+spec fn Tree.progress(self, node: NodeId, at: Moment) -> Progress<T>? {
+  if node < @histories.size { @histories[node].progress(at) } else { none }
 }
 
 spec fn Tree.wait_start(self, node: NodeId, at: Moment) -> Moment? {

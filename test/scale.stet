@@ -1,17 +1,23 @@
 // Runs the package at sizes that the generated tests never reach.
-import frametree { Span, Transform, Tree, latest, never_stale }
+import frametree { Blender, Span, Transform, Tree, latest, never_stale }
 
 // Inside this project, the package's `must not panic` covers a transform too, so this one wraps.
 data Shift { by: Int }
 
 Shift is Transform {
+  Blend = Linear
+
   fn identity() -> Shift { Shift { by: 0 } }
   fn compose(self, inner: Shift) -> Shift { Shift { by: @by +% inner.by } }
   fn inverse(self) -> Shift { Shift { by: 0 -% @by } }
+}
 
-  // This is linear for offsets that grow by one each microsecond.
-  fn blend_samples(self, _later: Shift, elapsed: Duration, _interval: Duration) -> Shift {
-    Shift { by: @by +% elapsed.micros() }
+// This is linear for offsets that grow by one each microsecond.
+data Linear {}
+
+Linear is Blender<Shift> {
+  fn blend(earlier: Shift, _later: Shift, elapsed: Duration, _interval: Duration) -> Shift {
+    Shift { by: earlier.by +% elapsed.micros() }
   }
 }
 

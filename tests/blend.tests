@@ -1,4 +1,4 @@
-import frametree { Cycle, Link, Span, Transform, Tree, earliest, latest, never_stale }
+import frametree { Blender, Cycle, Link, Span, Transform, Tree, earliest, latest, never_stale }
 import ./helpers { Shift, meters, railway, smooth, time, waiting_for }
 
 const cart_link = Link { child: "cart", parent: "track" }
@@ -101,14 +101,20 @@ test "reparenting keeps a node at its blended position, and its sample is held" 
 data Timing { elapsed: Duration = 0s, interval: Duration = 0s }
 
 Timing is Transform {
+  Blend = Stopwatch
+
   fn identity() -> Timing { Timing {} }
   fn inverse(self) -> Timing { self }
 
   fn compose(self, inner: Timing) -> Timing {
     Timing { elapsed: @elapsed + inner.elapsed, interval: @interval + inner.interval }
   }
+}
 
-  fn blend_samples(self, _later: Timing, elapsed: Duration, interval: Duration) -> Timing {
+data Stopwatch {}
+
+Stopwatch is Blender<Timing> {
+  fn blend(_earlier: Timing, _later: Timing, elapsed: Duration, interval: Duration) -> Timing {
     Timing { elapsed, interval }
   }
 }

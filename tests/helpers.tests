@@ -1,10 +1,12 @@
-import frametree { Link, Transform, Tree, Waiting }
+import frametree { Blender, Link, Transform, Tree, Waiting }
 
 // A pose on a grid, which turns left by some quarter turns and then moves. It's exact, and its
 // order of composition matters.
 pub data Pose { x: Int = 0, y: Int = 0, turns: Int = 0 }
 
 pub Pose is Transform {
+  Blend = Nonsense
+
   fn identity() -> Pose { Pose {} }
 
   fn compose(self, inner: Pose) -> Pose {
@@ -17,11 +19,15 @@ pub Pose is Transform {
     (x, y) = turned(-@x, -@y, turns)
     Pose { x, y, turns }
   }
+}
 
-  // This is nonsense on purpose. The laws have to hold whatever a blend returns, and a wrong
-  // argument shows in the result.
-  fn blend_samples(self, later: Pose, elapsed: Duration, interval: Duration) -> Pose {
-    @compose(Pose { x: elapsed.micros(), y: interval.micros(), turns: 1 }).compose(later)
+// This is nonsense on purpose. The laws have to hold whatever a blend returns, and a wrong
+// argument shows in the result.
+pub data Nonsense {}
+
+pub Nonsense is Blender<Pose> {
+  fn blend(earlier: Pose, later: Pose, elapsed: Duration, interval: Duration) -> Pose {
+    earlier.compose(Pose { x: elapsed.micros(), y: interval.micros(), turns: 1 }).compose(later)
   }
 }
 
@@ -49,17 +55,24 @@ pub fn workshop() -> Tree<Pose> {
   tree
 }
 
-// Whole meters along a line. Its blend is linear, and rounds down.
+// Whole meters along a line.
 pub data Shift { meters: Int }
 
 pub Shift is Transform {
+  Blend = Linear
+
   fn identity() -> Shift { Shift { meters: 0 } }
   fn compose(self, inner: Shift) -> Shift { Shift { meters: @meters + inner.meters } }
   fn inverse(self) -> Shift { Shift { meters: -@meters } }
+}
 
-  fn blend_samples(self, later: Shift, elapsed: Duration, interval: Duration) -> Shift {
-    moved = ((later.meters - @meters) * elapsed.micros()).floor_div(interval.micros())
-    Shift { meters: @meters + moved }
+// This rounds down.
+pub data Linear {}
+
+pub Linear is Blender<Shift> {
+  fn blend(earlier: Shift, later: Shift, elapsed: Duration, interval: Duration) -> Shift {
+    moved = ((later.meters - earlier.meters) * elapsed.micros()).floor_div(interval.micros())
+    Shift { meters: earlier.meters + moved }
   }
 }
 

@@ -1,7 +1,7 @@
 // Compares the package with a model that keeps a flat log, and works everything out afresh for each
 // moment. Moments here are a microsecond apart, so every edge of every span is tried.
 import frametree { Cycle, Link, LookupError, Span, Tree, Waiting, earliest, latest, never_stale }
-import ./helpers { Pose }
+import ./helpers { Nonsense, Pose }
 
 type Name = a | b | c | d | e
 type Time = Int where 0 <= it <= 7
@@ -54,7 +54,7 @@ fn Model.offset(self, line: Line, at: Int) -> Pose {
     return line.offset
   }
 
-  line.offset.blend_samples(next.offset, (at - line.at) * 1us, (next.at - line.at) * 1us)
+  Nonsense.blend(line.offset, next.offset, (at - line.at) * 1us, (next.at - line.at) * 1us)
 }
 
 // Returns the lines from a node up to its root, or too many of them if there's a cycle.
