@@ -8,7 +8,7 @@ pub module
 // This doesn't cover a user's own transform, which may still overflow.
 must not panic
 
-part terms, proofs/frametree, proofs/additive
+part terms, proofs/frametree, proofs/additive, proofs/settled
 
 import ./ancestry { Steps }
 import ./history { History, NodeId, Progress, Sample }
@@ -703,5 +703,34 @@ pub proof fn reparenting_keeps_sums<T: Transform>(
     lookup_adds_up(before, a, b, at, measure)
     lookup_adds_up(after, a, b, at, measure)
     keeps_totals(before, after, child, parent, at, max_age, measure)
+  }
+}
+
+// An answer that isn't waiting keeps its transform when an entry arrives that's later than both its
+// moment and that node's newest. It still isn't waiting then, so this holds for any number of them.
+pub proof fn settled_answer_stays<T: Transform>(
+  before: Tree<T>,
+  after: Tree<T>,
+  node: Str,
+  since: Moment,
+  a: Str,
+  b: Str,
+  at: Moment,
+) {
+  require after.has_one_more_entry(before, node, since)
+  require at < since, before.has_only_entries_before(node, since)
+  claim if after.lookup(a, b, at) fails _ { not (before.lookup(a, b, at) returns _) }
+  claim if before.lookup(a, b, at) returns was
+      and was.waiting is none
+      and after.lookup(a, b, at) returns now {
+    identical(now.transform, was.transform) and now.waiting is none
+  }
+
+  if at >= before.horizon and before.has_fresh_path(a, b, at) {
+    // A name that's new doesn't take over another's entries.
+    id = after.ids[node]
+    if id < before.names.size { prove after.ids.get(before.names[id]) == id }
+    keeps_settled_links(before, after, id, since, at)
+    same_path(before, after, a, b, at)
   }
 }

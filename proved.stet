@@ -145,3 +145,38 @@ fn call_each<T: Transform>(edit tree: Tree<T>, a: Str, b: Str, at: Moment) {
   tree.detach(a, at)
   tree.forget_before(at)
 }
+
+pub type Call = record(Formula, MaxAge, Bool) | fix(Formula) | reparent(MaxAge) | detach
+
+// Whichever call adds a newer entry, an earlier answer that wasn't waiting stays as it was.
+pub fn add_entry(
+  edit tree: Tree<Formula>,
+  take call: Call,
+  node: Str,
+  parent: Str,
+  since: Moment,
+  a: Str,
+  b: Str,
+  at: Moment,
+) {
+  spec is_newer = at < since and (old tree).has_only_entries_before(node, since)
+  claim if succeeds
+      and is_newer
+      and (old tree).lookup(a, b, at) returns was
+      and was.waiting is none
+      and tree.lookup(a, b, at) returns now {
+    identical(now.transform, was.transform) and now.waiting is none
+  }
+
+  match call {
+    :record(offset, max_age, is_smooth) =>
+      tree.record(node, parent, offset, since, max_age, is_smooth)
+    :fix(offset) => tree.fix(node, parent, offset, since)
+    :reparent(max_age) => tree.reparent(node, parent, since, max_age)
+    :detach => tree.detach(node, since)
+  }
+
+  proof if is_newer {
+    frametree.settled_answer_stays(old tree, tree, node, since, a, b, at)
+  }
+}

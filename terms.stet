@@ -198,6 +198,19 @@ spec fn Tree.has_entry(self, node: NodeId, at: Moment) -> Bool {
   node < @histories.size and @histories[node].has_entry(at)
 }
 
+// Whether this tree is `before` after some call added an entry for `node`.
+pub spec fn Tree.has_one_more_entry(self, before: Tree<T>, node: Str, at: Moment) -> Bool {
+  @keeps_names_of(before)
+    and @horizon == before.horizon
+    and @ids.get(node) is some(id)
+    and @is_after_put(before, id, at, @sample(id, at))
+}
+
+pub spec fn Tree.has_only_entries_before(self, node: Str, at: Moment) -> Bool {
+  id = @ids.get(node) else return true
+  every time: Moment { time < at or not @has_entry(id, time) }
+}
+
 // Whether this tree is `before` with a new link, whose offset is that of the path between its
 // nodes.
 pub spec fn Tree.is_reparented(
