@@ -291,6 +291,11 @@ pub fn Tree.forget_before(edit self, at: Moment) {
   claim @horizon == max(old @horizon, at) and identical(@ids, old @ids)
   claim every moment: Moment { moment < @horizon or @has_samples_of(old self, moment) }
 
+  // No transform that can still be looked up changes, and no link starts or stops waiting.
+  claim every moment: Moment { moment < @horizon or @has_answers_of(old self, moment) } by {
+    if moment >= @horizon { forgetting_keeps_answers(old self, self, moment) }
+  }
+
   // It drops just the entries that a later one has replaced by then.
   claim every links in @histories { links.is_trimmed(@horizon) }
   claim @histories.size == old @histories.size and every node in 0..@histories.size {

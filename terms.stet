@@ -237,6 +237,17 @@ spec fn Tree.has_samples_of(self, before: Tree<T>, at: Moment) -> Bool {
   every node: NodeId { identical(@sample(node, at), before.sample(node, at)) }
 }
 
+spec fn Tree.has_answers_of(self, before: Tree<T>, at: Moment) -> Bool {
+  opaque
+  (every node: NodeId { @wait_start(node, at) == before.wait_start(node, at) }) and every a: Text {
+    every b: Text {
+      if before.has_fresh_path(a, b, at) {
+        @has_fresh_path(a, b, at) and identical(@combined(a, b, at), before.combined(a, b, at))
+      }
+    }
+  }
+}
+
 spec fn Tree.keeps_names_of(self, before: Tree<T>) -> Bool {
   every name, id in before.ids { @ids.get(name) == id }
 }

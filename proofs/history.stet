@@ -1,4 +1,4 @@
-// Lemmas about a history's marks.
+// Lemmas about a history's entries and marks.
 part of history
 
 // An entry's marks depend only on it and the entry before it, wherever the two have moved to.
@@ -58,6 +58,21 @@ proof fn run_start_is_a_break<T: Owned>(history: History<T>, start: Moment) {
   claim start == earliest
     or history.fresh_parent(start) is none
     or history.fresh_parent(start - tick) != history.fresh_parent(start)
+}
+
+// Forgetting keeps the entries on either side of each moment that's left.
+pub proof fn keeps_neighbors<T: Owned>(
+  before: History<T>,
+  after: History<T>,
+  horizon: Moment,
+  at: Moment,
+) {
+  require after.keeps_entries_of(before, horizon), horizon <= at
+  claim after.entry_until(at) == before.entry_until(at)
+  claim after.entry_after(at) == before.entry_after(at)
+
+  dropped = before.times.size - after.times.size
+  prove entries_until(after.times.items(), at) == entries_until(before.times.items(), at) - dropped
 }
 
 spec fn has_none_in(marks: [Moment], after: Moment, last: Moment) -> Bool {

@@ -28,6 +28,40 @@ proof fn keeps_settled_links<T: Transform>(
   }
 }
 
+proof fn forgetting_keeps_answers<T: Transform>(before: Tree<T>, after: Tree<T>, at: Moment) {
+  require before.horizon <= after.horizon <= at, identical(after.ids, before.ids)
+  require every moment: Moment {
+    moment < after.horizon or after.has_samples_of(before, moment)
+  }
+
+  require after.histories.size == before.histories.size
+  require every node in 0..after.histories.size {
+    after.histories[node].keeps_entries_of(before.histories[node], after.horizon)
+  }
+
+  claim after.has_answers_of(before, at)
+
+  prove every node: NodeId {
+    identical(after.offset(node, at), before.offset(node, at))
+      and after.wait_start(node, at) == before.wait_start(node, at)
+  } by {
+    if node < after.histories.size {
+      history.keeps_neighbors(before.histories[node], after.histories[node], after.horizon, at)
+    }
+  }
+
+  prove every a: Text {
+    every b: Text {
+      if before.has_fresh_path(a, b, at) {
+        after.has_fresh_path(a, b, at)
+          and identical(after.combined(a, b, at), before.combined(a, b, at))
+      }
+    }
+  } by {
+    if before.has_fresh_path(a, b, at) { same_path(before, after, a, b, at) }
+  }
+}
+
 // Two trees with the same samples in force have the same path, and only its offsets matter.
 proof fn same_path<T: Transform>(before: Tree<T>, after: Tree<T>, a: Str, b: Str, at: Moment) {
   require at >= before.horizon, at >= after.horizon, before.has_fresh_path(a, b, at)
