@@ -317,7 +317,15 @@ test "a connected tree agrees with the model after any steps" (steps: List<Step>
   check_steps(start + steps)
 }
 
-// Nor do they often give a link two smooth samples, so these are added to each link of that tree.
+test "a tree that has only held samples agrees with the model too" (steps: List<Step>) {
+  check_steps(steps.map(step => match step {
+    :record(child, parent, offset, at, age, _) => :record(child, parent, offset, at, age, :held)
+    else => step
+  }))
+}
+
+// Generated steps seldom give a link two smooth samples, so these are added to each link of that
+// tree.
 fn smooth_tree(samples: [(Time, Age?)]) -> List<Step> {
   links: List<(Name, Name)> = [(:b, :a), (:c, :b), (:d, :c), (:e, :b)]
   var steps =
