@@ -41,22 +41,91 @@ the link from cart to its parent track is stale after 1970-01-01T00:00:03.000Z
 ```
 demo/main.stet is a longer program, with a robot that turns.
 
+## Blending
+A sample holds until the next one, unless you record both with `is_smooth: true` and your transform
+names a `Blend`. A type that names none holds even its smooth samples.
+
+After its newest smooth sample a link is *waiting*. The lookup answers from that sample while it's
+fresh, but the next one may revise the answer, so check `waiting` before you rely on it.
+
+```stet
+import local/frametree { Blender, Transform, Tree, Waiting }
+
+data Shift { meters: Int }
+
+Shift is Transform {
+  Blend = Linear
+
+  fn identity() -> Shift { Shift { meters: 0 } }
+  fn compose(self, inner: Shift) -> Shift { Shift { meters: @meters + inner.meters } }
+  fn inverse(self) -> Shift { Shift { meters: -@meters } }
+}
+
+data Linear {}
+
+// This is only called with 0s < elapsed < interval.
+Linear is Blender<Shift> {
+  fn blend(earlier: Shift, later: Shift, elapsed: Duration, interval: Duration) -> Shift {
+    moved = ((later.meters - earlier.meters) * elapsed.micros()).floor_div(interval.micros())
+    Shift { meters: earlier.meters + moved }
+  }
+}
+
+fn main() {
+  start = Moment.epoch()
+  var tree = Tree<Shift>.new()
+  tree.fix("crate", "track", Shift { meters: 50 })
+  tree.record("cart", "track", Shift { meters: 0 }, start, max_age: 10s, is_smooth: true)
+  tree.record("cart", "track", Shift { meters: 80 }, start + 10s, max_age: 10s, is_smooth: true)
+  Console.print("{tree.lookup("cart", "track", start + 4s).transform.meters} m at 4s")
+
+  // If an answer is waiting, you can ask again at the moment of that link's newest sample.
+  if tree.lookup("cart", "track", start + 12s).waiting is some(waiting) {
+    settled = tree.lookup("cart", "track", waiting.newest)
+    Console.print("{settled.transform.meters} m at {waiting.newest - start}")
+  }
+
+  // Or you can wait for its next sample, as a reparenting has to.
+  tree.reparent("crate", "cart", start + 12s) catch Waiting(waiting) { Console.print("{waiting}") }
+  tree.record("cart", "track", Shift { meters: 90 }, start + 15s, max_age: 10s, is_smooth: true)
+  tree.reparent("crate", "cart", start + 12s)
+  Console.print("{tree.lookup("cart", "track", start + 12s).transform.meters} m at 12s")
+}
+```
+```text
+32 m at 4s
+80 m at 10s
+the link from cart to its parent track is waiting for a sample after 1970-01-01T00:00:10.000Z
+84 m at 12s
+```
+demo/turning.stet blends a heading that wraps around, and puts off the answers that are waiting.
+
+- Two neighboring smooth samples blend if they name the same parent, and are no further apart than
+  the earlier one's `max_age`. Everywhere else a link holds, and nothing is extrapolated.
+- If several links on the path are waiting, `waiting` names the one whose newest sample is oldest.
+  Asking again then is an ordinary lookup. It fails if that moment is forgotten or another link had
+  no data yet, and may be waiting too if the path was different.
+- An answer that isn't waiting keeps its transform, so long as each new entry is later than both the
+  moment that you asked for and its node's newest entry. A late one can still change it.
+- A reparenting's sample is held, so the child's smooth sample just before it holds too.
+
 ## Calls
 An offset converts from the child's frame to the parent's, and `a.compose(b)` applies `b` first. To
 use a transform type from another package, wrap it in a record of your own.
 
 | Call | What it does |
 |-|-|
-| `record(child, parent, offset, at, max_age)` | Adds a sample, which holds until the child's next one, and is stale once it's older than `max_age`. Samples may come in any order, and one replaces another for the same moment. |
+| `record(child, parent, offset, at, max_age, is_smooth = false)` | Adds a sample, which is in force until the child's next one, and is stale once it's older than `max_age`. Samples may come in any order, and one replaces another for the same moment. |
 | `fix(child, parent, offset, since = earliest)` | Adds a sample that never goes stale. |
 | `reparent(child, parent, at, max_age = never_stale)` | Adds the sample that puts a node under a new parent without moving it. It uses the data that's there, so record the moment's other samples first. |
 | `detach(node, at)` | Makes a node a root until its next sample. |
-| `lookup(node, relative_to, at)` | Returns a `transform` from the first node's frame to the second's, and a `span` whose `first` and `last` moments are both included. |
+| `lookup(node, relative_to, at)` | Returns a `transform` from the first node's frame to the second's, a `span` whose `first` and `last` moments are both included, and `waiting`, which is none or has a `link` and the moment of its `newest` sample. |
 | `parent(node, at)` | Returns the node's parent at that moment, if it had one. |
 | `forget_before(at)` | Frees old samples. Nothing is dropped until you call it, and nodes' names are always kept. |
 
 A link that would put a node under itself is refused with `Cycle`. A lookup fails with a
-`LookupError`, and so does a `reparent` that can't relate its two nodes.
+`LookupError`, and so does a `reparent` that can't relate its two nodes. Failing those, a `reparent`
+is refused with `Waiting` if a link between its nodes is waiting, other than the child's own.
 
 | Case | Means |
 |-|-|
@@ -66,7 +135,7 @@ A link that would put a node under itself is refused with `Cycle`. A lookup fail
 | `:unknown(name)` | No link has ever named that node. |
 | `:forgotten(horizon)` | The moment is before one that was given to `forget_before`. |
 
-Links above the nodes' common ancestor needn't have data. Nothing is interpolated between samples.
+Links above the nodes' common ancestor needn't have data.
 
 A lookup does a few binary searches for each ancestor of the two nodes. A late sample takes time in
 proportion to its distance from the nearer end of its link's history, so sort a large shuffled log

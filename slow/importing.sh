@@ -13,13 +13,20 @@ cd "$work/app"
 stet add "$package" local/frametree >"$work/added" 2>&1 || { cat "$work/added"; exit 1; }
 if grep -E 'panic|unproved|not terminate' "$work/added"; then exit 1; fi
 
-# The README's example prints what the README says.
-readme_block() { sed -n "/^\`\`\`$1\$/,/^\`\`\`\$/p" "$package/README.md" | sed '1d;$d'; }
-readme_block stet >src/main.stet
-readme_block text >"$work/expected"
-stet run src/main.stet | diff "$work/expected" -
+# Each of the README's examples prints what the README says.
+readme_block() {
+  awk -v kind="$1" -v wanted="$2" '
+    /^```/ { inside = $0 == "```" kind && ++seen == wanted; next }
+    inside' "$package/README.md"
+}
 
-# The package's claims can be proved and used for the example's own type, which can overflow.
+for example in 1 2; do
+  readme_block stet $example >src/main.stet
+  readme_block text $example >"$work/expected"
+  stet run src/main.stet | diff "$work/expected" -
+done
+
+# The package's claims can be proved and used for the last example's own type, which can overflow.
 cat >>src/main.stet <<'STET'
 
 pub fn load(edit tree: Tree<Shift>, at: Moment) {
