@@ -150,12 +150,16 @@ has ever been named, so don't call it for each sample.
 ## What's proved
 **Changes**
 - A sample or a `detach` is in force from its time until the node's next one, whatever order they
-  came in, and adding it changes no other. A fixed link never goes stale. Forgetting drops just the
-  entries that a later one has replaced by then.
+  came in, and adding it changes no other. A sample is smooth just if you said so, and a fixed link
+  is held and never goes stale.
+- Forgetting drops just the entries that a later one has replaced by then. At the moments that are
+  left, it changes no transform, and no link starts or stops waiting.
 - No node is its own ancestor at any moment that can be looked up.
 - `record` and `fix` succeed unless the link is from a node to itself or would make such a cycle. A
-  refusal names the link and the first such moment. `reparent` succeeds unless that happens or a
-  lookup between its two nodes would fail, and `detach` unless its node is unknown.
+  refusal names the link and the first such moment. `detach` succeeds unless its node is unknown.
+- `reparent` succeeds unless a lookup between its two nodes would fail, or else it would make a
+  cycle, or else a link between them is waiting, other than the child's own. Of those links, it names
+  the one that a lookup would.
 - A change that's refused changes nothing. Only `record` and `fix` add names, and just the two that
   they're given. No call loses a name, and only `forget_before` changes which moments are forgotten.
 
@@ -170,38 +174,46 @@ has ever been named, so don't call it for each sample.
   sooner, unless some node is moved or detached in between.
 - Every link on the path is there and fresh throughout the span. Just outside either end, one of
   them isn't, or the moment is forgotten.
+- An answer is waiting exactly when a link on its path is. It names the one whose newest sample is
+  oldest, and that sample's moment. NOTES.md says who wins a tie.
+- An answer that isn't waiting keeps its transform, and still isn't waiting, after an entry that's
+  later than both its moment and that node's newest entry.
 - `parent` returns the parent of the sample that's in force, unless the moment is forgotten.
 
 **Transforms**
+- A link's offset is that of its latest sample, except strictly between two that blend, as described
+  above. There it's what your blend returns for their two offsets and the exact durations.
 - With any transform, even one that rounds or can overflow, a lookup returns the path's offsets
   combined in order. Each node's side of the path is composed from that node upward, and the result
-  is `second.inverse().compose(first)`. `reparent` records just that offset, and leaves every node
-  under the root that it had at that moment.
+  is `second.inverse().compose(first)`. `reparent` records just that offset as a held sample, and
+  leaves every node under the root that it had at that moment.
 - With exact transforms, a lookup agrees with both nodes' positions relative to their root, going
   there and back is the identity, and reparenting leaves every node's position relative to its root
   as it was at that moment. Exact means that the type obeys the laws of a group for all of its
-  values (`is_exact`), so it never rounds or overflows.
+  values (`is_exact`), so it never rounds or overflows. Nothing is asked of its blend.
 - With integer offsets that simply add up (`is_additive`), like `Shift` above, going there and back
   comes to zero. A lookup at the moment of a reparenting gives the same offset before and after it,
   if both succeed.
 
-**Every call ends, and none panics,** unless your transform does that itself or memory runs out. A
-negative `max_age` is checked at run time, and panics at your call.
+**Every call ends, and none panics,** unless your transform or its blend does that itself, or memory
+runs out. A negative `max_age` is checked at run time, and panics at your call.
 
 ### Where the proofs stop
-- They cover calls that return or fail, so they say nothing of one in which your transform
-  overflows.
+- They cover calls that return or fail, so they say nothing of one in which your transform or
+  its blend overflows.
 - They're checked for an exact type whose order of composition matters, a type that obeys no laws
-  (both in proved.stet) and the demo's floats, and those about lookups for `Shift` too. A claim of
-  your own that relies on one has it proved for your type, as slow/importing.sh shows.
+  (both in proved.stet) and the demos' floats, and those about lookups for `Shift` too. The first
+  two have blends that obey no laws either. A claim of your own that relies on one has it proved for
+  your type, as slow/importing.sh shows.
 - Nothing limits rounding, so with floats, going there and back may not be quite the identity, and a
   reparented node may move a little.
 - For integer poses that also turn, only the order of the offsets is proved. Going there and back,
   and reparenting in place, are tested.
 
 ### What's only tested
-The failures' messages, the default arguments, and that a million samples, a tree that's 200,000
-deep or several long logs of moves finish in good time. The tests also compare every call but `fix`
-with a plain model, at every moment. slow/importing.sh runs the example above, and checks that
-adding the package reports no panic and no loop that may not end. It isn't part of `stet test`, so
-run it by hand.
+The failures' messages, the default arguments, and that a type with no blend holds its samples. That
+a node which was just reparented isn't waiting relative to its old parent. That a million samples, a
+tree that's 200,000 deep or several long logs of moves finish in good time. The tests also compare
+every call but `fix` with a plain model, at every moment. slow/importing.sh runs the examples above,
+and checks that adding the package reports no panic and no loop that may not end. It isn't part of
+`stet test`, so run it by hand.
