@@ -28,7 +28,8 @@
 - Each sample has its own greatest age. It's stale once it's older than that, and still fresh at
   exactly that age.
 - The span is the longest unbroken one around the moment in which the same path connects the two
-  nodes and all of its links are fresh. It reaches across samples, so the transform may change in it.
+  nodes and all of its links are fresh. It reaches across samples, so the transform may change in
+  it.
 - A link blends strictly between two neighboring entries of its child if both are smooth samples,
   both name the same parent, and they're no further apart than the earlier one's greatest age.
   Everywhere else it holds its latest sample. Each link blends on its own, from child to parent,
@@ -43,19 +44,19 @@
   the moment of loading arrives after its crate was reparented, the crate jumps with it.
 - A later sample of the child takes over from a `reparent`, even one under the old parent.
 - A stale link still says who the parent is, so it counts toward a cycle.
-- A cycle is refused when it's recorded, even if a later sample would undo it. A link lasts until the
-  child's next entry, so it's refused if it would close a cycle at any moment before then. If two
-  nodes swap places, record their links in order of time, and at the same moment move or detach the
-  old child first.
+- A cycle is refused when it's recorded, even if a later sample would undo it. A link lasts until
+  the child's next entry, so it's refused if it would close a cycle at any moment before then. If
+  two nodes swap places, record their links in order of time, and at the same moment move or detach
+  the old child first.
 - If two nodes would be connected once every node's first entry was in force, the lookup fails with
   `missing`. Otherwise they're `disconnected`. So a node whose first entry is a `detach` is
   disconnected before it, even if it later gets a parent.
-- If several links are bad, a missing one is named before a stale one. Among those, it's the first on
-  the way up from the first node, or else the first on the way up from the second. If each node
+- If several links are bad, a missing one is named before a stale one. Among those, it's the first
+  on the way up from the first node, or else the first on the way up from the second. If each node
   would be under the other's root, it's the root's link that starts first, or in a tie the first
   node's.
-- After `forget_before`, samples from earlier moments are still accepted, since one may hold past that
-  moment. Only a cycle at a moment that can still be looked up is refused, or a link from a node to
-  itself.
-- Names are kept, and no node can be removed. A program that keeps making up names keeps growing, and
-  `forget_before` gets slower.
+- After `forget_before`, samples from earlier moments are still accepted, since one may hold past
+  that moment. Only a cycle at a moment that can still be looked up is refused, or a link from a
+  node to itself.
+- Names are kept, and no node can be removed. A program that keeps making up names keeps growing,
+  and `forget_before` gets slower.

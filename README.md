@@ -158,8 +158,8 @@ has ever been named, so don't call it for each sample.
 - `record` and `fix` succeed unless the link is from a node to itself or would make such a cycle. A
   refusal names the link and the first such moment. `detach` succeeds unless its node is unknown.
 - `reparent` succeeds unless a lookup between its two nodes would fail, or else it would make a
-  cycle, or else a link between them is waiting, other than the child's own. Of those links, it names
-  the one that a lookup would.
+  cycle, or else a link between them is waiting, other than the child's own. Of those links, it
+  names the one that a lookup would.
 - A change that's refused changes nothing. Only `record` and `fix` add names, and just the two that
   they're given. No call loses a name, and only `forget_before` changes which moments are forgotten.
 
