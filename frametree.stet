@@ -423,7 +423,6 @@ fn Tree.cross(self, near: [NodeId], far: [NodeId], at: Moment) -> Relation<T> fa
   proof stale_on_either_side(self, near, far, at)
   up = @climb(near, at)
   down = @climb(far, at)
-  proof waits_on_either_side(self, near, far, up.waiting, down.waiting, at)
   Relation {
     transform: down.transform.inverse().compose(up.transform),
     span: up.span.overlap(down.span),
@@ -643,6 +642,7 @@ fn Tree.add_node(edit self, name: Str) -> NodeId {
     moment < @horizon or ancestry.is_forest(@histories, moment, @height.count)
   } by {
     if moment >= @horizon {
+      // A node that has no entries changes no link.
       ancestry.same_forest(old @histories, @histories, moment, @height.count)
     }
   }

@@ -100,7 +100,7 @@ proof fn path_adds_up<T: Transform>(
   }
 
   (histories, height) = (tree.histories, tree.height.count)
-  ancestry.is_rooted(histories, a, at, height)
+  ancestry.is_rooted(histories, a, at, height)  // The tree is a forest at this moment.
   ancestry.is_rooted(histories, b, at, height)  // Both lineages end within that height.
   near = ancestry.lineage_within(histories, a, at, height)
   far = ancestry.lineage_within(histories, b, at, height)

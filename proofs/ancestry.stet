@@ -472,7 +472,7 @@ proof fn a_root_is_waiting<T: Owned>(
   if would_be_under(histories, far[0], near_root, at) {
     if awaited(histories, far[far.size - 1], at) is none {
       lineage_is_complete(histories, far, at)
-      lineage_has_ancestors(histories, near, near_root, at)
+      lineage_has_ancestors(histories, near, near_root, at)  // A node is under its own root.
 
       // Then both nodes are under the near root, so they're connected after all.
       lineage_has_ancestors(histories, far, near_root, at)
@@ -620,7 +620,7 @@ pub proof fn wait_is_needed<T: Owned>(
       if only_awaited_links_start(histories, at, later)
           and are_connected(histories, near[0], far[0], later) {
         if parent_of(histories, near_root, later) is none {
-          keeps_lineage(histories, near, at, later)
+          keeps_lineage(histories, near, at, later)              // The near side is as it was.
           joins_as_expected(histories, near, far[0], at, later)  // The far side came to it.
         }
 

@@ -159,8 +159,8 @@ proof fn sides_are_unshared<T: Transform>(
   lineage_ends_at_root(tree, far, at)  // The two lineages end with the same node.
   (histories, height) = (tree.histories, tree.height.count)
   ancestry.path_is_unshared(histories, near, far, shared, at)
-  ancestry.is_rooted(histories, near[0], at, height)
-  ancestry.is_rooted(histories, far[0], at, height)  // Neither side is cut short by the height.
+  ancestry.is_rooted(histories, near[0], at, height)  // The tree is a forest at this moment.
+  ancestry.is_rooted(histories, far[0], at, height)   // Neither side is cut short by the height.
   prove every i in 0..near.size - shared {
     not ancestry.is_under(histories, far[0], near[i], at)
   } by {

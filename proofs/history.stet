@@ -70,9 +70,6 @@ pub proof fn keeps_neighbors<T: Owned>(
   require after.keeps_entries_of(before, horizon), horizon <= at
   claim after.entry_until(at) == before.entry_until(at)
   claim after.entry_after(at) == before.entry_after(at)
-
-  dropped = before.times.size - after.times.size
-  prove entries_until(after.times.items(), at) == entries_until(before.times.items(), at) - dropped
 }
 
 spec fn has_none_in(marks: [Moment], after: Moment, last: Moment) -> Bool {
