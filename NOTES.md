@@ -1,9 +1,10 @@
 # Notes
 
 ## Open questions
-- **What should smooth samples do if the transform type supplies no blend?** The ticket doesn't say.
-  We accept them, and the link holds the earlier offset. It still counts as waiting after its newest
-  sample. The alternative is to refuse them.
+- **What should a withdrawal do if the entry before would then close a cycle?** Say a cup is on a
+  tray, is detached at 5 s, and has the tray put on it at 6 s. Withdrawing the detach would put each
+  under the other. The ticket lists no such failure, but rule 6 outranks it, so we refuse with
+  `Cycle`. The alternative is to leave a `detach` in the entry's place, which nobody recorded.
 
 ## Rules that always hold
 1. I get the path as it stood at the moment that I asked for, and the same answer whatever order the
@@ -17,14 +18,18 @@
 6. No node is ever its own ancestor, at any moment that I can look up.
 7. A change that's refused changes nothing.
 8. An answer that isn't waiting keeps its transform as more entries arrive, so long as each is later
-   than both the moment that I asked for and its node's newest entry.
+   than both the moment that I asked for and its node's newest entry. A withdrawal may change it.
 9. Forgetting changes no transform that can still be looked up.
 10. If I record no smooth samples, nothing is blended and nothing is waiting. Blending changes no
     path, span or lookup failure.
+11. A withdrawal removes that one entry, and changes no other.
+12. After a withdrawal, every lookup answers from the entries that are left, as if that one had
+    never been there.
 
 ## Other rules
 - An entry is a sample or a `detach`. A sample is held unless it's recorded as smooth, and fixed
   links and a reparenting's sample are always held.
+- A type that supplies no blend accepts smooth samples and holds them, and they can be waiting.
 - Each sample has its own greatest age. It's stale once it's older than that, and still fresh at
   exactly that age.
 - The span is the longest unbroken one around the moment in which the same path connects the two
@@ -58,5 +63,12 @@
 - After `forget_before`, samples from earlier moments are still accepted, since one may hold past
   that moment. Only a cycle at a moment that can still be looked up is refused, or a link from a
   node to itself.
-- Names are kept, and no node can be removed. A program that keeps making up names keeps growing,
-  and `forget_before` gets slower.
+- `withdraw` removes a node's entry at exactly the moment given, of whatever kind. The entry before
+  then lasts until the one after. A sample that it had replaced doesn't come back, and a `reparent`
+  that used it isn't revised.
+- A withdrawal is refused for the first of these that applies: its moment is at or before one given
+  to `forget_before`, other than the first moment of all; the name is unknown; the node has no entry
+  then; the link before would close a cycle at some moment until the node's next entry. The last
+  names that link, and the first such moment.
+- Names are kept, even for a node with no entries left, and no node can be removed. A program that
+  keeps making up names keeps growing, and `forget_before` gets slower.
