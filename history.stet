@@ -75,6 +75,19 @@ pub fn History.parent_at(self, at: Moment) -> NodeId? {
   @sample_at(at)?.parent
 }
 
+// Returns the parent that the node had just before a moment.
+pub fn History.parent_before(self, at: Moment) -> NodeId? {
+  claim result == @in_force_before(at)?.parent
+
+  if at == earliest { none } else { @parent_at(at - tick) }
+}
+
+pub fn History.has_entry_at(self, at: Moment) -> Bool {
+  claim result == @has_entry(at)
+
+  @times.get(count_until(@times, at) - 1) == at
+}
+
 // Returns how far the link is between two samples that blend. It's none wherever a sample holds.
 pub fn History.progress_at<T: Owned + Copy>(self, at: Moment) -> Progress<T>? {
   claim identical(result, @progress(at))
@@ -212,6 +225,34 @@ pub fn History.put(edit self, at: Moment, take sample: Sample<T>?) {
   } by {
     stays_marked(old self, i - added, @marks, @times.items(), @samples.items(), i)
   }
+}
+
+// Removes an entry, so that the one before it lasts until the one after it.
+pub fn History.remove(edit self, at: Moment) {
+  proved require @has_entry(at)
+  claim every moment: Moment {
+    identical(
+      @in_force(moment),
+      if (old self).would_reach(at, moment) {
+        (old self).in_force_before(at)
+      } else {
+        (old self).in_force(moment)
+      },
+    )
+  }
+
+  claim every moment: Moment {
+    @has_entry(moment) == (moment != at and (old self).has_entry(moment))
+  }
+
+  claim identical(@parents, old @parents)
+
+  index = count_until(@times, at) - 1
+  _ = @times.remove(index)
+  _ = @samples.remove(index)
+  set_mark(edit @marks.moves, at, false)
+  set_mark(edit @marks.run_starts, at, false)
+  if index < @times.size { @marks.update(@times, @samples, index) }
 }
 
 // Drops the entries that were replaced by a later one at or before `at`.
@@ -360,6 +401,11 @@ spec fn entries_until(times: [Moment], at: Moment) -> Int {
 pub spec fn History.in_force(self, at: Moment) -> Sample<T>? {
   count = entries_until(@times.items(), at)
   if 0 < count <= @samples.size { @samples.items()[count - 1] } else { none }
+}
+
+// The sample of the last entry before a moment.
+pub spec fn History.in_force_before(self, at: Moment) -> Sample<T>? {
+  if at == earliest { none } else { @in_force(at - tick) }
 }
 
 // Whether there's an entry for exactly this moment.

@@ -58,6 +58,37 @@ test "a span can cover all of time" {
   expect history.span_at(each(earliest, latest)) == Span { first: earliest, last: latest }
 }
 
+test "an entry is only found at exactly its time" {
+  history = history_of([sampled(0, 10, 60s), sampled(1, 20, 60s)])
+  expect history.has_entry_at(time(each(10, 20)))
+  expect not history.has_entry_at(each(earliest, time(10) - tick, time(10) + tick, latest))
+}
+
+test "the parent before a moment leaves out that moment's own entry" {
+  sample = Sample { parent: 0, offset: 1, fresh_until: latest, is_smooth: false }
+  history = history_of([Entry { at: earliest, sample }, sampled(1, 20, 60s)])
+  expect history.parent_before(earliest) is none
+  expect history.parent_before(time(20)) == 0 and history.parent_before(time(20) + tick) == 1
+}
+
+test "removing any entry leaves the same entries and marks as never adding it" {
+  entries = [
+    sampled(0, 0, 10s),
+    sampled(0, 10, 10s),
+    sampled(0, 20, 60s),
+    sampled(1, 30, 10s),
+    sampled(0, 40, 0s),
+    sampled(0, 50, 10s),
+  ]
+
+  index = each(0..entries.size)
+  var history = history_of(entries)
+  history.remove(entries[index].at)
+  without = history_of(entries[..index] + entries[index + 1..])
+  expect history.times == without.times and history.samples == without.samples
+  expect history.marks == without.marks
+}
+
 test "forgetting keeps only what's still in force, so a stream needs no more memory" {
   var history = History<Int>.new()
   max_age = each(0s, 1s)
