@@ -76,6 +76,13 @@ Waiting is Shown {
   fn text(self) -> Text { "{@link} is waiting for a sample after {@newest}" }
 }
 
+// A withdrawal was refused because the node has no entry at exactly this moment.
+pub data NoEntry { node: Text, at: Moment }
+
+NoEntry is Shown {
+  fn text(self) -> Text { "{@node} has no entry at {@at}" }
+}
+
 pub type LookupError =
   // No link has ever mentioned this name.
   | unknown(Text)
@@ -110,7 +117,8 @@ pub data Relation<T: Transform> {
   span: Span,
 
   // The waiting link on the path whose newest sample is oldest. If there's none, the transform can
-  // only be changed by a late entry: one that isn't after both the moment and its node's newest.
+  // only be changed by a withdrawal, or by a late entry: one that isn't after both the moment and
+  // its node's newest.
   waiting: Waiting? = none,
 }
 
@@ -283,6 +291,22 @@ pub fn Tree.detach(edit self, node: Str, at: Moment) fails LookupError {
   claim if (old @ids).get(node) is some(id) { @is_after_put(old self, id, at, none) }
 
   @put(@id_of(node), at, none)
+}
+
+// Removes a node's entry at exactly a moment, whether it's a sample or a `detach`. The entry before
+// it then lasts until the one after it, so this is refused if that link would close a cycle.
+pub fn Tree.withdraw(edit self, node: Str, at: Moment) fails LookupError | NoEntry | Cycle {
+  // At the horizon itself, the entry that would take over may have been dropped.
+  if @horizon > earliest and at <= @horizon { fail LookupError.forgotten(@horizon) }
+  id = @id_of(node)
+  if not @histories[id].has_entry_at(at) { fail NoEntry { node, at } }
+  if @histories[id].parent_before(at) is some(parent)
+      and @first_cycle(node, @names[parent], at) is some(moment) {
+    fail Cycle { link: @link(id, parent), at: moment }
+  }
+
+  @histories[id].remove(at)
+  @height = proof_only(Steps { count: 2 * @height.count + 1 })
 }
 
 // Frees the samples that only matter before a moment, and makes lookups before it fail. Call this
