@@ -1,6 +1,8 @@
 // Compares the package with a model that keeps a flat log, and works everything out afresh for each
 // moment. Moments here are a microsecond apart, so every edge of every span is tried.
-import frametree { Cycle, Link, LookupError, Span, Tree, Waiting, earliest, latest, never_stale }
+import frametree {
+  Cycle, Link, LookupError, NoEntry, Span, Tree, Waiting, earliest, latest, never_stale,
+}
 import ./helpers { Nonsense, Pose }
 
 type Name = a | b | c | d | e
@@ -8,6 +10,7 @@ type Time = Int where 0 <= it <= 7
 type Age = Int where 0 <= it <= 3
 type Small = Int where -3 <= it <= 3
 type Turns = Int where 0 <= it <= 3
+type Quarters = Int where 0 <= it <= 3
 
 type Motion = smooth | held
 
@@ -16,6 +19,7 @@ type Step =
   | record(Name, Name, (Small, Small, Turns), Time, Age?, Motion)
   | reparent(Name, Name, Time, Age?)
   | detach(Name, Time)
+  | withdraw(Name, Time)
   | forget(Time)
 
 // Nothing changes before the first of these times or after the last, so they stand for all the
@@ -25,10 +29,11 @@ const last_time = 11
 
 data Line { child: Name, parent: Name?, offset: Pose, at: Int, age: Int?, motion: Motion = :held }
 
-type Model { log: List<Line> = [], horizon: Int = first_time }
+// A line that's withdrawn only counts for its names.
+type Model { log: List<Line> = [], withdrawn: List<Line> = [], horizon: Int = first_time }
 
 fn Model.knows(self, name: Name) -> Bool {
-  @log.any(line => line.child == name or line.parent == name)
+  (@log + @withdrawn).any(line => line.child == name or line.parent == name)
 }
 
 // Of two lines for the same time, the one that was written later counts.
@@ -120,14 +125,23 @@ fn Model.waiting(self, path: [Line], at: Int) -> Waiting? {
 fn Model.add(edit self, line: Line) -> Int? {
   if line.parent == line.child { return line.at }
   @log.push(line)
+  first = try @first_cycle(line.child)
+  _ = @log.pop()
+  first
+}
+
+fn Model.first_cycle(self, name: Name) -> Int? {
   for at in @horizon..=last_time {
-    if @lines_above(line.child, at).size == Name.all.size {
-      _ = @log.pop()
-      return at
-    }
+    if @lines_above(name, at).size == Name.all.size { return at }
   }
 
   none
+}
+
+// Returns the model without a node's lines for one time, including any that were replaced.
+fn Model.without(self, child: Name, at: Int) -> Model {
+  gone = @log.filter(line => line.child == child and line.at == at)
+  Model { ..self, log: @log.filter(line => not gone.has(line)), withdrawn: @withdrawn + gone }
 }
 
 // Returns the model as it would be if each node's first line had been in force since before `at`.
@@ -195,6 +209,7 @@ fn take_step(edit tree: Tree<Pose>, edit model: Model, step: Step) {
     } else {
       expect tree.detach(child.name, time(at)) fails :unknown(child.name)
     }
+    :withdraw(child, at) => withdraw(edit tree, edit model, child, at)
     :forget(at) => {
       tree.forget_before(time(at))
       model.horizon = max(model.horizon, at)
@@ -256,6 +271,23 @@ fn reparent(
   }
 }
 
+fn withdraw(edit tree: Tree<Pose>, edit model: Model, child: Name, at: Int) {
+  rest = model.without(child, at)
+  if at <= model.horizon {
+    expect tree.withdraw(child.name, time(at)) fails :forgotten(time(model.horizon))
+  } else if not model.knows(child) {
+    expect tree.withdraw(child.name, time(at)) fails :unknown(child.name)
+  } else if rest.log == model.log {
+    expect tree.withdraw(child.name, time(at)) fails NoEntry { node: child.name, at: time(at) }
+  } else if rest.first_cycle(child) is some(first) {
+    link = link_of(rest.line_at(child, first) else panic("a node in a cycle has a line"))
+    expect tree.withdraw(child.name, time(at)) fails Cycle { link, at: time(first) }
+  } else {
+    tree.withdraw(child.name, time(at))
+    model = rest
+  }
+}
+
 fn failure(tree: Tree<Pose>, from: Name, to: Name, at: Moment) -> LookupError? {
   _ = tree.lookup(from.name, to.name, at) catch error { return error }
   none
@@ -294,6 +326,10 @@ fn check_lookup(tree: Tree<Pose>, model: Model, from: Name, to: Name, at: Int) {
 fn check_steps(steps: [Step]) {
   var tree = Tree<Pose>.new(), model = Model {}
   for step in steps { take_step(edit tree, edit model, step) }
+  check_answers(tree, model)
+}
+
+fn check_answers(tree: Tree<Pose>, model: Model) {
   for at in first_time..=last_time {
     for from in Name.all {
       parent = if at < model.horizon { none } else { model.line_at(from, at)?.parent }
@@ -345,10 +381,36 @@ test "a smooth tree agrees with the model after any steps" (
   check_steps(smooth_tree(samples) + steps)
 }
 
+// Generated steps seldom leave a node with few entries or none. So this moves nodes about, and then
+// tries to withdraw all but some quarters of their entries.
+test "a tree agrees with the model as its entries are withdrawn" (
+  moves: List<(Name, Name?, Time, Age?, Motion)>,
+  kept: Quarters,
+) {
+  var tree = Tree<Pose>.new(), model = Model {}
+  for index, (child, parent, at, age, motion) in moves {
+    offset = (index % 7 - 3, 1, index % 4)
+    step: Step = if parent is some(name) {
+      :record(child, name, offset, at, age, motion)
+    } else {
+      :detach(child, at)
+    }
+
+    take_step(edit tree, edit model, step)
+  }
+
+  for index, line in copy model.log {
+    if index % 4 >= kept { withdraw(edit tree, edit model, line.child, line.at) }
+  }
+
+  check_answers(tree, model)
+}
+
 // Returns the first moment whose answers a step may change, if they weren't waiting.
 fn first_unsettled(model: Model, step: Step) -> Int {
   (child, at) = match step {
     :record(child, _, _, at, _, _) | :reparent(child, _, at, _) | :detach(child, at) => (child, at)
+    :withdraw(_, _) => return first_time
     :forget(_) => return last_time
   }
 
