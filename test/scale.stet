@@ -56,6 +56,29 @@ fn long_smooth_history(size: Int) {
   }
 }
 
+// A few samples go from the middle, which is slowest, and then the rest from each end in turn.
+fn long_history_withdrawn(size: Int) {
+  deadline = Clock.monotonic() + 30s
+  var tree = Tree<Shift>.new()
+  for ms in 0..size {
+    tree.record("arm", "base", Shift { by: ms *% 1000 }, Moment.from_ms(ms), 1ms, is_smooth: true)
+  }
+
+  middle = Moment.from_ms(size / 2)
+  for us in 1..100 { tree.fix("arm", "bench", Shift { by: 0 }, middle + us * 1us) }
+  for us in 1..100 { tree.withdraw("arm", middle + us * 1us) }
+  found = tree.lookup("arm", "base", middle + 250us)
+  check("a mended blend", found.transform.by == size / 2 *% 1000 +% 250)
+  check("a mended span", found.span == Span { first: Moment.epoch(), last: Moment.from_ms(size) })
+
+  for step in 0..size {
+    tree.withdraw("arm", Moment.from_ms(if step % 2 == 0 { step / 2 } else { size - 1 - step / 2 }))
+    check("a long history withdrawn, in good time", Clock.monotonic() < deadline)
+  }
+
+  check("a long history withdrawn", tree.parent("arm", latest) is none)
+}
+
 // Each change of parent is checked for a cycle at every later moment.
 fn many_moves_under_gaps(size: Int) {
   var tree = Tree<Shift>.new()
@@ -83,6 +106,14 @@ fn one_log_after_another(size: Int) {
   }
 
   check("one log after another", tree.lookup("cup", "table", Moment.epoch()).transform.by == 3)
+
+  // Each withdrawal makes the link before it last for good again.
+  for ms in reverse 1..size {
+    tree.withdraw("cup", Moment.from_ms(ms))
+    check("a log of moves withdrawn, in good time", Clock.monotonic() < deadline)
+  }
+
+  check("a log of moves withdrawn", tree.parent("cup", latest) == "tray")
 }
 
 // What a log says at each millisecond. A parent of none is a detach.
@@ -155,6 +186,8 @@ fn deep_chain(depth: Int) {
   check("a deep chain", tree.lookup("{depth}", "0", latest).transform.by == depth)
   tree.reparent("{depth}", "1", Moment.epoch())
   check("a long move", tree.lookup("{depth}", "1", latest).transform.by == depth - 1)
+  tree.withdraw("{depth}", Moment.epoch())
+  check("a long move withdrawn", tree.parent("{depth}", latest) == "{depth - 1}")
 }
 
 // Each link has waited longer than the one below it.
@@ -178,6 +211,7 @@ fn deep_waiting_chain(depth: Int) {
 fn main() {
   long_history(1_000_000)
   long_smooth_history(1_000_000)
+  long_history_withdrawn(1_000_000)
   many_moves_under_gaps(100_000)
   logs_in_any_order(30_000)
   one_log_after_another(100_000)
