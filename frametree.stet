@@ -296,6 +296,48 @@ pub fn Tree.detach(edit self, node: Str, at: Moment) fails LookupError {
 // Removes a node's entry at exactly a moment, whether it's a sample or a `detach`. The entry before
 // it then lasts until the one after it, so this is refused if that link would close a cycle.
 pub fn Tree.withdraw(edit self, node: Str, at: Moment) fails LookupError | NoEntry | Cycle {
+  claim if fails { identical(self, old self) }
+  claim @has_names_of(old self) and @horizon == old @horizon
+
+  // It's refused just for these reasons, in this order.
+  spec is_forgotten = old @horizon != earliest and at <= old @horizon
+  spec is_there = (old @ids).get(node) is some(id) and (old self).has_entry(id, at)
+  spec can_remove = not is_forgotten and is_there
+  claim succeeds == (can_remove and not (old self).uncovers_cycle(node, at))
+  claim if fails LookupError(error) {
+    if is_forgotten {
+      error == :forgotten(old @horizon)
+    } else {
+      not (old @ids).has(node) and error is :unknown(name) and name == node
+    }
+  }
+
+  claim if fails NoEntry(absent) {
+    not is_forgotten
+      and (old @ids).has(node)
+      and not is_there
+      and absent.node == node
+      and absent.at == at
+  }
+
+  claim if fails Cycle(cycle) {
+    can_remove
+      and (old self).parent_before(node, at) is some(parent)
+      and (old self).is_first_cycle(cycle, node, parent, at)
+  }
+
+  // The entry before lasts until the one after, and nothing else changes.
+  claim if succeeds { @is_after_removal(old self, @ids[node], at) }
+
+  // Every entry that's left has the sample that it had.
+  claim every other: NodeId {
+    every moment: Moment {
+      if @has_entry(other, moment) {
+        identical(@sample(other, moment), (old self).sample(other, moment))
+      }
+    }
+  }
+
   // At the horizon itself, the entry that would take over may have been dropped.
   if @horizon > earliest and at <= @horizon { fail LookupError.forgotten(@horizon) }
   id = @id_of(node)
@@ -305,8 +347,7 @@ pub fn Tree.withdraw(edit self, node: Str, at: Moment) fails LookupError | NoEnt
     fail Cycle { link: @link(id, parent), at: moment }
   }
 
-  @histories[id].remove(at)
-  @height = proof_only(Steps { count: 2 * @height.count + 1 })
+  @remove(id, at)
 }
 
 // Frees the samples that only matter before a moment, and makes lookups before it fail. Call this
@@ -629,6 +670,28 @@ fn Tree.put(edit self, child: NodeId, at: Moment, take sample: Sample<T>?) {
   claim identical(@ids, old @ids) and @horizon == old @horizon
 
   @histories[child].put(at, sample)
+  @height = proof_only(Steps { count: 2 * @height.count + 1 })
+
+  prove every moment: Moment {
+    moment < @horizon or ancestry.is_forest(@histories, moment, @height.count)
+  } by {
+    if moment >= @horizon {
+      ancestry.stays_forest(old @histories, @histories, child, moment, (old @height).count)
+    }
+  }
+}
+
+// Removes an entry from a node's history.
+fn Tree.remove(edit self, child: NodeId, at: Moment) {
+  proved require @has_entry(child, at)
+  proved require if @sample_before(child, at) is some(link) {
+    every moment: Moment { @is_safe_parent(child, link.parent, at, moment) }
+  }
+
+  claim @is_after_removal(old self, child, at)
+  claim identical(@ids, old @ids) and @horizon == old @horizon
+
+  @histories[child].remove(at)
   @height = proof_only(Steps { count: 2 * @height.count + 1 })
 
   prove every moment: Moment {

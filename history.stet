@@ -253,6 +253,18 @@ pub fn History.remove(edit self, at: Moment) {
   set_mark(edit @marks.moves, at, false)
   set_mark(edit @marks.run_starts, at, false)
   if index < @times.size { @marks.update(@times, @samples, index) }
+
+  prove are_among(@marks, @times.items())
+
+  prove every i in 0..index { is_marked_right(@marks, @times.items(), @samples.items(), i) } by {
+    stays_marked(old self, i, @marks, @times.items(), @samples.items(), i)
+  }
+
+  prove every i in index + 1..@times.size {
+    is_marked_right(@marks, @times.items(), @samples.items(), i)
+  } by {
+    stays_marked(old self, i + 1, @marks, @times.items(), @samples.items(), i)
+  }
 }
 
 // Drops the entries that were replaced by a later one at or before `at`.

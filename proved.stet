@@ -143,6 +143,7 @@ fn call_each<T: Transform>(edit tree: Tree<T>, a: Str, b: Str, at: Moment) {
   tree.fix(a, b, T.identity())
   tree.reparent(a, b, at)
   tree.detach(a, at)
+  tree.withdraw(a, at)
   tree.forget_before(at)
 }
 

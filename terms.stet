@@ -149,6 +149,10 @@ spec fn Tree.sample(self, node: NodeId, at: Moment) -> Sample<T>? {
   ancestry.sample_of(@histories, node, at)
 }
 
+spec fn Tree.sample_before(self, node: NodeId, at: Moment) -> Sample<T>? {
+  if node < @histories.size { @histories[node].in_force_before(at) } else { none }
+}
+
 spec fn Tree.progress(self, node: NodeId, at: Moment) -> Progress<T>? {
   if node < @histories.size { @histories[node].progress(at) } else { none }
 }
@@ -190,6 +194,24 @@ spec fn Tree.adds_entry_to(self, before: Tree<T>, child: NodeId, at: Moment) -> 
     every moment: Moment {
       @has_entry(node, moment)
         == ((node == child and moment == at) or before.has_entry(node, moment))
+    }
+  }
+}
+
+// Whether this tree is `before` with one entry fewer.
+spec fn Tree.is_after_removal(self, before: Tree<T>, child: NodeId, at: Moment) -> Bool {
+  every node: NodeId {
+    every moment: Moment {
+      @has_entry(node, moment)
+          == (before.has_entry(node, moment) and (node != child or moment != at))
+        and identical(
+          @sample(node, moment),
+          if node == child and before.would_reach(child, at, moment) {
+            before.sample_before(child, at)
+          } else {
+            before.sample(node, moment)
+          },
+        )
     }
   }
 }
@@ -276,6 +298,15 @@ spec fn Tree.closes_cycle(self, child: Str, parent: Str, at: Moment, moment: Mom
 
 spec fn Tree.makes_cycle(self, child: Str, parent: Str, at: Moment) -> Bool {
   any moment: Moment { @closes_cycle(child, parent, at, moment) }
+}
+
+spec fn Tree.parent_before(self, node: Str, at: Moment) -> Text? {
+  @names.get(try @sample_before(try @ids.get(node), at)?.parent)
+}
+
+// Whether the link before a node's entry would be part of a cycle, if it took that entry's place.
+spec fn Tree.uncovers_cycle(self, node: Str, at: Moment) -> Bool {
+  @parent_before(node, at) is some(parent) and @makes_cycle(node, parent, at)
 }
 
 // Whether a refusal names a link, and the first moment at which that would be part of a cycle.
