@@ -826,3 +826,39 @@ pub proof fn settled_answer_stays<T: Transform>(
     same_path(before, after, a, b, at)
   }
 }
+
+// A lookup depends only on the entries that are there, so one that was withdrawn leaves no trace.
+pub proof fn same_entries_same_answer<T: Transform>(
+  one: Tree<T>,
+  other: Tree<T>,
+  a: Str,
+  b: Str,
+  at: Moment,
+) {
+  require other.has_entries_of(one)
+  claim if one.lookup(a, b, at) fails _ { not (other.lookup(a, b, at) returns _) }
+  claim if other.lookup(a, b, at) fails _ { not (one.lookup(a, b, at) returns _) }
+  claim if one.lookup(a, b, at) returns first and other.lookup(a, b, at) returns second {
+    identical(first.transform, second.transform)
+      and first.span == second.span
+      and first.waiting == second.waiting
+  }
+
+  claim if one.lookup(a, b, at) fails first and other.lookup(a, b, at) fails second {
+    first == second
+  }
+
+  same_links(one, other, at)
+  if at >= one.horizon and one.ids.get(a) is some(from) and one.ids.get(b) is some(to) {
+    same_shape(one, other, from, to, at)
+    if one.has_fresh_path(a, b, at) { same_path(one, other, a, b, at) }
+    if one.lookup(a, b, at) returns first and other.lookup(a, b, at) returns second {
+      same_wait(one, other, first.waiting, second.waiting, one.path(a, b, at), at)
+    }
+
+    if one.lookup(a, b, at) fails first and other.lookup(a, b, at) fails second {
+      same_stale_link(one, other, first, second, one.path(a, b, at), at)
+      same_reason_apart(one, other, first, second, from, to, at)
+    }
+  }
+}

@@ -255,6 +255,16 @@ pub spec fn Tree.is_reparented(
     and @is_after_put(before, id, at, sample)
 }
 
+// Whether two trees have the same names, horizon and entries, however they came by them.
+pub spec fn Tree.has_entries_of(self, other: Tree<T>) -> Bool {
+  @has_names_of(other) and @horizon == other.horizon and every node: NodeId {
+    every at: Moment {
+      @has_entry(node, at) == other.has_entry(node, at)
+        and (not @has_entry(node, at) or identical(@sample(node, at), other.sample(node, at)))
+    }
+  }
+}
+
 spec fn Tree.has_samples_of(self, before: Tree<T>, at: Moment) -> Bool {
   every node: NodeId { identical(@sample(node, at), before.sample(node, at)) }
 }

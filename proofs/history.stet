@@ -72,6 +72,14 @@ pub proof fn keeps_neighbors<T: Owned>(
   claim after.entry_after(at) == before.entry_after(at)
 }
 
+pub proof fn same_start<T: Owned>(one: History<T>, other: History<T>, at: Moment) {
+  require every time: Moment { one.has_entry(time) == other.has_entry(time) }
+  claim one.late_start(at) == other.late_start(at)
+
+  prove one.entry_until(at) == other.entry_until(at)
+  prove one.entry_after(at) == other.entry_after(at)
+}
+
 spec fn has_none_in(marks: [Moment], after: Moment, last: Moment) -> Bool {
   every mark in marks { mark <= after or last < mark }
 }

@@ -102,3 +102,131 @@ proof fn same_climb<T: Transform>(before: Tree<T>, after: Tree<T>, nodes: [NodeI
 
   if nodes.size > 0 { same_climb(before, after, nodes[..nodes.size - 1], at) }
 }
+
+// Two trees with the same entries have the same links at every moment.
+proof fn same_links<T: Transform>(one: Tree<T>, other: Tree<T>, at: Moment) {
+  require other.has_entries_of(one)
+  claim one.names == other.names
+  claim every moment: Moment { other.has_samples_of(one, moment) }
+  claim every node: NodeId {
+    identical(one.offset(node, at), other.offset(node, at))
+      and one.wait_start(node, at) == other.wait_start(node, at)
+  } by {
+    follows_from_entries(one, other, node, at)
+  }
+
+  prove every node: NodeId {
+    every moment: Moment {
+      identical(one.sample(node, moment), other.sample(node, moment))
+    }
+  } by {
+    same_sample(one, other, node, moment)
+  }
+}
+
+proof fn same_sample<T: Transform>(one: Tree<T>, other: Tree<T>, node: NodeId, at: Moment) {
+  require other.has_entries_of(one)
+  claim identical(one.sample(node, at), other.sample(node, at))
+
+  if node < one.histories.size and node < other.histories.size {
+    prove one.histories[node].entry_until(at) == other.histories[node].entry_until(at)
+  }
+}
+
+// Two nodes have the same ancestors in both trees, and so the same path if they have one.
+proof fn same_shape<T: Transform>(one: Tree<T>, other: Tree<T>, a: NodeId, b: NodeId, at: Moment) {
+  require at >= one.horizon, at >= other.horizon, other.has_samples_of(one, at)
+  claim one.root(a, at) == other.root(a, at) and one.root(b, at) == other.root(b, at)
+  claim every node: NodeId {
+    ancestry.is_on_path(one.histories, node, a, b, at)
+      == ancestry.is_on_path(other.histories, node, a, b, at)
+  }
+
+  spec are_connected = ancestry.are_connected(one.histories, a, b, at)
+  claim ancestry.are_connected(other.histories, a, b, at) == are_connected
+  claim if are_connected {
+    one.side(a, b, at) == other.side(a, b, at) and one.side(b, a, at) == other.side(b, a, at)
+  }
+
+  (histories, height) = (one.histories, one.height.count)
+  ancestry.is_rooted(histories, a, at, height)
+  ancestry.is_rooted(histories, b, at, height)
+  near = ancestry.lineage_within(histories, a, at, height)
+  far = ancestry.lineage_within(histories, b, at, height)
+  shared = ancestry.shared_count(near, far)
+  prove every node: NodeId {
+    ancestry.is_under(histories, a, node, at) == ancestry.is_under(other.histories, a, node, at)
+      and ancestry.is_under(histories, b, node, at)
+        == ancestry.is_under(other.histories, b, node, at)
+  } by {
+    ancestry.under_in_both(histories, other.histories, a, node, at, height)
+    ancestry.under_in_both(histories, other.histories, b, node, at, height)
+  }
+
+  lineage_ends_at_root(one, near, at)
+  lineage_ends_at_root(one, far, at)
+  lineage_ends_at_root(other, near, at)
+  lineage_ends_at_root(other, far, at)
+  ancestry.path_is_unshared(histories, near, far, shared, at)
+  if shared > 0 {
+    sides_are_unshared(one, near, far, shared, at)
+    sides_are_unshared(other, near, far, shared, at)
+  }
+}
+
+// Only one link on a path is the first to have waited longest.
+proof fn same_wait<T: Transform>(
+  one: Tree<T>,
+  other: Tree<T>,
+  first: Waiting?,
+  second: Waiting?,
+  path: [NodeId],
+  at: Moment,
+) {
+  require other.has_names_of(one), one.names == other.names, other.has_samples_of(one, at)
+  require every node: NodeId { one.wait_start(node, at) == other.wait_start(node, at) }
+  require one.is_longest_wait(first, path, at), other.is_longest_wait(second, path, at)
+  claim first == second
+}
+
+// Only one is the first that's stale.
+proof fn same_stale_link<T: Transform>(
+  one: Tree<T>,
+  other: Tree<T>,
+  first: LookupError,
+  second: LookupError,
+  path: [NodeId],
+  at: Moment,
+) {
+  require one.names == other.names, other.has_samples_of(one, at)
+  claim if one.is_first_stale(first, path, at) and other.is_first_stale(second, path, at) {
+    first == second
+  }
+}
+
+proof fn same_reason_apart<T: Transform>(
+  one: Tree<T>,
+  other: Tree<T>,
+  first: LookupError,
+  second: LookupError,
+  a: NodeId,
+  b: NodeId,
+  at: Moment,
+) {
+  require other.has_entries_of(one), one.names == other.names
+  require every moment: Moment { other.has_samples_of(one, moment) }
+  require one.root(a, at) == other.root(a, at), one.root(b, at) == other.root(b, at)
+  claim if one.is_why_apart(first, a, b, at) and other.is_why_apart(second, a, b, at) {
+    first == second
+  }
+
+  prove every node in 0..one.histories.size {
+    one.histories[node].late_start(at) == other.histories[node].late_start(at)
+  } by {
+    prove every time: Moment { one.has_entry(node, time) == other.has_entry(node, time) }
+    history.same_start(one.histories[node], other.histories[node], at)
+  }
+
+  ancestry.expected_in_both(one.histories, other.histories, a, at)
+  ancestry.expected_in_both(one.histories, other.histories, b, at)
+}
