@@ -181,3 +181,30 @@ pub fn add_entry(
     frametree.settled_answer_stays(old tree, tree, node, since, a, b, at)
   }
 }
+
+// Withdrawing a sample leaves the entries as they were before it was recorded, and so the answers.
+pub fn record_and_withdraw(
+  edit tree: Tree<Formula>,
+  node: Str,
+  parent: Str,
+  take offset: Formula,
+  since: Moment,
+  max_age: MaxAge,
+  is_smooth: Bool,
+  a: Str,
+  b: Str,
+  at: Moment,
+) {
+  spec is_new = (old tree).has_room_for(node, parent, since)
+  claim if succeeds and is_new { tree.has_entries_of(old tree) }
+  claim if succeeds
+      and is_new
+      and (old tree).lookup(a, b, at) returns was
+      and tree.lookup(a, b, at) returns now {
+    identical(now.transform, was.transform) and now.span == was.span and now.waiting == was.waiting
+  }
+
+  tree.record(node, parent, offset, since, max_age, is_smooth)
+  tree.withdraw(node, since)
+  proof if is_new { frametree.same_entries_same_answer(old tree, tree, a, b, at) }
+}

@@ -233,6 +233,11 @@ pub spec fn Tree.has_only_entries_before(self, node: Str, at: Moment) -> Bool {
   every time: Moment { time < at or not @has_entry(id, time) }
 }
 
+// Whether a sample would add no name, and replace no entry.
+pub spec fn Tree.has_room_for(self, child: Str, parent: Str, at: Moment) -> Bool {
+  @ids.has(parent) and @ids.get(child) is some(id) and not @has_entry(id, at)
+}
+
 // Whether this tree is `before` with a new link, whose offset is that of the path between its
 // nodes.
 pub spec fn Tree.is_reparented(
