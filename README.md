@@ -43,7 +43,7 @@ demo/main.stet is a longer program, with a robot that turns.
 
 ## Blending
 A sample holds until the next one, unless you record both with `is_smooth: true` and your transform
-names a `Blend`. A type that names none holds even its smooth samples.
+names a `Blend`. A type that names none holds even its smooth samples, which can still be waiting.
 
 After its newest smooth sample a link is *waiting*. The lookup answers from that sample while it's
 fresh, but the next one may revise the answer, so check `waiting` before you rely on it.
@@ -106,8 +106,52 @@ demo/turning.stet blends a heading that wraps around, and puts off the answers t
   Asking again then is an ordinary lookup. It fails if that moment is forgotten or another link had
   no data yet, and may be waiting too if the path was different.
 - An answer that isn't waiting keeps its transform, so long as each new entry is later than both the
-  moment that you asked for and its node's newest entry. A late one can still change it.
+  moment that you asked for and its node's newest entry. A late one can still change it, and so can
+  a withdrawal.
 - A reparenting's sample is held, so the child's smooth sample just before it holds too.
+
+## Withdrawing
+`withdraw` takes back a node's entry at exactly one moment, whether that's a sample, a fixed link, a
+reparenting's sample or a `detach`. The entry before it then lasts until the one after it.
+
+```stet
+import local/frametree { NoEntry, Transform, Tree }
+
+data Shift { meters: Int }
+
+Shift is Transform {
+  fn identity() -> Shift { Shift { meters: 0 } }
+  fn compose(self, inner: Shift) -> Shift { Shift { meters: @meters + inner.meters } }
+  fn inverse(self) -> Shift { Shift { meters: -@meters } }
+}
+
+fn main() {
+  start = Moment.epoch()
+  var tree = Tree<Shift>.new()
+  tree.record("cart", "track", Shift { meters: 28 }, start, max_age: 10s)
+  tree.record("cart", "track", Shift { meters: 500 }, start + 5s, max_age: 10s)
+
+  tree.withdraw("cart", start + 5s)
+  Console.print("{tree.lookup("cart", "track", start + 6s).transform.meters} m at 6s")
+
+  tree.withdraw("cart", start + 5s) catch NoEntry(error) { Console.print("{error}") }
+}
+```
+```text
+28 m at 6s
+cart has no entry at 1970-01-01T00:00:05.000Z
+```
+A sample that the entry had replaced doesn't come back, and a reparenting that used it isn't
+revised. A link that was fixed with no `since` is at `earliest`.
+
+A withdrawal is refused with the first of these that applies.
+
+| Failure | Means |
+|-|-|
+| `:forgotten(horizon)` | The moment is at or before one that was given to `forget_before`, other than `earliest`. |
+| `:unknown(name)` | No link has ever named that node. |
+| `NoEntry { node, at }` | The node has no entry at exactly that moment. |
+| `Cycle { link, at }` | The link before the entry would last until it put the node under itself. Withdraw or end another link of that cycle first. |
 
 ## Calls
 An offset converts from the child's frame to the parent's, and `a.compose(b)` applies `b` first. To
@@ -119,6 +163,7 @@ use a transform type from another package, wrap it in a record of your own.
 | `fix(child, parent, offset, since = earliest)` | Adds a sample that never goes stale. |
 | `reparent(child, parent, at, max_age = never_stale)` | Adds the sample that puts a node under a new parent without moving it. It uses the data that's there, so record the moment's other samples first. |
 | `detach(node, at)` | Makes a node a root until its next sample. |
+| `withdraw(node, at)` | Removes the node's entry at exactly that moment. Its name is kept, even if it has no entries left. |
 | `lookup(node, relative_to, at)` | Returns a `transform` from the first node's frame to the second's, a `span` whose `first` and `last` moments are both included, and `waiting`, which is none or has a `link` and the moment of its `newest` sample. |
 | `parent(node, at)` | Returns the node's parent at that moment, if it had one. |
 | `forget_before(at)` | Frees old samples. Nothing is dropped until you call it, and nodes' names are always kept. |
@@ -139,7 +184,7 @@ Links above the nodes' common ancestor needn't have data.
 
 A lookup does a few binary searches for each ancestor of the two nodes. A late sample takes time in
 proportion to its distance from the nearer end of its link's history, so sort a large shuffled log
-before you record it.
+before you record it. A withdrawal costs as much as recording the link before it at that moment.
 
 A sample that changes a node's parent is checked for a cycle until that node's next sample. That's
 quick if all nodes' samples come in order of time, or if they move among a few parents. But it may
@@ -160,6 +205,9 @@ has ever been named, so don't call it for each sample.
 - `reparent` succeeds unless a lookup between its two nodes would fail, or else it would make a
   cycle, or else a link between them is waiting, other than the child's own. Of those links, it
   names the one that a lookup would.
+- A withdrawal removes that one entry, and every other keeps its sample. The entry before it is then
+  in force until the one after. `withdraw` succeeds unless one of its four failures applies, and
+  otherwise gives the first that does, with the right names and moment.
 - A change that's refused changes nothing. Only `record` and `fix` add names, and just the two that
   they're given. No call loses a name, and only `forget_before` changes which moments are forgotten.
 
@@ -179,6 +227,10 @@ has ever been named, so don't call it for each sample.
 - An answer that isn't waiting keeps its transform, and still isn't waiting, after an entry that's
   later than both its moment and that node's newest entry.
 - `parent` returns the parent of the sample that's in force, unless the moment is forgotten.
+- A lookup's transform, span, waiting link or failure depends only on the entries that are there,
+  the names in the order they were added, and what's forgotten. So a withdrawn entry leaves no trace
+  in it but its names. Withdrawing a sample that added no name and replaced no entry undoes
+  recording it.
 
 **Transforms**
 - A link's offset is that of its latest sample, except strictly between two that blend, as described
@@ -213,7 +265,8 @@ runs out. A negative `max_age` is checked at run time, and panics at your call.
 ### What's only tested
 The failures' messages, the default arguments, and that a type with no blend holds its samples. That
 a node which was just reparented isn't waiting relative to its old parent. That a million samples, a
-tree that's 200,000 deep or several long logs of moves finish in good time. The tests also compare
-every call but `fix` with a plain model, at every moment. slow/importing.sh runs the examples above,
-and checks that adding the package reports no panic and no loop that may not end. It isn't part of
-`stet test`, so run it by hand.
+tree that's 200,000 deep or several long logs of moves finish in good time, and so does withdrawing
+a million samples or a long log of moves. The tests also compare every call but `fix` with a plain
+model, at every moment. slow/importing.sh runs the examples above, and checks that adding the
+package reports no panic and no loop that may not end. It isn't part of `stet test`, so run it by
+hand.

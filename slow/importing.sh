@@ -20,13 +20,15 @@ readme_block() {
     inside' "$package/README.md"
 }
 
-for example in 1 2; do
+for example in 1 2 3; do
   readme_block stet $example >src/main.stet
   readme_block text $example >"$work/expected"
   stet run src/main.stet | diff "$work/expected" -
 done
 
-# The package's claims can be proved and used for the last example's own type, which can overflow.
+# The package's claims can be proved and used for the second example's own type, which blends and
+# can overflow.
+readme_block stet 2 >src/main.stet
 cat >>src/main.stet <<'STET'
 
 pub fn load(edit tree: Tree<Shift>, at: Moment) {
