@@ -398,29 +398,6 @@ pub proof fn expected_in_both<T: Owned>(
   claim every top: NodeId {
     would_be_under(one, node, top, at) == would_be_under(other, node, top, at)
   }
-
-  prove every steps: Steps {
-    expected_ancestor(one, node, at, steps.count) == expected_ancestor(other, node, at, steps.count)
-  } by {
-    same_expected_ancestor(one, other, node, at, steps.count)
-  }
-}
-
-proof fn same_expected_ancestor<T: Owned>(
-  one: [History<T>],
-  other: [History<T>],
-  node: NodeId,
-  at: Moment,
-  steps: Int,
-) {
-  require every child: NodeId {
-    expected_parent(one, child, at) == expected_parent(other, child, at)
-  }
-
-  decreases max(steps, 0)
-  claim expected_ancestor(one, node, at, steps) == expected_ancestor(other, node, at, steps)
-
-  if steps > 0 { same_expected_ancestor(one, other, node, at, steps - 1) }
 }
 
 // A set that has a node, and each member's expected parent, has all that the node would be under.

@@ -77,7 +77,6 @@ pub proof fn same_start<T: Owned>(one: History<T>, other: History<T>, at: Moment
   claim one.late_start(at) == other.late_start(at)
 
   prove one.entry_until(at) == other.entry_until(at)
-  prove one.entry_after(at) == other.entry_after(at)
 }
 
 spec fn has_none_in(marks: [Moment], after: Moment, last: Moment) -> Bool {

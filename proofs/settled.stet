@@ -160,7 +160,7 @@ proof fn same_shape<T: Transform>(one: Tree<T>, other: Tree<T>, a: NodeId, b: No
         == ancestry.is_under(other.histories, b, node, at)
   } by {
     ancestry.under_in_both(histories, other.histories, a, node, at, height)
-    ancestry.under_in_both(histories, other.histories, b, node, at, height)
+    ancestry.under_in_both(histories, other.histories, b, node, at, height)  // Likewise for `b`.
   }
 
   lineage_ends_at_root(one, near, at)
