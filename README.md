@@ -184,7 +184,8 @@ Links above the nodes' common ancestor needn't have data.
 
 A lookup does a few binary searches for each ancestor of the two nodes. A late sample takes time in
 proportion to its distance from the nearer end of its link's history, so sort a large shuffled log
-before you record it. A withdrawal costs as much as recording the link before it at that moment.
+before you record it. A withdrawal takes about as long as a late sample at that moment, and is
+checked for a cycle in the same way if it changes the node's parent.
 
 A sample that changes a node's parent is checked for a cycle until that node's next sample. That's
 quick if all nodes' samples come in order of time, or if they move among a few parents. But it may
