@@ -254,10 +254,10 @@ runs out. A negative `max_age` is checked at run time, and panics at your call.
 ### Where the proofs stop
 - They cover calls that return or fail, so they say nothing of one in which your transform or
   its blend overflows.
-- They're checked for an exact type whose order of composition matters, a type that obeys no laws
-  (both in proved.stet) and the demos' floats, and those about lookups for `Shift` too. The first
-  two have blends that obey no laws either. A claim of your own that relies on one has it proved for
-  your type, as slow/importing.sh shows.
+- They're checked for an exact type whose order of composition matters and a type that obeys no laws
+  (both in proved.stet, with blends that obey no laws either). Those about the demos' calls are
+  checked for their floats too, and those about lookups for `Shift`. A claim of your own that relies
+  on one has it proved for your type, as slow/importing.sh shows.
 - Nothing limits rounding, so with floats, going there and back may not be quite the identity, and a
   reparented node may move a little.
 - For integer poses that also turn, only the order of the offsets is proved. Going there and back,
