@@ -198,14 +198,14 @@ has ever been named, so don't call it for each sample.
 - A sample or a `detach` is in force from its time until the node's next one, whatever order they
   came in, and adding it changes no other. A sample is smooth just if you said so, and a fixed link
   is held and never goes stale.
-- Forgetting drops just the entries that a later one has replaced by then. At the moments that are
-  left, it changes no transform, and no link starts or stops waiting.
+- `forget_before` drops just the entries that are no longer in force by its moment. From that moment
+  on, it changes no transform, and no link starts or stops waiting.
 - No node is its own ancestor at any moment that can be looked up.
 - `record` and `fix` succeed unless the link is from a node to itself or would make such a cycle. A
   refusal names the link and the first such moment. `detach` succeeds unless its node is unknown.
-- `reparent` succeeds unless a lookup between its two nodes would fail, or else it would make a
-  cycle, or else a link between them is waiting, other than the child's own. Of those links, it
-  names the one that a lookup would.
+- `reparent` is refused for just three reasons, in this order: a lookup between its two nodes would
+  fail, it would make a cycle, or a link between them is waiting, other than the child's own. If
+  several are waiting, it chooses among them as a lookup does.
 - A withdrawal removes that one entry, and every other keeps its sample. The entry before it is then
   in force until the one after. `withdraw` succeeds unless one of its four failures applies, and
   otherwise gives the first that does, with the right names and moment.
@@ -217,21 +217,23 @@ has ever been named, so don't call it for each sample.
   between them is fresh. Otherwise it fails with the case in the table above, with the right names
   and moment, and so does a `reparent` that can't relate its nodes.
 - If two nodes aren't connected, but would be once every node's first entry was in force, the
-  failure is `missing`, and names the first link that they're waiting for. If they're connected, it
-  names the first stale link on the path. NOTES.md says which link counts as first.
-- Waiting until a `missing` link starts passes over no answer. The nodes aren't connected any
-  sooner, unless some node is moved or detached in between.
+  failure is `missing`, and names the first link that has no data yet. If they're connected, a
+  failure names the first stale link on the path. NOTES.md says which link counts as first.
+- The two nodes aren't connected before that `missing` link starts, so long as no node changes its
+  parent in between, other than by its first entry.
 - Every link on the path is there and fresh throughout the span. Just outside either end, one of
   them isn't, or the moment is forgotten.
 - An answer is waiting exactly when a link on its path is. It names the one whose newest sample is
   oldest, and that sample's moment. NOTES.md says who wins a tie.
-- An answer that isn't waiting keeps its transform, and still isn't waiting, after an entry that's
-  later than both its moment and that node's newest entry.
+- An answer that isn't waiting keeps its transform, and still isn't waiting, when you add an entry
+  that's later than both the moment that you asked for and all of its own node's other entries.
 - `parent` returns the parent of the sample that's in force, unless the moment is forgotten.
-- A lookup's transform, span, waiting link or failure depends only on the entries that are there,
-  the names in the order they were added, and what's forgotten. So a withdrawn entry leaves no trace
-  in it but its names. Withdrawing a sample that added no name and replaced no entry undoes
-  recording it.
+- A lookup's whole answer, or its failure, depends only on the entries that are there, the names in
+  the order they were added, and what's forgotten. So a withdrawn entry no longer counts. But its
+  names stay, a sample that it replaced is still gone, and a reparenting that used it keeps the
+  offset that it got.
+- If you record a sample and your next change withdraws it, every lookup answers as it did before,
+  so long as the sample added no name and replaced no entry.
 
 **Transforms**
 - A link's offset is that of its latest sample, except strictly between two that blend, as described
@@ -262,12 +264,17 @@ runs out. A negative `max_age` is checked at run time, and panics at your call.
   reparented node may move a little.
 - For integer poses that also turn, only the order of the offsets is proved. Going there and back,
   and reparenting in place, are tested.
+- That no call panics is proved when you add the package. But `stet release` of your own program
+  doesn't accept that proof at present, and fails. See REVIEWS.md.
 
 ### What's only tested
-The failures' messages, the default arguments, and that a type with no blend holds its samples. That
-a node which was just reparented isn't waiting relative to its old parent. That a million samples, a
-tree that's 200,000 deep or several long logs of moves finish in good time, and so does withdrawing
-a million samples or a long log of moves. The tests also compare every call but `fix` with a plain
-model, at every moment. slow/importing.sh runs the examples above, and checks that adding the
-package reports no panic and no loop that may not end. It isn't part of `stet test`, so run it by
-hand.
+- The failures' messages, the default arguments, and that a type with no blend holds its samples.
+- That a node which was just reparented isn't waiting relative to its old parent.
+- Speed. A million samples, a tree that's 200,000 deep and several long logs of moves are recorded
+  in good time. A long log of moves is withdrawn in good time too, and so are a million samples,
+  from the two ends of their history. Other orders of the same work can take minutes, as REVIEWS.md
+  shows.
+
+The tests also compare every call but `fix` with a plain model, at every moment. slow/importing.sh
+runs the examples above, and checks that adding the package reports no panic and no loop that may
+not end. It isn't part of `stet test`, so run it by hand.
