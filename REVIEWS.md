@@ -59,3 +59,49 @@ I used the package from new programs, added with `stet add`, and found no wrong 
   not 80 m. The ticket asks for this, but nothing tells the caller that a real sample has gone.
 - **A withdrawal can be refused with `Cycle`,** even for a link that has long been stale. It behaves
   as the open question in NOTES.md says.
+
+## 2027-01-07, at a4cb8d7
+The code is as the review above found it, so I looked elsewhere. I found one more bug, and no panic.
+- I measured memory, followed floats through many reparentings, and tried the gaps in NOTES.md that
+  aren't listed above. Times and memory are from `stet build`, with a transform of seven floats.
+- 90,000 random calls, with ties and both ends of time, printed the same in a native program, under
+  `stet run --js`, and from Python through a library that wraps the package.
+- A transform can be a variant, generic, empty, a Duration in a record, limited by a `where`, or its
+  own blend. A tree can be a constant, or shared by four tasks. A user's own tests run in good time.
+- Bug 1 above also stops `stet release --lib python` of that library. I didn't retime bugs 2 and 3.
+
+### Bug
+**4. `forget_before` doesn't give back a node's memory, so a long run can use gigabytes.**
+- Input: 4,000 parts pass along a belt, one after another, which takes 11 hours. Each has its own
+  name, gets 10,000 samples under "belt" that are 1 ms apart, and is then detached. Once a second,
+  call `forget_before(now - 10s)`.
+- Right answer: a few megabytes. The tree never has more than about 11,000 samples, and a `detach`
+  for each part. README.md says that `forget_before` "frees old samples".
+- What happened: the program grew by 1.5 MB for each part, to 6 GB. It took 1.5 GB for 1,000 parts.
+- NOTES.md warns that names are kept, but they don't account for it. The same 4,000 names with one
+  sample each stay within 13 MB, and so do the same 40 million samples under one name.
+
+### Known gaps that could hurt, for the owner to decide
+- **With floats, reparenting can move a node a long way.** README.md says "a little". Use a position
+  and a unit quaternion, whose inverse is its conjugate. Fix a on a table at (1, 2), turned by 0.3
+  rad, and b at (3, 1), turned by 1.1. A second apart, reparent a to b, a to the table, b to a and b
+  to the table, and repeat. Nothing should move, but the error grows almost sixfold in each round:
+  a is 16 mm out after 76 calls, and 0.85 m out after 88. Its quaternion ends up as zero, and no
+  call fails. If `compose` normalizes the quaternion, a stays put, but nothing tells a user to.
+- **Reparenting at a node's newest sample changes answers that weren't waiting.** A cart has smooth
+  samples of 0 m at 0 s and 80 m at 10 s, and a crate at 50 m is reparented to it at 4 s. Reparent
+  the cart to a ferry at 10 s, after that moment's sample, as README.md advises. At 9 s the cart is
+  then at 0 m, where it was at 72 m. The crate is at 18 m at 4 s, so it has jumped 32 m on loading.
+- **A sample that's only just late can spoil a reparenting for good.** A cart is held at 20 m, and
+  a crate at 30 m is reparented to it at 5 s. Then the cart's sample for 5 s arrives, at 28 m. The
+  crate is now at 38 m, and stays 8 m out. Only smooth samples make `reparent` wait. If a sample of
+  the crate for that moment arrives under its old parent, it silently undoes the reparenting.
+- **A history with no cycle can be refused.** Each second from 0 s to 7 s, a and b are on a table,
+  except that a is on b at 0 s and 4 s, and b is on a at 2 s and 6 s. Record one node's log and then
+  the other's, oldest first. Whichever goes second gets `Cycle`, though every sample is stale after
+  500 ms. README.md says that samples "may come in any order", and only NOTES.md warns of this.
+- **A `fix` with no `since` can be accepted and change no later answer.** Fix a camera at 1 m since
+  0 s, and correct it to 2 m with no `since`. At 5 s it's still at 1 m.
+- **Looking up a node's own parent is slow in a deep tree.** Building a chain of 50,000 keyframes
+  takes 0.06 s, but 102 s if each new one is looked up relative to the one before. Each path has
+  one link. README.md does give the cost as being for each ancestor.
