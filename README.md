@@ -4,8 +4,9 @@ scene's objects or nested timelines. You supply the transform type, and record w
 its parent's frame. A lookup finds the path as it stood at some moment, and returns the combined
 transform and the span of time for which that path has data.
 
-Add it with `stet add DIR local/frametree`, where DIR is this folder. That proves that the package
-can't panic, which can take a minute the first time.
+Add it with `stet add DIR local/frametree`, where DIR is this folder. That reports some guards and
+calls of `panic`. The package's own checks prove that none of them is ever reached, but your
+program's build doesn't check that again.
 
 ```stet
 import local/frametree { Transform, Tree }
@@ -264,8 +265,10 @@ runs out. A negative `max_age` is checked at run time, and panics at your call.
   reparented node may move a little.
 - For integer poses that also turn, only the order of the offsets is proved. Going there and back,
   and reparenting in place, are tested.
-- That no call panics is proved when you add the package. But `stet release` of your own program
-  doesn't accept that proof at present, and fails. See REVIEWS.md.
+- That no call panics is proved by `stet prove` in this folder, through never_panics.stet. It isn't
+  checked when you add the package or release your program, where the guards stay in the code. So
+  code of yours that's under `must not panic` can't call the package, though code that's under
+  `must only panic explicitly` can.
 
 ### What's only tested
 - The failures' messages, the default arguments, and that a type with no blend holds its samples.
@@ -275,6 +278,6 @@ runs out. A negative `max_age` is checked at run time, and panics at your call.
   from the two ends of their history. Other orders of the same work can take minutes, as REVIEWS.md
   shows.
 
-The tests also compare every call but `fix` with a plain model, at every moment. slow/importing.sh
-runs the examples above, and checks that adding the package reports no panic and no loop that may
-not end. It isn't part of `stet test`, so run it by hand.
+The tests also compare every call but `fix` with a plain model, at every moment. test/releasing.sh
+releases each example above in a new program, and checks what it prints. slow/importing.sh isn't
+part of `stet test`, so run it by hand.

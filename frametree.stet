@@ -5,9 +5,6 @@
 
 pub module
 
-// This doesn't cover a user's own transform, which may still overflow.
-must not panic
-
 part terms, proofs/frametree, proofs/additive, proofs/settled
 
 import ./ancestry { Steps }

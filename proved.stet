@@ -1,7 +1,6 @@
 // This file is only here for its proofs, and the package's users can't import it.
 
-// This covers the whole package. Beside `must not panic` in frametree.stet, it would have
-// `stet add` report the calls of `panic` that are proved unreachable.
+// This covers the whole package.
 must terminate
 
 import ./frametree { Blender, MaxAge, Transform, Tree, is_exact }

@@ -1,15 +1,14 @@
 // Runs the package at sizes that the generated tests never reach.
 import frametree { Blender, Span, Transform, Tree, latest, never_stale }
 
-// Inside this project, the package's `must not panic` covers a transform too, so this one wraps.
 data Shift { by: Int }
 
 Shift is Transform {
   Blend = Linear
 
   fn identity() -> Shift { Shift { by: 0 } }
-  fn compose(self, inner: Shift) -> Shift { Shift { by: @by +% inner.by } }
-  fn inverse(self) -> Shift { Shift { by: 0 -% @by } }
+  fn compose(self, inner: Shift) -> Shift { Shift { by: @by + inner.by } }
+  fn inverse(self) -> Shift { Shift { by: -@by } }
 }
 
 // This is linear for offsets that grow by one each microsecond.
@@ -17,7 +16,7 @@ data Linear {}
 
 Linear is Blender<Shift> {
   fn blend(earlier: Shift, _later: Shift, elapsed: Duration, _interval: Duration) -> Shift {
-    Shift { by: earlier.by +% elapsed.micros() }
+    Shift { by: earlier.by + elapsed.micros() }
   }
 }
 
@@ -44,13 +43,13 @@ fn long_smooth_history(size: Int) {
   deadline = Clock.monotonic() + 30s
   var tree = Tree<Shift>.new()
   for ms in 0..size {
-    tree.record("arm", "base", Shift { by: ms *% 1000 }, Moment.from_ms(ms), 1ms, is_smooth: true)
+    tree.record("arm", "base", Shift { by: ms * 1000 }, Moment.from_ms(ms), 1ms, is_smooth: true)
   }
 
   for ms in 0..size {
     found = tree.lookup("arm", "base", Moment.from_ms(ms) + 250us)
     is_last = ms == size - 1
-    check("a long blend", found.transform.by == ms *% 1000 +% if is_last { 0 } else { 250 })
+    check("a long blend", found.transform.by == ms * 1000 + if is_last { 0 } else { 250 })
     check("a long wait", (found.waiting is not none) == is_last)
     check("a long smooth history, in good time", Clock.monotonic() < deadline)
   }
@@ -61,14 +60,14 @@ fn long_history_withdrawn(size: Int) {
   deadline = Clock.monotonic() + 30s
   var tree = Tree<Shift>.new()
   for ms in 0..size {
-    tree.record("arm", "base", Shift { by: ms *% 1000 }, Moment.from_ms(ms), 1ms, is_smooth: true)
+    tree.record("arm", "base", Shift { by: ms * 1000 }, Moment.from_ms(ms), 1ms, is_smooth: true)
   }
 
   middle = Moment.from_ms(size / 2)
   for us in 1..100 { tree.fix("arm", "bench", Shift { by: 0 }, middle + us * 1us) }
   for us in 1..100 { tree.withdraw("arm", middle + us * 1us) }
   found = tree.lookup("arm", "base", middle + 250us)
-  check("a mended blend", found.transform.by == size / 2 *% 1000 +% 250)
+  check("a mended blend", found.transform.by == size / 2 * 1000 + 250)
   check("a mended span", found.span == Span { first: Moment.epoch(), last: Moment.from_ms(size) })
 
   for step in 0..size {
