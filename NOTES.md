@@ -1,10 +1,7 @@
 # Notes
 
 ## Open questions
-- **What should a withdrawal do if the entry before would then close a cycle?** Say a cup is on a
-  tray, is detached at 5 s, and has the tray put on it at 6 s. Withdrawing the detach would put each
-  under the other. The ticket lists no such failure, but rule 6 outranks it, so we refuse with
-  `Cycle`. The alternative is to leave a `detach` in the entry's place, which nobody recorded.
+None.
 
 ## Rules that always hold
 1. I get the path as it stood at the moment that I asked for, and the same answer whatever order the
@@ -25,6 +22,7 @@
 11. A withdrawal removes that one entry, and changes no other.
 12. After a withdrawal, every lookup answers from the entries that are left, as if that one had
     never been there.
+13. A withdrawal that would close a cycle is refused.
 
 ## Other rules
 - An entry is a sample or a `detach`. A sample is held unless it's recorded as smooth, and fixed
