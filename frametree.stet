@@ -269,6 +269,13 @@ pub fn Tree.reparent(edit self, child: Str, parent: Str, at: Moment, max_age: Ma
     keeps_place(old self, self, @ids[child], node, at, @height.count)
   }
 
+  // At the moment of one of the child's entries, it changes no earlier transform.
+  claim every moment: Moment {
+    if succeeds and (old self).has_entry(@ids[child], at) and @horizon <= moment < at {
+      @has_answers_of(old self, moment)
+    }
+  }
+
   relation = @lookup(child, parent, at)
 
   // A cycle comes before waiting, and is left for `record` to refuse.

@@ -439,3 +439,29 @@ test "an answer that isn't waiting outlasts forgetting and later entries" (
     }
   }
 }
+
+// Generated steps seldom reparent a node at the moment of one of its entries, so each handover here
+// picks a line of the log, and a new parent.
+test "reparenting at the moment of an entry changes no earlier answer" (
+  samples: List<(Time, Age?)>,
+  handovers: List<(u8, Name)>,
+  steps: List<Step>,
+) {
+  var tree = Tree<Pose>.new(), model = Model {}
+  for step in smooth_tree(samples) { take_step(edit tree, edit model, step) }
+  for (pick, parent) in handovers {
+    line = model.log[Int(pick) % model.log.size]
+    before = copy tree
+    reparent(edit tree, edit model, line.child, parent, line.at, none)
+    for at in 0..line.at {
+      for name in Name.all {
+        was = before.lookup(name.name, "a", time(at)) catch _ { continue }
+        now = tree.lookup(name.name, "a", time(at))
+        expect now.transform == was.transform and now.waiting == was.waiting
+      }
+    }
+  }
+
+  for step in steps { take_step(edit tree, edit model, step) }
+  check_answers(tree, model)
+}
