@@ -23,6 +23,8 @@ None.
 12. After a withdrawal, every lookup answers from the entries that are left, as if that one had
     never been there.
 13. A withdrawal that would close a cycle is refused.
+14. A reparenting at the moment of one of its node's entries changes no transform at any earlier
+    moment.
 
 ## Other rules
 - An entry is a sample or a `detach`. A sample is held unless it's recorded as smooth, and fixed
@@ -37,6 +39,9 @@ None.
   both name the same parent, and they're no further apart than the earlier one's greatest age.
   Everywhere else it holds its latest sample. Each link blends on its own, from child to parent,
   before the offsets are combined.
+- If a reparenting takes the place of a smooth sample, that sample still counts as the later of two
+  neighbors, through any further reparenting at that moment. It goes when the entry is withdrawn, or
+  is replaced by a sample, a fixed link or a `detach`.
 - A link is waiting at a moment if its child's newest entry is a smooth sample from before then. Of
   those on its path, an answer names the one whose newest sample is oldest. In a tie, it's the first
   on the way up from the first node, or else from the second.

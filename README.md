@@ -109,7 +109,9 @@ demo/turning.stet blends a heading that wraps around, and puts off the answers t
 - An answer that isn't waiting keeps its transform, so long as each new entry is later than both the
   moment that you asked for and its node's newest entry. A late one can still change it, and so can
   a withdrawal.
-- A reparenting's sample is held, so the child's smooth sample just before it holds too.
+- A reparenting's sample is held. If it takes the place of one of the child's smooth samples, the
+  stretch before it still blends toward that sample, until you withdraw the reparenting or replace it
+  with another kind of entry. If it comes between two samples, the stretch before it is held.
 
 ## Withdrawing
 `withdraw` takes back a node's entry at exactly one moment, whether that's a sample, a fixed link, a
@@ -243,6 +245,9 @@ has ever been named, so don't call it for each sample.
   combined in order. Each node's side of the path is composed from that node upward, and the result
   is `second.inverse().compose(first)`. `reparent` records just that offset as a held sample, and
   leaves every node under the root that it had at that moment.
+- A reparenting at the moment of one of its node's entries changes no transform at any earlier
+  moment, and no link starts or stops waiting there. It keeps the smooth sample that it replaces, or
+  the one that an earlier reparenting kept, and no other kind of entry keeps one.
 - With exact transforms, a lookup agrees with both nodes' positions relative to their root, going
   there and back is the identity, and reparenting leaves every node's position relative to its root
   as it was at that moment. Exact means that the type obeys the laws of a group for all of its

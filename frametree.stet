@@ -8,7 +8,7 @@ pub module
 part terms, proofs/frametree, proofs/additive, proofs/settled
 
 import ./ancestry { Steps }
-import ./history { History, NodeId, Progress, Sample }
+import ./history { History, NodeId, Progress, Sample, Target }
 import ./span { tick }
 
 // Converts positions from one frame to another. The order of composition may matter.
@@ -228,7 +228,8 @@ pub fn Tree.fix(edit self, child: Str, parent: Str, take offset: T, since: Momen
 
 // Puts `child` under `parent` from a moment on, with the offset that keeps it where it was then.
 // This needs fresh data on the path between the two, and no link there but the child's own may be
-// waiting, since its next sample would make the child jump. The new link is a held sample.
+// waiting, since its next sample would make the child jump. The new link is a held sample. If it
+// takes the place of a smooth one, the stretch before it still blends toward that.
 pub fn Tree.reparent(edit self, child: Str, parent: Str, at: Moment, max_age: MaxAge = never_stale)
     fails LookupError | Cycle | Waiting {
   claim if fails { identical(self, old self) }
@@ -274,16 +275,29 @@ pub fn Tree.reparent(edit self, child: Str, parent: Str, at: Moment, max_age: Ma
     if succeeds and (old self).has_entry(@ids[child], at) and @horizon <= moment < at {
       @has_answers_of(old self, moment)
     }
+  } by {
+    if @horizon <= moment < at {
+      handover_keeps_answers(old self, self, @ids[child], at, moment)
+    }
   }
 
   relation = @lookup(child, parent, at)
-
-  // A cycle comes before waiting, and is left for `record` to refuse.
-  if relation.waiting is not none and @first_cycle(child, parent, at) is none {
-    if @other_waiting(child, parent, at) is some(waiting) { fail waiting }
+  if @first_cycle(child, parent, at) is some(moment) {
+    fail Cycle { link: Link { child, parent }, at: moment }
   }
 
-  @record(child, parent, relation.transform, at, max_age)
+  if relation.waiting is not none and @other_waiting(child, parent, at) is some(waiting) {
+    fail waiting
+  }
+
+  id = @ids[child]
+  @put(id, at, Sample {
+    parent: @ids[parent],
+    offset: relation.transform,
+    fresh_until: at + max_age,
+    is_smooth: false,
+    replaced: @histories[id].target_at(at).map(target => Box.of(target)),
+  })
 }
 
 // Makes a node a root from a moment until its next sample. Its descendants stay under it.

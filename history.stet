@@ -6,7 +6,23 @@ import ./span { Span, earliest, latest, tick }
 // A node's position in its tree's list of nodes.
 pub type NodeId = Size
 
-pub data Sample<T: Owned> { parent: NodeId, offset: T, fresh_until: Moment, is_smooth: Bool }
+pub data Sample<T: Owned> {
+  parent: NodeId,
+  offset: T,
+  fresh_until: Moment,
+  is_smooth: Bool,
+
+  // What's left of a smooth sample whose place a reparenting took. Few samples have one, so it's
+  // boxed to keep the others small.
+  replaced: Box<Target<T>>? = none,
+}
+
+// The end of a blend. The smooth sample before an entry blends toward it, if it has this parent.
+pub data Target<T: Owned> { parent: NodeId, offset: T }
+
+fn Sample.as_target<T: Owned + Copy>(self) -> Target<T>? {
+  if @is_smooth { Target { parent: @parent, offset: @offset } } else { @replaced?.value }
+}
 
 // How far a link has come on its way from one sample to the next, whose offset is `later`.
 pub data Progress<T: Owned> { later: T, elapsed: Duration, interval: Duration }
@@ -88,6 +104,13 @@ pub fn History.has_entry_at(self, at: Moment) -> Bool {
   @times.get(count_until(@times, at) - 1) == at
 }
 
+// Returns what the entry at exactly this moment gives the sample before it to blend toward.
+pub fn History.target_at<T: Owned + Copy>(self, at: Moment) -> Target<T>? {
+  claim identical(result, @target(at))
+
+  if @has_entry_at(at) { @sample_at(at)?.as_target() } else { none }
+}
+
 // Returns how far the link is between two samples that blend. It's none wherever a sample holds.
 pub fn History.progress_at<T: Owned + Copy>(self, at: Moment) -> Progress<T>? {
   claim identical(result, @progress(at))
@@ -97,9 +120,8 @@ pub fn History.progress_at<T: Owned + Copy>(self, at: Moment) -> Progress<T>? {
   (start, end) = (@times[next - 1], @times[next])
   if start < at
       and @samples[next - 1] is some(earlier)
-      and @samples[next] is some(later)
       and earlier.is_smooth
-      and later.is_smooth
+      and @samples[next]?.as_target() is some(later)
       and earlier.parent == later.parent
       and end <= earlier.fresh_until {
     Progress { later: later.offset, elapsed: at - start, interval: end - start }
@@ -443,12 +465,20 @@ pub spec fn History.entry_after(self, at: Moment) -> Moment? {
   @times.items().get(entries_until(@times.items(), at))
 }
 
+// The smooth sample at exactly a moment, even if a reparenting has taken its place.
+pub spec fn History.target(self, at: Moment) -> Target<T>? {
+  if not @has_entry(at) { return none }
+  sample = try @in_force(at)
+  if not sample.is_smooth { return sample.replaced?.value }
+  Target { parent: sample.parent, offset: sample.offset }
+}
+
 // A link blends strictly between two neighboring entries that are smooth samples under one parent,
-// if the earlier is still fresh at the time of the later.
+// if the earlier is still fresh at the time of the later. The later may have been reparented.
 pub spec fn History.progress(self, at: Moment) -> Progress<T>? {
   (start, end) = (try @entry_until(at), try @entry_after(at))
-  (earlier, later) = (try @in_force(at), try @in_force(end))
-  are_joined = earlier.is_smooth and later.is_smooth and earlier.parent == later.parent
+  (earlier, later) = (try @in_force(at), try @target(end))
+  are_joined = earlier.is_smooth and earlier.parent == later.parent
   if are_joined and start < at < end <= earlier.fresh_until {
     Progress { later: later.offset, elapsed: at - start, interval: end - start }
   } else {

@@ -153,6 +153,10 @@ spec fn Tree.sample_before(self, node: NodeId, at: Moment) -> Sample<T>? {
   if node < @histories.size { @histories[node].in_force_before(at) } else { none }
 }
 
+spec fn Tree.target(self, node: NodeId, at: Moment) -> Target<T>? {
+  if node < @histories.size { @histories[node].target(at) } else { none }
+}
+
 spec fn Tree.progress(self, node: NodeId, at: Moment) -> Progress<T>? {
   if node < @histories.size { @histories[node].progress(at) } else { none }
 }
@@ -257,6 +261,7 @@ pub spec fn Tree.is_reparented(
     and identical(some(sample.offset), before.combined(child, parent, at))
     and sample.fresh_until == at + max_age
     and not sample.is_smooth
+    and identical(sample.replaced?.value, before.target(id, at))
     and @is_after_put(before, id, at, sample)
 }
 

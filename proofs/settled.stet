@@ -28,6 +28,37 @@ proof fn keeps_settled_links<T: Transform>(
   }
 }
 
+// An entry that takes another's place, and keeps its target, changes no earlier answer.
+proof fn handover_keeps_answers<T: Transform>(
+  before: Tree<T>,
+  after: Tree<T>,
+  child: NodeId,
+  since: Moment,
+  at: Moment,
+) {
+  require after.is_after_put(before, child, since, after.sample(child, since))
+  require identical(after.ids, before.ids), after.horizon == before.horizon <= at < since
+  require identical(after.target(child, since), before.target(child, since))
+  claim if before.has_entry(child, since) { after.has_answers_of(before, at) }
+
+  if before.has_entry(child, since) {
+    prove every node: NodeId {
+      identical(after.offset(node, at), before.offset(node, at))
+        and after.wait_start(node, at) == before.wait_start(node, at)
+    } by {
+      if node != child {
+        follows_from_entries(before, after, node, at)
+      } else {
+        (was, now) = (before.histories[node], after.histories[node])
+        prove now.entry_until(at) == was.entry_until(at)
+        prove now.entry_after(at) == was.entry_after(at)
+      }
+    }
+
+    same_answers(before, after, at)
+  }
+}
+
 proof fn forgetting_keeps_answers<T: Transform>(before: Tree<T>, after: Tree<T>, at: Moment) {
   require before.horizon <= after.horizon <= at, identical(after.ids, before.ids)
   require every moment: Moment {
@@ -49,6 +80,20 @@ proof fn forgetting_keeps_answers<T: Transform>(before: Tree<T>, after: Tree<T>,
       history.keeps_neighbors(before.histories[node], after.histories[node], after.horizon, at)
     }
   }
+
+  same_answers(before, after, at)
+}
+
+// Two trees whose links agree at a moment give the same answers then.
+proof fn same_answers<T: Transform>(before: Tree<T>, after: Tree<T>, at: Moment) {
+  require before.horizon <= after.horizon <= at, identical(after.ids, before.ids)
+  require after.has_samples_of(before, at)
+  require every node: NodeId {
+    identical(after.offset(node, at), before.offset(node, at))
+      and after.wait_start(node, at) == before.wait_start(node, at)
+  }
+
+  claim after.has_answers_of(before, at)
 
   prove every a: Text {
     every b: Text {

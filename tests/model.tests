@@ -27,7 +27,15 @@ type Step =
 const first_time = -1
 const last_time = 11
 
-data Line { child: Name, parent: Name?, offset: Pose, at: Int, age: Int?, motion: Motion = :held }
+data Line {
+  child: Name,
+  parent: Name?,
+  offset: Pose,
+  at: Int,
+  age: Int?,
+  motion: Motion = :held,
+  is_reparenting: Bool = false,
+}
 
 // A line that's withdrawn only counts for its names.
 type Model { log: List<Line> = [], withdrawn: List<Line> = [], horizon: Int = first_time }
@@ -49,11 +57,12 @@ fn Model.line_at(self, child: Name, at: Int) -> Line? {
 }
 
 // Returns the offset of a line that's in force, blended with its child's next line if they allow
-// it.
+// it. Reparentings don't count as that line, but they do end the stretch.
 fn Model.offset(self, line: Line, at: Int) -> Pose {
   later_lines = @log.filter(other => other.child == line.child and other.at > at)
   next_at = later_lines.map(other => other.at).min() else return line.offset
-  next = @line_at(line.child, next_at) else panic("a line is in force at its own time")
+  next = later_lines.last_where(other => other.at == next_at and not other.is_reparenting)
+    else return line.offset
   if at == line.at or line.motion is :held or next.motion is :held { return line.offset }
   if next.parent != line.parent or (line.age is some(age) and next.at - line.at > age) {
     return line.offset
@@ -242,7 +251,7 @@ fn reparent(
   path = model.path(child, parent, at) else panic("the two nodes are connected")
   others_waiting = model.waiting(path.filter(line => line.child != child), at)
   before = copy tree
-  if model.add(Line { child, parent, offset, at, age }) is some(first) {
+  if model.add(Line { child, parent, offset, at, age, is_reparenting: true }) is some(first) {
     expect tree.reparent(child.name, parent.name, time(at), max_age(age)) fails Cycle {
       link: Link { child: child.name, parent: parent.name },
       at: time(first),
