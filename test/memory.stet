@@ -19,9 +19,49 @@ fn check(name: Str, is_right: Bool) {
   if not is_right { fail WrongAnswer { check: name } }
 }
 
-fn check_memory(name: Str) {
+fn peak_bytes() -> Int {
   :ok(_, _, peak) = Process.resource_usage() else fail WrongAnswer { check: "reading the peak" }
-  check("{name}, in under 50 MB", peak < 50_000_000)
+  peak
+}
+
+// How a round's entries differ, since each way fills other parts of a tree.
+type Filling = steady | gaps | handovers | two_parents | many_parents | many_children
+
+// How they go. Withdrawn entries are gone before the tree is told to forget.
+type Emptying = forgotten_at_once | forgotten_gradually | withdrawn
+
+fn link_for(filling: Filling, round: Int, step: Int) -> (Text, Text) {
+  match filling {
+    :steady | :gaps | :handovers => ("part {round}", "belt")
+    :two_parents => ("part {round}", "station {step % 2}")
+    :many_parents => ("part {round}", "station {step}")
+    :many_children => ("part {step}", "station {round}")
+  }
+}
+
+// Adds a million entries in rounds, and leaves at most one for each of two thousand names.
+fn fill_and_empty(filling: Filling, emptying: Emptying) {
+  size = 1000
+  var tree = Tree<Pose>.new()
+  for round in 0..size {
+    start = Moment.from_seconds(2 * round)
+    for step in 0..size {
+      (child, parent) = link_for(filling, round, step)
+      at = start + step * 1ms
+      tree.record(child, parent, one_meter, at, if filling is :gaps { 0s } else { 1s }, true)
+      if filling is :handovers { tree.reparent(child, parent, at) }
+    }
+
+    match emptying {
+      :forgotten_at_once => {}
+      :forgotten_gradually => for step in 0..size by 100 { tree.forget_before(start + step * 1ms) }
+      :withdrawn => for step in reverse 0..size {
+        tree.withdraw(link_for(filling, round, step).0, start + step * 1ms)
+      }
+    }
+
+    tree.forget_before(start + 1s)
+  }
 }
 
 // Each part has its own name, and is sampled for 10 s.
@@ -36,7 +76,7 @@ fn belt(parts: Int) {
     }
 
     tree.detach(name, now)
-    check_memory("a belt")
+    check("a belt, in under 50 MB", peak_bytes() < 50_000_000)
   }
 
   last = tree.lookup("part {parts - 1}", "belt", now - 1ms)
@@ -45,4 +85,15 @@ fn belt(parts: Int) {
   fail WrongAnswer { check: "the first part" }
 }
 
-fn main() { belt(1000) }
+fn main() {
+  // Keeping even 8 bytes for each entry that has gone would go over this limit.
+  limit = peak_bytes() + 8_000_000
+  for filling in Filling.all {
+    for emptying in Emptying.all {
+      fill_and_empty(filling, emptying)
+      check("{filling}, {emptying}, in {peak_bytes()} bytes", peak_bytes() < limit)
+    }
+  }
+
+  belt(1000)
+}
