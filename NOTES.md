@@ -25,6 +25,7 @@ None.
 13. A withdrawal that would close a cycle is refused.
 14. A reparenting at the moment of one of its node's entries changes no transform at any earlier
     moment.
+15. After forgetting, the tree's memory is in proportion to the names and entries that are left.
 
 ## Other rules
 - An entry is a sample or a `detach`. A sample is held unless it's recorded as smooth, and fixed

@@ -169,7 +169,7 @@ use a transform type from another package, wrap it in a record of your own.
 | `withdraw(node, at)` | Removes the node's entry at exactly that moment. Its name is kept, even if it has no entries left. |
 | `lookup(node, relative_to, at)` | Returns a `transform` from the first node's frame to the second's, a `span` whose `first` and `last` moments are both included, and `waiting`, which is none or has a `link` and the moment of its `newest` sample. |
 | `parent(node, at)` | Returns the node's parent at that moment, if it had one. |
-| `forget_before(at)` | Frees old samples. Nothing is dropped until you call it, and nodes' names are always kept. |
+| `forget_before(at)` | Frees old samples, so that the tree's memory is in proportion to the names and entries that are left. Nothing is dropped until you call it, and nodes' names are always kept. |
 
 A link that would put a node under itself is refused with `Cycle`. A lookup fails with a
 `LookupError`, and so does a `reparent` that can't relate its two nodes. Failing those, a `reparent`
@@ -278,6 +278,7 @@ runs out. A negative `max_age` is checked at run time, and panics at your call.
 ### What's only tested
 - The failures' messages, the default arguments, and that a type with no blend holds its samples.
 - That a node which was just reparented isn't waiting relative to its old parent.
+- That forgetting gives memory back, which test/memory.stet measures.
 - Speed. A million samples, a tree that's 200,000 deep and several long logs of moves are recorded
   in good time. A long log of moves is withdrawn in good time too, and so are a million samples,
   from the two ends of their history. Other orders of the same work can take minutes, as REVIEWS.md

@@ -39,6 +39,9 @@ pub type History<T: Owned> {
 
   marks: Marks,
 
+  // The most entries that there have been since the queues last gave back their spare room.
+  most_entries: Size,
+
   // Every sample's parent, and perhaps some of those of samples that have been dropped.
   pub readonly parents: Set<NodeId>,
 }
@@ -72,7 +75,7 @@ pub fn History.new() -> History<T> {
   claim result.times.is_empty() and result.parents.is_empty()
 
   marks = Marks { moves: Deque(), run_starts: Deque() }
-  History { times: Deque(), samples: Deque(), marks, parents: Set() }
+  History { times: Deque(), samples: Deque(), marks, most_entries: 0, parents: Set() }
 }
 
 // Returns the sample that's in force at a moment, even if it's stale. Inlining it takes a tenth off
@@ -230,6 +233,7 @@ pub fn History.put(edit self, at: Moment, take sample: Sample<T>?) {
   } else {
     @times.insert(index, at)
     @samples.insert(index, sample)
+    @most_entries = max(@most_entries, @times.size)
   }
 
   @marks.update(@times, @samples, index)
@@ -289,7 +293,8 @@ pub fn History.remove(edit self, at: Moment) {
   }
 }
 
-// Drops the entries that were replaced by a later one at or before `at`.
+// Drops the entries that were replaced by a later one at or before `at`, and gives back the room
+// that they and any withdrawn ones took.
 pub fn History.forget_before(edit self, at: Moment) {
   claim every moment: Moment {
     moment < at or identical(@in_force(moment), (old self).in_force(moment))
@@ -320,8 +325,21 @@ pub fn History.forget_before(edit self, at: Moment) {
     @drop_first()
   }
 
-  // This waits until it would halve the set, so that the time is paid for by what's dropped.
+  // Each of these waits until it would free a lot, so that the time is paid for by what's dropped.
   if @parents.size > 2 * @samples.size { @parents = parents_in(@samples) }
+  if @most_entries > 4 * @times.size { @shrink() }
+}
+
+fn History.shrink(edit self) {
+  claim @times.items() == (old @times).items()
+  claim identical(@samples.items(), (old @samples).items())
+  claim identical(@parents, old @parents)
+
+  @times.shrink_to_fit()
+  @samples.shrink_to_fit()
+  @marks.moves.shrink_to_fit()
+  @marks.run_starts.shrink_to_fit()
+  @most_entries = @times.size
 }
 
 fn parents_in<T: Owned>(samples: Deque<Sample<T>?>) -> Set<NodeId> {
