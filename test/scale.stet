@@ -115,6 +115,58 @@ fn one_log_after_another(size: Int) {
   check("a log of moves withdrawn", tree.parent("cup", latest) == "tray")
 }
 
+// Whether a link is refused for a cycle at a moment.
+fn is_cycle(edit tree: Tree<Shift>, child: Str, parent: Str, since: Moment, at: Moment) -> Bool {
+  tree.fix(child, parent, Shift { by: 1 }, since) catch cycle { return cycle.at == at }
+  false
+}
+
+// The tray is put on the cup by mistake, and that's withdrawn at once.
+fn after_a_wrong_link() -> Tree<Shift> {
+  var tree = Tree<Shift>.new()
+  tree.fix("robot", "table", Shift { by: 1 })
+  tree.fix("tray", "cup", Shift { by: 1 }, Moment.from_ms(-5))
+  tree.withdraw("tray", Moment.from_ms(-5))
+  tree
+}
+
+fn move(edit tree: Tree<Shift>, child: Str, even: Str, ms: Int) {
+  tree.fix(child, if ms % 2 == 0 { even } else { "table" }, Shift { by: 1 }, Moment.from_ms(ms))
+}
+
+fn logs_after_a_wrong_link(size: Int) {
+  deadline = Clock.monotonic() + 2s
+  var tree = after_a_wrong_link()
+  for (child, even) in [("tray", "robot"), ("cup", "tray")] {
+    for ms in 0..size {
+      move(edit tree, child, even, ms)
+      check("logs after a wrong link, in good time", Clock.monotonic() < deadline)
+    }
+  }
+
+  check("the cup on the tray", tree.lookup("cup", "table", Moment.from_ms(2)).transform.by == 3)
+  check("the cup on the table", tree.lookup("cup", "table", Moment.from_ms(3)).transform.by == 1)
+  is_refused = is_cycle(edit tree, "robot", "cup", Moment.from_ms(1), Moment.from_ms(2))
+  check("the robot on the cup", is_refused)
+}
+
+fn withdrawals_after_a_wrong_link(size: Int) {
+  deadline = Clock.monotonic() + 2s
+  var tree = after_a_wrong_link()
+  for ms in 0..size {
+    move(edit tree, "tray", "robot", ms)
+    move(edit tree, "cup", "tray", ms)
+  }
+
+  for ms in reverse 0..size {
+    tree.withdraw("cup", Moment.from_ms(ms))
+    check("withdrawals after a wrong link, in good time", Clock.monotonic() < deadline)
+  }
+
+  _ = tree.lookup("cup", "table", Moment.from_ms(2)) catch :disconnected(_, _) { return }
+  fail WrongAnswer { check: "the cup with no entries" }
+}
+
 // What a log says at each millisecond. A parent of none is a detach.
 type Mover = robot | tray | cup | parcels
 
@@ -214,6 +266,8 @@ fn main() {
   many_moves_under_gaps(100_000)
   logs_in_any_order(30_000)
   one_log_after_another(100_000)
+  logs_after_a_wrong_link(50_000)
+  withdrawals_after_a_wrong_link(50_000)
   deep_chain(200_000)
   deep_waiting_chain(200_000)
 }
