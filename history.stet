@@ -50,8 +50,8 @@ pub type History<T: Owned> {
   claim every index in 0..@times.size {
     if @samples.items()[index] is some(sample) { @times[index] <= sample.fresh_until }
   }
-  claim every entry in @samples.items() {
-    if entry is some(sample) { @parents.has(sample.parent) }
+  claim every id: NodeId {
+    @parents.has(id) == any entry in @samples.items() { entry?.parent == id }
   }
   claim are_among(@marks, @times.items())
   claim every index in 0..@times.size {

@@ -109,6 +109,27 @@ test "forgetting frees old parents too, and keeps those that are still in force"
   }
 }
 
+type Small = Int where 0 <= it <= 3
+
+// A parent of none is a detach.
+type Edit = put(Small, Small?) | remove(Small) | forget(Small)
+
+test "a history lists just the parents that it has, however its entries went" (edits: List<Edit>) {
+  var history = History<Int>.new()
+  for change in edits {
+    match change {
+      :put(seconds, parent) =>
+        history.put(time(seconds), parent.map(id => sampled(id, seconds, 1s).sample))
+      :remove(seconds) => if history.has_entry_at(time(seconds)) { history.remove(time(seconds)) }
+      :forget(seconds) => history.forget_before(time(seconds))
+    }
+
+    for id in 0..=3 {
+      expect history.parents.has(id) == history.samples.any(entry => entry?.parent == id)
+    }
+  }
+}
+
 test "a gap in the data isn't a change of parent" {
   history = history_of([sampled(0, 0, 1s), sampled(0, 10, 1s), sampled(1, 20, 1s)])
   expect history.same_parent_until(time(-5)) == time(0) - tick
