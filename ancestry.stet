@@ -216,7 +216,11 @@ fn rules_out<T: Owned>(
       if above.has(member) { member < histories.size }
     }
 
-    invariant every i in 0..index { above.has_all(histories[above.key_at(i)].parents) }
+    invariant every i in 0..index {
+      every parent: NodeId {
+        if histories[above.key_at(i)].parents.has(parent) { above.has(parent) }
+      }
+    }
 
     if index == above.size {
       prove every at: Moment {
@@ -229,9 +233,9 @@ fn rules_out<T: Owned>(
     }
 
     parents = histories[above.key_at(index)].parents
-    if parents.size > links_left { break }
-    links_left -= parents.size
-    above.add_all(parents)
+    if parents.size() > links_left { break }
+    links_left -= parents.size()
+    parents.add_keys_to(edit above)
   }
 
   false

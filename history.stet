@@ -2,6 +2,7 @@
 part proofs/history
 
 import ./span { Span, earliest, latest, tick }
+import ./tally { Tally }
 
 // A node's position in its tree's list of nodes.
 pub type NodeId = Size
@@ -42,8 +43,8 @@ pub type History<T: Owned> {
   // The most entries that there have been since the queues last gave back their spare room.
   most_entries: Size,
 
-  // Every sample's parent, and perhaps some of those of samples that have been dropped.
-  pub readonly parents: Set<NodeId>,
+  // Each sample's parent. One that stayed after its last sample had gone would slow cycle checks.
+  pub readonly parents: Tally<NodeId>,
 }
   claim @samples.size == @times.size
   claim is_ascending(@times.items())
@@ -53,6 +54,7 @@ pub type History<T: Owned> {
   claim every id: NodeId {
     @parents.has(id) == any entry in @samples.items() { entry?.parent == id }
   }
+  claim every id: NodeId { @parents.count(id) == count_under(@samples.items(), id) }
   claim are_among(@marks, @times.items())
   claim every index in 0..@times.size {
     is_marked_right(@marks, @times.items(), @samples.items(), index)
@@ -72,10 +74,10 @@ type Marks {
 
 pub fn History.new() -> History<T> {
   claim every at: Moment { result.in_force(at) is none }
-  claim result.times.is_empty() and result.parents.is_empty()
+  claim result.times.is_empty() and every id: NodeId { not result.parents.has(id) }
 
   marks = Marks { moves: Deque(), run_starts: Deque() }
-  History { times: Deque(), samples: Deque(), marks, most_entries: 0, parents: Set() }
+  History { times: Deque(), samples: Deque(), marks, most_entries: 0, parents: Tally.new() }
 }
 
 // Returns the sample that's in force at a moment, even if it's stale. Inlining it takes a tenth off
@@ -229,6 +231,7 @@ pub fn History.put(edit self, at: Moment, take sample: Sample<T>?) {
   var index = count_until(@times, at)
   if index > 0 and @times[index - 1] == at {
     index -= 1
+    if @samples[index] is some(link) { @parents.remove(link.parent) }
     @samples.set(index, sample)
   } else {
     @times.insert(index, at)
@@ -271,11 +274,13 @@ pub fn History.remove(edit self, at: Moment) {
     @has_entry(moment) == (moment != at and (old self).has_entry(moment))
   }
 
-  claim identical(@parents, old @parents)
+  claim every id: NodeId {
+    if @parents.has(id) { (old @parents).has(id) }
+  }
 
   index = count_until(@times, at) - 1
   _ = @times.remove(index)
-  _ = @samples.remove(index)
+  if @samples.remove(index) is some(link) { @parents.remove(link.parent) }
   set_mark(edit @marks.moves, at, false)
   set_mark(edit @marks.run_starts, at, false)
   if index < @times.size { @marks.update(@times, @samples, index) }
@@ -306,9 +311,6 @@ pub fn History.forget_before(edit self, at: Moment) {
   }
 
   claim @keeps_entries_of(old self, at) and @is_trimmed(at)
-
-  // The set of parents doesn't outgrow what's left.
-  claim @parents.size <= 2 * @samples.size
   claim every id: NodeId {
     if @parents.has(id) { (old @parents).has(id) }
   }
@@ -325,8 +327,7 @@ pub fn History.forget_before(edit self, at: Moment) {
     @drop_first()
   }
 
-  // Each of these waits until it would free a lot, so that the time is paid for by what's dropped.
-  if @parents.size > 2 * @samples.size { @parents = parents_in(@samples) }
+  // This waits until it would free a lot, so that the time is paid for by what's dropped.
   if @most_entries > 4 * @times.size { @shrink() }
 }
 
@@ -342,20 +343,6 @@ fn History.shrink(edit self) {
   @most_entries = @times.size
 }
 
-fn parents_in<T: Owned>(samples: Deque<Sample<T>?>) -> Set<NodeId> {
-  claim result.size <= samples.size
-  claim every id: NodeId {
-    result.has(id) == any entry in samples.items() { entry?.parent == id }
-  }
-
-  var parents = Set<NodeId>()
-  for entry in samples {
-    if entry is some(sample) { parents.add(sample.parent) }
-  }
-
-  parents
-}
-
 fn History.drop_first(edit self) {
   proved require @times.size > 1
   claim @times.items() == (old @times).items()[1..]
@@ -364,6 +351,7 @@ fn History.drop_first(edit self) {
   prove is_marked_right(@marks, @times.items(), @samples.items(), 0)
   prove @marks.moves.items()[0] == @times[0] and @marks.run_starts.items()[0] == @times[0]
   _ = @times.pop_front()
+  if @samples[0] is some(link) { @parents.remove(link.parent) }
   _ = @samples.pop_front()
   _ = @marks.moves.pop_front()
   _ = @marks.run_starts.pop_front()
@@ -447,6 +435,10 @@ spec fn entries_until(times: [Moment], at: Moment) -> Int {
   claim result == times.size or at < times[result]
 
   times.find_where(time => at < time) else times.size
+}
+
+spec fn count_under<T: Owned>(samples: [Sample<T>?], parent: NodeId) -> Int {
+  samples.count(entry => entry?.parent == parent)
 }
 
 // The sample of the last entry at or before a moment.

@@ -104,7 +104,7 @@ test "forgetting frees old parents too, and keeps those that are still in force"
   for seconds in 0..100 {
     add(edit history, sampled(seconds, seconds, 1s))
     history.forget_before(time(seconds) - 1s)
-    expect history.parents.size <= 4
+    expect history.parents.size() <= 2
     expect history.parents.has(seconds) and history.parents.has(max(seconds - 1, 0))
   }
 }

@@ -1,0 +1,83 @@
+// A set that counts how many times each key is in it. Its memory is in proportion to its keys.
+
+pub type Tally<K: Key + Plain> {
+  counts: Map<K, Int>,
+
+  // The most keys that there have been since the map last gave back its spare room.
+  most_keys: Size,
+}
+  claim every _, count in @counts { count > 0 }
+
+pub fn Tally.new() -> Tally<K> {
+  claim every key: K { not result.has(key) }
+
+  Tally { counts: Map(), most_keys: 0 }
+}
+
+pub fn Tally.has(self, key: K) -> Bool { @counts.has(key) }
+
+// Returns the number of different keys.
+pub fn Tally.size(self) -> Size { @counts.size }
+
+// Puts any keys that a set lacks at its end.
+pub fn Tally.add_keys_to(self, edit set: Set<K>) {
+  claim every key: K { set.has(key) == ((old set).has(key) or @has(key)) }
+  claim old set.size <= set.size
+  claim every i in 0..old set.size { set.key_at(i) == (old set).key_at(i) }
+
+  for key, _ in @counts {
+    invariant old set.size <= set.size
+    invariant every i in 0..old set.size { set.key_at(i) == (old set).key_at(i) }
+    invariant every other: K {
+      set.has(other) == ((old set).has(other) or (@has(other) and not _rest.has(other)))
+    }
+
+    set.add(key)
+  }
+}
+
+pub fn Tally.add(edit self, key: K) {
+  proved require @count(key) < Int.max_value()
+  claim every other: K {
+    @count(other) == (old self).count(other) + if other == key { 1 } else { 0 }
+  }
+
+  @counts.increment(key)
+  @most_keys = max(@most_keys, @counts.size)
+}
+
+// Takes a key out once.
+pub fn Tally.remove(edit self, key: K) {
+  proved require @has(key)
+  claim every other: K {
+    @count(other) == (old self).count(other) - if other == key { 1 } else { 0 }
+  }
+
+  edit count = @counts[key]
+  if count > 1 {
+    count -= 1
+    return
+  }
+
+  _ = @counts.swap_remove(key)
+
+  // This waits until it would free a lot, so that the time is paid for by what's been removed.
+  if @most_keys > 4 * max(@counts.size, 1) {
+    @counts.shrink_to_fit()
+    @most_keys = @counts.size
+  }
+}
+
+pub spec fn Tally.count(self, key: K) -> Int {
+  claim result >= 0 and (result > 0) == @has(key)
+
+  @counts.get(key) else 0
+}
+
+test "a key stays until it's been removed as often as it was added" {
+  var tally = Tally<Int>.new()
+  for key in 0..100 { tally.add(key) }
+  tally.add(7)
+  for key in 0..100 { tally.remove(key) }
+  expect tally.counts == Map.of_pairs([(7, 1)]) and tally.most_keys <= 4
+}
