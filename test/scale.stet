@@ -241,6 +241,21 @@ fn deep_chain(depth: Int) {
   check("a long move withdrawn", tree.parent("{depth}", latest) == "{depth - 1}")
 }
 
+// Each keyframe has a child by the time that it gets its parent.
+fn deep_chain_with_tips(depth: Int) {
+  deadline = Clock.monotonic() + 2s
+  var tree = Tree<Shift>.new()
+  for level in 1..=depth {
+    tree.fix("tip {level}", "{level}", Shift { by: 1 }, Moment.from_ms(level))
+    tree.fix("{level}", "{level - 1}", Shift { by: 1 }, Moment.from_ms(level))
+    check("a deep chain with tips, in good time", Clock.monotonic() < deadline)
+  }
+
+  (tip, end) = ("tip {depth}", Moment.from_ms(depth))
+  check("the last tip", tree.lookup(tip, "0", end).transform.by == depth + 1)
+  check("the root on the last tip", is_cycle(edit tree, "0", tip, end + 10s, end + 10s))
+}
+
 // Each link has waited longer than the one below it.
 fn deep_waiting_chain(depth: Int) {
   var tree = Tree<Shift>.new()
@@ -269,5 +284,6 @@ fn main() {
   logs_after_a_wrong_link(50_000)
   withdrawals_after_a_wrong_link(50_000)
   deep_chain(200_000)
+  deep_chain_with_tips(50_000)
   deep_waiting_chain(200_000)
 }
