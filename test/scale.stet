@@ -1,4 +1,5 @@
 // Runs the package at sizes that the generated tests never reach.
+import random
 import frametree { Blender, Span, Transform, Tree, latest, never_stale }
 
 data Shift { by: Int }
@@ -256,6 +257,36 @@ fn deep_chain_with_tips(depth: Int) {
   check("the root on the last tip", is_cycle(edit tree, "0", tip, end + 10s, end + 10s))
 }
 
+// Draws a tree in which each node's parent is one of the `reach` nodes before it, and records its
+// links from the top down, but shuffled in batches. Then a loaded cart visits its deep nodes.
+fn deep_tree_in_any_order(size: Int, reach: Int, batch: Int) {
+  order = "a deep tree with a reach of {reach}, in batches of {batch}"
+  deadline = Clock.monotonic() + 10s
+  var tree = Tree<Shift>.new(), rng = random.new(1), now = Moment.epoch()
+  for first in 1..=size by batch {
+    var nodes = List.filled_by(batch, index => first + index)
+    rng.shuffle(edit nodes)
+    for node in nodes {
+      parent = max(node - 1 - rng.below(reach), 0)
+      now += 1ms
+      tree.fix("{node}", "{parent}", Shift { by: node - parent }, now)
+      check(order, Clock.monotonic() < deadline)
+    }
+  }
+
+  for load in 0..20 { tree.fix("load {load}", "cart", Shift { by: 1 }) }
+  for node in 1..=size {
+    tree.fix("cart", "{node}", Shift { by: 1 }, now + node * 1ms)
+    check(order, Clock.monotonic() < deadline)
+  }
+
+  check(order, tree.lookup("load 0", "0", latest).transform.by == size + 2)
+  for node in reverse 1..=size {
+    tree.withdraw("cart", now + node * 1ms)
+    check(order, Clock.monotonic() < deadline)
+  }
+}
+
 // Each link has waited longer than the one below it.
 fn deep_waiting_chain(depth: Int) {
   var tree = Tree<Shift>.new()
@@ -286,4 +317,7 @@ fn main() {
   deep_chain(200_000)
   deep_chain_with_tips(50_000)
   deep_waiting_chain(200_000)
+  for reach in [1, 4] {
+    for batch in [2, 100, 100_000] { deep_tree_in_any_order(100_000, reach, batch) }
+  }
 }
