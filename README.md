@@ -110,8 +110,8 @@ demo/turning.stet blends a heading that wraps around, and puts off the answers t
   moment that you asked for and its node's newest entry. A late one can still change it, and so can
   a withdrawal.
 - A reparenting's sample is held. If it takes the place of one of the child's smooth samples, the
-  stretch before it still blends toward that sample, until you withdraw the reparenting or replace it
-  with another kind of entry. If it comes between two samples, the stretch before it is held.
+  stretch before it still blends toward that sample, until you withdraw the reparenting or replace
+  it with another kind of entry. If it comes between two samples, the stretch before it is held.
 
 ## Withdrawing
 `withdraw` takes back a node's entry at exactly one moment, whether that's a sample, a fixed link, a
@@ -185,16 +185,31 @@ is refused with `Waiting` if a link between its nodes is waiting, other than the
 
 Links above the nodes' common ancestor needn't have data.
 
-A lookup does a few binary searches for each ancestor of the two nodes. A late sample takes time in
-proportion to its distance from the nearer end of its link's history, so sort a large shuffled log
-before you record it. A withdrawal takes about as long as a late sample at that moment, and is
-checked for a cycle in the same way if it changes the node's parent.
+## Speed
+A lookup does a few binary searches for each ancestor of the two nodes. A sample that changes a
+node's parent is checked for a cycle until that node's next entry, and so is a withdrawal that
+changes it. That's quick if few nodes are below the child, however deep the tree is, or if few are
+above the new parent, however often they move, so long as the new parent is never below the child.
+Here "below" and "above" follow the links of every moment together, but an entry that's been
+withdrawn, replaced or dropped by `forget_before` doesn't count.
 
-A sample that changes a node's parent is checked for a cycle until that node's next sample. That's
-quick if all nodes' samples come in order of time, or if they move among a few parents. But it may
-visit each later move above the new parent, if those go to many different nodes or one ever led
-under the child. Record such logs together, in order of time. `forget_before` visits every node that
-has ever been named, so don't call it for each sample.
+These orders of work are still slow. Each call takes time in proportion to the size of the job, so
+50,000 of them can take minutes.
+- **Changing the middle of a long history.** A late sample or a withdrawal takes time in proportion
+  to its distance from the nearer end of its node's history. So sort a large shuffled log before you
+  record it, and record a node's earlier log before its later one.
+- **Moving a large subtree under a deep node,** again and again, even in order of time. Each move
+  climbs the new parent's ancestors.
+- **Recording one log of moves after another, or withdrawing one newest first,** if many nodes are
+  both above the new parent and below the child. Each check then visits every later move above the
+  new parent. Record such logs together, in order of time.
+- **Either of those last two, however few the nodes, if the new parent is below the child.** That's
+  so if a cup goes on a tray, and the tray has an entry on the cup at some other moment. If that
+  entry was a mistake, withdraw it.
+- **Looking up or reparenting in a very deep tree.** Both climb to the root, even for a path of one
+  link.
+- **Forgetting after each sample, with many names.** `forget_before` visits every node that has ever
+  been named.
 
 ## What's proved
 **Changes**
@@ -212,6 +227,7 @@ has ever been named, so don't call it for each sample.
 - A withdrawal removes that one entry, and every other keeps its sample. The entry before it is then
   in force until the one after. `withdraw` succeeds unless one of its four failures applies, and
   otherwise gives the first that does, with the right names and moment.
+- The shortcuts in the search for a cycle go by just the links of the entries that are left.
 - A change that's refused changes nothing. Only `record` and `fix` add names, and just the two that
   they're given. No call loses a name, and only `forget_before` changes which moments are forgotten.
 
@@ -280,9 +296,9 @@ runs out. A negative `max_age` is checked at run time, and panics at your call.
 - That a node which was just reparented isn't waiting relative to its old parent.
 - That forgetting gives memory back, which test/memory.stet measures.
 - Speed. A million samples, a tree that's 200,000 deep and several long logs of moves are recorded
-  in good time. A long log of moves is withdrawn in good time too, and so are a million samples,
-  from the two ends of their history. Other orders of the same work can take minutes, as REVIEWS.md
-  shows.
+  in good time, and so are deep trees whose links are shuffled, and logs that follow a withdrawn
+  mistake. A long log of moves is withdrawn in good time too, and so are a million samples, from the
+  two ends of their history.
 
 The tests also compare every call but `fix` with a plain model, at every moment. test/releasing.sh
 releases each example above in a new program, and checks what it prints. slow/importing.sh isn't

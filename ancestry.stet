@@ -5,6 +5,7 @@ part proofs/ancestry
 
 import ./history { History, NodeId, Sample }
 import ./span { Span, tick }
+import ./tally { Tally }
 
 // Returns a node, its parent, and so on up to its root.
 pub fn lineage<T: Owned>(histories: [History<T>], node: NodeId, at: Moment) -> List<NodeId> {
@@ -118,15 +119,21 @@ fn expected_lineage<T: Owned>(histories: [History<T>], node: NodeId, at: Moment)
 // A search that climbs fewer links than this takes less time than trying to cut it short.
 const short_search = 32
 
+// Searching down takes several times as long for each link as climbing does. It's given this many
+// times fewer links, so that a search that's of no use adds little.
+const cost_of_descending = 8
+
 // Returns the first moment of `during` at which `ancestor` is `node` or is above it.
 pub fn first_under<T: Owned>(
   histories: [History<T>],
+  children: [Children],
   node: NodeId,
   ancestor: NodeId,
   during: Span,
 ) -> Moment? {
   proved require node < histories.size and has_known_parents(histories)
-  proved require lists_known_parents(histories)
+  proved require ancestor < histories.size and lists_known_parents(histories)
+  proved require lists_children(histories, children)
   proved require during.first <= during.last
   proved require every moment: Moment {
     moment < during.first or reaches_root(histories, node, moment, histories.size - 1)
@@ -177,17 +184,22 @@ pub fn first_under<T: Owned>(
       same_until = min(same_until, histories[current].same_parent_until(at))
       current = histories[current].parent_at(at) else break
       links_climbed = links_climbed.saturating_add(1)
+
+      // The climb may be a long one, or the first of many among nodes that never lead to
+      // `ancestor`. Finding that out can take long too, so it's tried each time that the work of
+      // climbing has doubled. Searching up can't beat the first climb.
+      if links_climbed >= next_try {
+        if rules_out(histories, children, node, ancestor, :down, links_climbed / cost_of_descending)
+            or (at > during.first
+              and rules_out(histories, children, node, ancestor, :up, links_climbed)) {
+          return none
+        }
+
+        next_try = links_climbed.saturating_mul(2)
+      }
     }
 
     if same_until >= during.last { return none }
-
-    // There may be a long series of moves ahead, among nodes that never lead to `ancestor`. Finding
-    // that out can take long too, so it's tried each time that the work of climbing has doubled.
-    if links_climbed >= next_try {
-      if rules_out(histories, node, ancestor, max_links: links_climbed) { return none }
-      next_try = links_climbed.saturating_mul(2)
-    }
-
     if same_until < at {
       panic("a climb speaks for its own moment, so the search moves on")
     }
@@ -196,49 +208,85 @@ pub fn first_under<T: Owned>(
   }
 }
 
+// A search goes up from a node to its parents, or down from an ancestor to its children.
+type Way = up | down
+
 // Whether `ancestor` is out of reach of `node` by the links of all moments together. It's false too
 // if that would take following more than `max_links`.
 fn rules_out<T: Owned>(
   histories: [History<T>],
+  children: [Children],
   node: NodeId,
   ancestor: NodeId,
+  way: Way,
   max_links: Int,
 ) -> Bool {
-  proved require node < histories.size and lists_known_parents(histories)
+  proved require node < histories.size and ancestor < histories.size
+  proved require lists_known_parents(histories) and lists_children(histories, children)
   claim every at: Moment {
     if result { not is_under(histories, node, ancestor, at) }
   }
 
-  var above = Set.of([node]), links_left = max_links
+  (start, goal) = if way is :up { (node, ancestor) } else { (ancestor, node) }
+  var reached = Set.of([start]), links_left = max_links
   for index in 0..=histories.size {
-    invariant index <= above.size and above.has(node)
+    invariant index <= reached.size and reached.has(start)
     invariant every member: NodeId {
-      if above.has(member) { member < histories.size }
+      if reached.has(member) { member < histories.size }
     }
 
     invariant every i in 0..index {
-      every parent: NodeId {
-        if histories[above.key_at(i)].parents.has(parent) { above.has(parent) }
+      every other: NodeId {
+        if leads_to(histories, reached.key_at(i), other, way) { reached.has(other) }
       }
     }
 
-    if index == above.size {
+    if index == reached.size {
+      // Whichever way the search went, no link leads up out of the side that `node` is on.
       prove every at: Moment {
-        above.has(ancestor) or not is_under(histories, node, ancestor, at)
+        reached.has(goal) or not is_under(histories, node, ancestor, at)
       } by {
-        has_all_ancestors(histories, node, at, other => above.has(other))
+        if not reached.has(goal) {
+          has_all_ancestors(histories, node, at, other => reached.has(other) == (way is :up))
+        }
       }
 
-      return not above.has(ancestor)
+      return not reached.has(goal)
     }
 
-    parents = histories[above.key_at(index)].parents
-    if parents.size() > links_left { break }
-    links_left -= parents.size()
-    parents.add_keys_to(edit above)
+    member = reached.key_at(index)
+    next = if way is :up { histories[member].parents } else { children[member] }
+    if next.size() > links_left { break }
+    links_left -= next.size()
+    next.add_keys_to(edit reached)
   }
 
   false
+}
+
+// The nodes that have a sample under some node, at any moment. Each is counted once.
+pub type Children = Tally<NodeId>
+
+// Makes some nodes' children right about `child`, whose history has gained or lost them as parents.
+pub fn relist<T: Owned>(
+  edit children: List<Children>,
+  changed: [NodeId],
+  child: NodeId,
+  links: History<T>,
+) {
+  proved require every parent in changed {
+    parent < children.size and children[parent].count(child) <= 1
+  }
+
+  claim is_relisted(children, old children, changed, child, links)
+
+  for index, parent in changed {
+    invariant is_relisted(children, old children, changed[..index], child, links)
+
+    (is_there, is_wanted) = (children[parent].has(child), links.parents.has(parent))
+    if is_wanted and not is_there { children[parent].add(child) }
+    if is_there and not is_wanted { children[parent].remove(child) }
+  }
 }
 
 // The claims here and in frametree.stet are written in terms of these definitions.
@@ -268,6 +316,43 @@ pub spec fn lists_known_parents<T: Owned>(histories: [History<T>]) -> Bool {
   every links in histories {
     every parent: NodeId {
       if links.parents.has(parent) { parent < histories.size }
+    }
+  }
+}
+
+// Whether one node has a sample under another, at any moment.
+pub spec fn has_link<T: Owned>(histories: [History<T>], child: NodeId, parent: NodeId) -> Bool {
+  child < histories.size and histories[child].parents.has(parent)
+}
+
+spec fn leads_to<T: Owned>(histories: [History<T>], from: NodeId, to: NodeId, way: Way) -> Bool {
+  if way is :up { has_link(histories, from, to) } else { has_link(histories, to, from) }
+}
+
+// Whether each node's children are just the nodes that have a sample under it.
+pub spec fn lists_children<T: Owned>(histories: [History<T>], children: [Children]) -> Bool {
+  children.size == histories.size and every parent in 0..children.size {
+    every child: NodeId {
+      children[parent].count(child) == Int(has_link(histories, child, parent))
+    }
+  }
+}
+
+spec fn is_relisted<T: Owned>(
+  after: [Children],
+  before: [Children],
+  changed: [NodeId],
+  child: NodeId,
+  links: History<T>,
+) -> Bool {
+  after.size == before.size and every parent in 0..after.size {
+    every node: NodeId {
+      after[parent].count(node)
+        == if node == child and changed.has(parent) {
+          Int(links.parents.has(parent))
+        } else {
+          before[parent].count(node)
+        }
     }
   }
 }

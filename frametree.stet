@@ -7,7 +7,7 @@ pub module
 
 part terms, proofs/frametree, proofs/additive, proofs/settled
 
-import ./ancestry { Steps }
+import ./ancestry { Children, Steps }
 import ./history { History, NodeId, Progress, Sample, Target }
 import ./span { tick }
 
@@ -125,6 +125,9 @@ pub type Tree<T: Transform> {
   names: List<Text>,
   histories: List<History<T>>,
 
+  // The histories' links the other way around, so that a search for a cycle can go down too.
+  children: List<Children>,
+
   // Entries from before this moment may have been dropped, so nothing is looked up there.
   horizon: Moment,
 
@@ -140,6 +143,7 @@ pub type Tree<T: Transform> {
   claim every id, name in @names { @ids.get(name) == id }
   claim ancestry.has_known_parents(@histories)
   claim ancestry.lists_known_parents(@histories)
+  claim ancestry.lists_children(@histories, @children)
 
 pub fn Tree.new() -> Tree<T> {
   claim result.names.is_empty() and result.horizon == earliest
@@ -148,6 +152,7 @@ pub fn Tree.new() -> Tree<T> {
     ids: Map(),
     names: [],
     histories: [],
+    children: [],
     horizon: earliest,
     height: proof_only(Steps { count: 0 }),
   }
@@ -386,7 +391,11 @@ pub fn Tree.forget_before(edit self, at: Moment) {
   }
 
   @horizon = max(@horizon, at)
-  for edit links in @histories { links.forget_before(@horizon) }
+  for node, edit links in @histories {
+    if not links.has_waste(@horizon) { continue }
+    lost = links.forget_before(@horizon)
+    ancestry.relist(edit @children, lost, node, links)
+  }
 
   prove every moment: Moment {
     moment < @horizon or ancestry.is_forest(@histories, moment, @height.count)
@@ -670,7 +679,8 @@ fn Tree.first_cycle(self, child: Str, parent: Str, at: Moment) -> Moment? {
     if moment >= @horizon { ancestry.is_shallow(@histories, moment, @height.count) }
   }
 
-  ancestry.first_under(@histories, parent_id, child_id, Span { ..term, first: max(at, @horizon) })
+  during = Span { ..term, first: max(at, @horizon) }
+  ancestry.first_under(@histories, @children, parent_id, child_id, during)
 }
 
 // Adds an entry to a node's history.
@@ -687,7 +697,8 @@ fn Tree.put(edit self, child: NodeId, at: Moment, take sample: Sample<T>?) {
   claim @is_after_put(old self, child, at, old sample)
   claim identical(@ids, old @ids) and @horizon == old @horizon
 
-  @histories[child].put(at, sample)
+  changed = @histories[child].put(at, sample)
+  ancestry.relist(edit @children, changed, child, @histories[child])
   @height = proof_only(Steps { count: 2 * @height.count + 1 })
 
   prove every moment: Moment {
@@ -709,7 +720,8 @@ fn Tree.remove(edit self, child: NodeId, at: Moment) {
   claim @is_after_removal(old self, child, at)
   claim identical(@ids, old @ids) and @horizon == old @horizon
 
-  @histories[child].remove(at)
+  lost = @histories[child].remove(at)
+  ancestry.relist(edit @children, lost, child, @histories[child])
   @height = proof_only(Steps { count: 2 * @height.count + 1 })
 
   prove every moment: Moment {
@@ -743,6 +755,7 @@ fn Tree.add_node(edit self, name: Str) -> NodeId {
   @ids[name] = id
   @names.push(name)
   @histories.push(History.new())
+  @children.push(Children.new())
   prove every moment: Moment {
     moment < @horizon or ancestry.is_forest(@histories, moment, @height.count)
   } by {

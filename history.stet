@@ -209,8 +209,8 @@ pub fn History.span_at(self, at: Moment) -> Span {
   Span { first, last: min(final.fresh_until, run_end) }
 }
 
-// Adds an entry, in place of any that has the same time.
-pub fn History.put(edit self, at: Moment, take sample: Sample<T>?) {
+// Adds an entry, in place of any that has the same time. Returns the parents gained or lost.
+pub fn History.put(edit self, at: Moment, take sample: Sample<T>?) -> ignorable List<NodeId> {
   proved require if sample is some(link) { at <= link.fresh_until }
   claim every moment: Moment {
     identical(
@@ -227,11 +227,14 @@ pub fn History.put(edit self, at: Moment, take sample: Sample<T>?) {
     if @parents.has(id) { (old @parents).has(id) or (old sample)?.parent == id }
   }
 
-  if sample is some(link) { @parents.add(link.parent) }
+  claim differ_by(@parents, old @parents, result)
+
+  var changed = List<NodeId>()
+  if sample is some(link) and @parents.add(link.parent) { changed.push(link.parent) }
   var index = count_until(@times, at)
   if index > 0 and @times[index - 1] == at {
     index -= 1
-    if @samples[index] is some(link) { @parents.remove(link.parent) }
+    if @samples[index] is some(link) and @parents.remove(link.parent) { changed.push(link.parent) }
     @samples.set(index, sample)
   } else {
     @times.insert(index, at)
@@ -254,10 +257,13 @@ pub fn History.put(edit self, at: Moment, take sample: Sample<T>?) {
   } by {
     stays_marked(old self, i - added, @marks, @times.items(), @samples.items(), i)
   }
+
+  changed
 }
 
-// Removes an entry, so that the one before it lasts until the one after it.
-pub fn History.remove(edit self, at: Moment) {
+// Removes an entry, so that the one before it lasts until the one after it. Returns any parent
+// lost.
+pub fn History.remove(edit self, at: Moment) -> ignorable List<NodeId> {
   proved require @has_entry(at)
   claim every moment: Moment {
     identical(
@@ -274,13 +280,15 @@ pub fn History.remove(edit self, at: Moment) {
     @has_entry(moment) == (moment != at and (old self).has_entry(moment))
   }
 
-  claim every id: NodeId {
-    if @parents.has(id) { (old @parents).has(id) }
-  }
+  claim @has_parents_of(old self, except: result)
 
+  var lost = List<NodeId>()
   index = count_until(@times, at) - 1
   _ = @times.remove(index)
-  if @samples.remove(index) is some(link) { @parents.remove(link.parent) }
+  if @samples.remove(index) is some(link) and @parents.remove(link.parent) {
+    lost.push(link.parent)
+  }
+
   set_mark(edit @marks.moves, at, false)
   set_mark(edit @marks.run_starts, at, false)
   if index < @times.size { @marks.update(@times, @samples, index) }
@@ -296,11 +304,23 @@ pub fn History.remove(edit self, at: Moment) {
   } by {
     stays_marked(old self, i + 1, @marks, @times.items(), @samples.items(), i)
   }
+
+  lost
 }
 
+// Whether `forget_before` would free anything. Most nodes are idle, and asking is much quicker.
+pub inline fn History.has_waste(self, at: Moment) -> Bool {
+  claim result or @is_trimmed(at)
+
+  (@times.size > 1 and @times[1] <= at) or @is_too_roomy()
+}
+
+// Shrinking waits until it would free a lot, so that the time is paid for by what's been dropped.
+fn History.is_too_roomy(self) -> Bool { @most_entries > 4 * @times.size }
+
 // Drops the entries that were replaced by a later one at or before `at`, and gives back the room
-// that they and any withdrawn ones took.
-pub fn History.forget_before(edit self, at: Moment) {
+// that they and any withdrawn ones took. Returns the parents lost.
+pub fn History.forget_before(edit self, at: Moment) -> ignorable List<NodeId> {
   claim every moment: Moment {
     moment < at or identical(@in_force(moment), (old self).in_force(moment))
   }
@@ -311,11 +331,11 @@ pub fn History.forget_before(edit self, at: Moment) {
   }
 
   claim @keeps_entries_of(old self, at) and @is_trimmed(at)
-  claim every id: NodeId {
-    if @parents.has(id) { (old @parents).has(id) }
-  }
+  claim @has_parents_of(old self, except: result)
 
+  var lost = List<NodeId>()
   for next in 1..@times.size {
+    invariant @has_parents_of(old self, except: lost)
     invariant @times.size == old @times.size - (next - 1)
     invariant @keeps_entries_of(old self, at)
     invariant every moment: Moment {
@@ -324,11 +344,11 @@ pub fn History.forget_before(edit self, at: Moment) {
     }
 
     if @times[1] > at { break }
-    @drop_first()
+    if @drop_first() is some(parent) { lost.push(parent) }
   }
 
-  // This waits until it would free a lot, so that the time is paid for by what's dropped.
-  if @most_entries > 4 * @times.size { @shrink() }
+  if @is_too_roomy() { @shrink() }
+  lost
 }
 
 fn History.shrink(edit self) {
@@ -343,15 +363,22 @@ fn History.shrink(edit self) {
   @most_entries = @times.size
 }
 
-fn History.drop_first(edit self) {
+// Returns the first entry's parent, if no other has it.
+fn History.drop_first(edit self) -> NodeId? {
   proved require @times.size > 1
   claim @times.items() == (old @times).items()[1..]
   claim identical(@samples.items(), (old @samples).items()[1..])
+  claim @has_parents_of(old self, except: if result is some(parent) { [parent] } else { [] })
 
   prove is_marked_right(@marks, @times.items(), @samples.items(), 0)
   prove @marks.moves.items()[0] == @times[0] and @marks.run_starts.items()[0] == @times[0]
   _ = @times.pop_front()
-  if @samples[0] is some(link) { @parents.remove(link.parent) }
+  lost = if @samples[0] is some(link) and @parents.remove(link.parent) {
+    some(link.parent)
+  } else {
+    none
+  }
+
   _ = @samples.pop_front()
   _ = @marks.moves.pop_front()
   _ = @marks.run_starts.pop_front()
@@ -362,6 +389,8 @@ fn History.drop_first(edit self) {
   } by {
     stays_marked(old self, i + 1, @marks, @times.items(), @samples.items(), i)
   }
+
+  lost
 }
 
 // Makes the marks right about one entry.
@@ -508,6 +537,15 @@ pub spec fn History.keeps_entries_of(self, before: History<T>, horizon: Moment) 
   dropped >= 0
     and @times.items() == before.times.items()[dropped..]
     and (dropped == 0 or (@times.size > 0 and @times[0] <= horizon))
+}
+
+// Whether this has the parents of `before`, less just some of them.
+pub spec fn History.has_parents_of(self, before: History<T>, except: [NodeId]) -> Bool {
+  differ_by(@parents, before.parents, except) and every id in except { before.parents.has(id) }
+}
+
+pub spec fn differ_by(a: Tally<NodeId>, b: Tally<NodeId>, ids: [NodeId]) -> Bool {
+  every id: NodeId { ids.has(id) == (a.has(id) != b.has(id)) }
 }
 
 // Whether at most one entry is from `horizon` or before.

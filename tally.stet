@@ -36,19 +36,24 @@ pub fn Tally.add_keys_to(self, edit set: Set<K>) {
   }
 }
 
-pub fn Tally.add(edit self, key: K) {
+// Puts a key in once more, and returns whether it's new.
+pub fn Tally.add(edit self, key: K) -> ignorable Bool {
   proved require @count(key) < Int.max_value()
+  claim result == not (old self).has(key)
   claim every other: K {
     @count(other) == (old self).count(other) + if other == key { 1 } else { 0 }
   }
 
+  size = @counts.size
   @counts.increment(key)
   @most_keys = max(@most_keys, @counts.size)
+  @counts.size > size
 }
 
-// Takes a key out once.
-pub fn Tally.remove(edit self, key: K) {
+// Takes a key out once, and returns whether it's gone.
+pub fn Tally.remove(edit self, key: K) -> ignorable Bool {
   proved require @has(key)
+  claim result == not @has(key)
   claim every other: K {
     @count(other) == (old self).count(other) - if other == key { 1 } else { 0 }
   }
@@ -56,7 +61,7 @@ pub fn Tally.remove(edit self, key: K) {
   edit count = @counts[key]
   if count > 1 {
     count -= 1
-    return
+    return false
   }
 
   _ = @counts.swap_remove(key)
@@ -66,6 +71,8 @@ pub fn Tally.remove(edit self, key: K) {
     @counts.shrink_to_fit()
     @most_keys = @counts.size
   }
+
+  true
 }
 
 pub spec fn Tally.count(self, key: K) -> Int {

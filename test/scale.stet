@@ -1,6 +1,6 @@
 // Runs the package at sizes that the generated tests never reach.
-import random
 import frametree { Blender, Span, Transform, Tree, latest, never_stale }
+import random
 
 data Shift { by: Int }
 
