@@ -301,5 +301,6 @@ runs out. A negative `max_age` is checked at run time, and panics at your call.
   two ends of their history.
 
 The tests also compare every call but `fix` with a plain model, at every moment. test/releasing.sh
-releases each example above in a new program, and checks what it prints. slow/importing.sh isn't
-part of `stet test`, so run it by hand.
+releases each example above in a new program, and checks what it prints. slow/importing.sh does the
+same for every call with several kinds of transform. It isn't part of `stet test`, so run it by
+hand.
