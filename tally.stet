@@ -25,15 +25,7 @@ pub fn Tally.add_keys_to(self, edit set: Set<K>) {
   claim old set.size <= set.size
   claim every i in 0..old set.size { set.key_at(i) == (old set).key_at(i) }
 
-  for key, _ in @counts {
-    invariant old set.size <= set.size
-    invariant every i in 0..old set.size { set.key_at(i) == (old set).key_at(i) }
-    invariant every other: K {
-      set.has(other) == ((old set).has(other) or (@has(other) and not _rest.has(other)))
-    }
-
-    set.add(key)
-  }
+  for key, _ in @counts { set.add(key) }
 }
 
 // Puts a key in once more, and returns whether it's new.

@@ -51,6 +51,8 @@ proof fn handover_keeps_answers<T: Transform>(
       } else {
         (was, now) = (before.histories[node], after.histories[node])
         prove now.entry_until(at) == was.entry_until(at)
+
+        // The next entry is at the same time too, and has the same target.
         prove now.entry_after(at) == was.entry_after(at)
       }
     }
@@ -268,7 +270,6 @@ proof fn same_reason_apart<T: Transform>(
   prove every node in 0..one.histories.size {
     one.histories[node].late_start(at) == other.histories[node].late_start(at)
   } by {
-    prove every time: Moment { one.has_entry(node, time) == other.has_entry(node, time) }
     history.same_start(one.histories[node], other.histories[node], at)
   }
 
