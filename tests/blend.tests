@@ -1,7 +1,5 @@
 import frametree { Blender, Cycle, Link, Span, Transform, Tree, earliest, latest, never_stale }
-import ./helpers { Shift, meters, railway, smooth, time, waiting_for }
-
-const cart_link = Link { child: "cart", parent: "track" }
+import ./helpers { Shift, cart_link, meters, railway, smooth, time, waiting_for }
 
 test "a link blends between smooth samples, whichever came first, and holds after the last" {
   var tree = Tree<Shift>.new()

@@ -1,5 +1,5 @@
 import frametree { Span }
-import ./helpers { Pose, time, workshop }
+import ./helpers { Pose, Shift, during, harbor, meters, time, workshop }
 
 test "forgetting changes no later answer, and cuts the span short" {
   var tree = workshop()
@@ -22,4 +22,15 @@ test "a link from a forgotten moment can still be recorded, and counts from the 
   tree.forget_before(time(25))
   tree.fix("lamp", "table", Pose { y: 1 })
   expect tree.lookup("lamp", "room", time(25)).transform == Pose { x: 10, y: 6 }
+}
+
+test "a sample from a forgotten moment can be replaced, but not withdrawn" {
+  var tree = harbor()
+  tree.forget_before(time(5))
+  tree.record("crate", "track", Shift { meters: 7 }, time(3), 10s)
+  found = tree.lookup("crate", "track", time(9))
+  expect found.transform.meters == 7 and found.span == during(5, 13)
+  expect tree.withdraw("crate", time(3)) fails :forgotten(time(5))
+  tree.record("crate", "track", Shift { meters: 50 }, time(3), 10s)
+  expect meters(tree, "crate", "track", time(9)) == 50
 }

@@ -1,4 +1,4 @@
-import frametree { Blender, Link, Transform, Tree, Waiting }
+import frametree { Blender, Link, Span, Transform, Tree, Waiting }
 
 // A pose on a grid, which turns left by some quarter turns and then moves. It's exact, and its
 // order of composition matters.
@@ -41,6 +41,8 @@ fn turned(x: Int, y: Int, turns: Int) -> (Int, Int) {
 }
 
 pub fn time(seconds: Int) -> Moment { Moment.from_seconds(seconds) }
+
+pub fn during(first: Int, last: Int) -> Span { Span { first: time(first), last: time(last) } }
 
 // A robot that faces north at first, with a camera on a mast, and a cup on a table. The robot's
 // base and arm are sampled, and the rest are fixed.
@@ -85,6 +87,16 @@ pub fn railway() -> Tree<Shift> {
   var tree = Tree<Shift>.new()
   smooth(edit tree, "cart", "track", 0, 0)
   smooth(edit tree, "cart", "track", 80, 10)
+  tree
+}
+
+pub const cart_link = Link { child: "cart", parent: "track" }
+
+// The same cart, with a ferry at 100 m and a crate at 50 m, which are both fixed on the track.
+pub fn harbor() -> Tree<Shift> {
+  var tree = railway()
+  tree.fix("ferry", "track", Shift { meters: 100 })
+  tree.fix("crate", "track", Shift { meters: 50 })
   tree
 }
 

@@ -1,5 +1,5 @@
 import frametree { Cycle, Link, MaxAge, Span, Tree, earliest, latest, never_stale }
-import ./helpers { Pose, time }
+import ./helpers { Pose, Shift, meters, time }
 
 test "a node has the parent that was last recorded before the moment" {
   var tree = Tree<Pose>.new()
@@ -9,6 +9,24 @@ test "a node has the parent that was last recorded before the moment" {
   expect tree.parent("cup", time(19)) == "table"
   expect tree.parent("cup", time(20)) == "hand"
   expect tree.parent(each("hand", "saucer"), time(20)) is none
+}
+
+test "a link that's fixed from the first moment of all doesn't override a later entry" {
+  var tree = Tree<Shift>.new()
+  tree.fix("camera", "robot", Shift { meters: 1 }, time(0))
+  tree.fix("camera", "robot", Shift { meters: 2 })
+  (seconds, expected) = each((-1, 2), (5, 1))
+  found = tree.lookup("camera", "robot", time(seconds))
+  expect found.transform.meters == expected
+  expect found.span == Span { first: earliest, last: latest }
+}
+
+test "names are compared exactly, and one may be empty" {
+  var tree = Tree<Shift>.new()
+  tree.fix("cart", "", Shift { meters: 1 })
+  tree.fix("Cart", "", Shift { meters: 5 })
+  expect meters(tree, "Cart", "cart", time(0)) == 4
+  expect tree.lookup("cart ", "cart", time(0)) fails :unknown("cart ")
 }
 
 test "a node can't be its own parent" {
@@ -66,6 +84,22 @@ test "to swap two nodes at one moment, the old child has to move first" {
   tree.fix("a", "world", Pose {}, time(10))
   tree.fix("b", "a", Pose {}, time(10))
   expect tree.parent("b", time(10)) == "a"
+}
+
+test "a sample is refused for a later cycle until the entry that ends it has been recorded" {
+  step = Shift { meters: 1 }
+  var tree = Tree<Shift>.new()
+  for (parent, seconds) in [("b", 0), ("table", 1), ("b", 4)] {
+    tree.record("a", parent, step, time(seconds), 500ms)
+  }
+
+  tree.record("b", "table", step, time(0), 500ms)
+  link = Link { child: "b", parent: "a" }
+  expect tree.record("b", "a", step, time(2), 500ms) fails Cycle { link, at: time(4) }
+  tree.record("b", "table", step, time(3), 500ms)
+  tree.record("b", "a", step, time(2), 500ms)
+  found = tree.lookup("b", "a", time(2))
+  expect found.transform == step and found.span == Span { first: time(2), last: time(2) + 500ms }
 }
 
 test "a cycle's message names the link" {

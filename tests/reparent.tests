@@ -1,5 +1,5 @@
 import frametree { Cycle, Link, Span }
-import ./helpers { Pose, time, workshop }
+import ./helpers { Pose, during, harbor, meters, smooth, time, workshop }
 
 test "a reparented node stays in place, and then moves with its new parent" {
   var tree = workshop()
@@ -31,11 +31,31 @@ test "the new link can be given a greatest age" {
   expect tree.lookup("cup", "hand", time(16)).span == Span { first: time(15), last: time(17) }
 }
 
+test "the new link goes stale by its own age, even in place of a smooth sample" {
+  var tree = harbor()
+  tree.reparent("cart", "ferry", time(10), 1s)
+  expect meters(tree, "cart", "track", time(9)) == 72
+  found = tree.lookup("cart", "track", time(11))
+  expect found.transform.meters == 80 and found.span == during(10, 11)
+  link = Link { child: "cart", parent: "ferry" }
+  expect tree.lookup("cart", "track", time(12)) fails :stale(link, time(11))
+}
+
 test "a sample that arrives after a reparenting carries the node along" {
   var tree = workshop()
   tree.reparent("cup", "base", time(25))
   tree.record("base", "room", Pose { x: 8, y: 5 }, time(25), 10s)
   expect tree.lookup("cup", "room", time(25)).transform == Pose { x: 12, y: 5 }
+}
+
+test "a stray sample far in the future keeps a reparenting from waiting, so the node can jump" {
+  var tree = harbor()
+  smooth(edit tree, "cart", "track", 0, 1_000_000)
+  tree.reparent("crate", "cart", time(12))
+  found = tree.lookup("crate", "track", time(12))
+  expect found.transform.meters == 50 and found.waiting is none
+  smooth(edit tree, "cart", "track", 90, 15)
+  expect meters(tree, "crate", "track", time(12)) == 54
 }
 
 test "reparenting is refused without fresh data" {

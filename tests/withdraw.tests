@@ -1,7 +1,5 @@
 import frametree { Cycle, Link, NoEntry, Span, Tree, earliest, latest }
-import ./helpers { Shift, meters, railway, smooth, time, waiting_for }
-
-const cart_link = Link { child: "cart", parent: "track" }
+import ./helpers { Shift, cart_link, during, harbor, meters, railway, smooth, time, waiting_for }
 
 // The cart has a wild reading of 500 m at 5 s, between 0 m at 0 s and 80 m at 10 s.
 fn wild_railway() -> Tree<Shift> {
@@ -9,8 +7,6 @@ fn wild_railway() -> Tree<Shift> {
   smooth(edit tree, "cart", "track", 500, 5)
   tree
 }
-
-fn during(first: Int, last: Int) -> Span { Span { first: time(first), last: time(last) } }
 
 test "a withdrawn sample's neighbors blend with each other" {
   var tree = wild_railway()
@@ -70,6 +66,15 @@ test "a reparenting isn't revised, but it can be withdrawn, and so can a fixed l
 
   tree.withdraw("crate", earliest)
   expect tree.lookup("crate", "track", time(10)) fails :disconnected("crate", "track")
+}
+
+test "the samples on either side of a withdrawn reparenting blend again" {
+  var tree = harbor()
+  tree.reparent("cart", "ferry", time(6))
+  expect meters(tree, "cart", "track", time(5)) == 0
+  tree.withdraw("cart", time(6))
+  found = tree.lookup("cart", "track", time(5))
+  expect found.transform.meters == 40 and found.waiting is none and found.span == during(0, 20)
 }
 
 test "a detach can be withdrawn, and a sample that was replaced doesn't come back" {
