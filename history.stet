@@ -1,6 +1,7 @@
 // What one node's link to its parent has been over time.
 part proofs/history
 
+import ./room { Room }
 import ./span { Span, earliest, latest, tick }
 import ./tally { Tally }
 
@@ -40,8 +41,8 @@ pub type History<T: Owned> {
 
   marks: Marks,
 
-  // The most entries that there have been since the queues last gave back their spare room.
-  most_entries: Size,
+  // The queues all give back their spare room together.
+  room: Room,
 
   // Each sample's parent. One that stayed after its last sample had gone would slow cycle checks.
   pub readonly parents: Tally<NodeId>,
@@ -77,7 +78,7 @@ pub fn History.new() -> History<T> {
   claim result.times.is_empty() and every id: NodeId { not result.parents.has(id) }
 
   marks = Marks { moves: Deque(), run_starts: Deque() }
-  History { times: Deque(), samples: Deque(), marks, most_entries: 0, parents: Tally.new() }
+  History { times: Deque(), samples: Deque(), marks, room: Room.new(0), parents: Tally.new() }
 }
 
 // Returns the sample that's in force at a moment, even if it's stale. Inlining it takes a tenth off
@@ -239,7 +240,7 @@ pub fn History.put(edit self, at: Moment, take sample: Sample<T>?) -> ignorable 
   } else {
     @times.insert(index, at)
     @samples.insert(index, sample)
-    @most_entries = max(@most_entries, @times.size)
+    @room.grow_to(@times.size)
   }
 
   @marks.update(@times, @samples, index)
@@ -312,11 +313,8 @@ pub fn History.remove(edit self, at: Moment) -> ignorable List<NodeId> {
 pub inline fn History.has_waste(self, at: Moment) -> Bool {
   claim result or @is_trimmed(at)
 
-  (@times.size > 1 and @times[1] <= at) or @is_too_roomy()
+  (@times.size > 1 and @times[1] <= at) or @room.is_too_large_for(@times.size)
 }
-
-// Shrinking waits until it would free a lot, so that the time is paid for by what's been dropped.
-fn History.is_too_roomy(self) -> Bool { @most_entries > 4 * @times.size }
 
 // Drops the entries that were replaced by a later one at or before `at`, and gives back the room
 // that they and any withdrawn ones took. Returns the parents lost.
@@ -347,7 +345,7 @@ pub fn History.forget_before(edit self, at: Moment) -> ignorable List<NodeId> {
     if @drop_first() is some(parent) { lost.push(parent) }
   }
 
-  if @is_too_roomy() { @shrink() }
+  if @room.is_too_large_for(@times.size) { @shrink() }
   lost
 }
 
@@ -360,7 +358,7 @@ fn History.shrink(edit self) {
   @samples.shrink_to_fit()
   @marks.moves.shrink_to_fit()
   @marks.run_starts.shrink_to_fit()
-  @most_entries = @times.size
+  @room = Room.new(@times.size)
 }
 
 // Returns the first entry's parent, if no other has it.

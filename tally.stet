@@ -1,17 +1,14 @@
 // A set that counts how many times each key is in it. Its memory is in proportion to its keys.
 
-pub type Tally<K: Key + Plain> {
-  counts: Map<K, Int>,
+import ./room { Room }
 
-  // The most keys that there have been since the map last gave back its spare room.
-  most_keys: Size,
-}
+pub type Tally<K: Key + Plain> { counts: Map<K, Int>, room: Room }
   claim every _, count in @counts { count > 0 }
 
 pub fn Tally.new() -> Tally<K> {
   claim every key: K { not result.has(key) }
 
-  Tally { counts: Map(), most_keys: 0 }
+  Tally { counts: Map(), room: Room.new(0) }
 }
 
 pub fn Tally.has(self, key: K) -> Bool { @counts.has(key) }
@@ -38,7 +35,7 @@ pub fn Tally.add(edit self, key: K) -> ignorable Bool {
 
   size = @counts.size
   @counts.increment(key)
-  @most_keys = max(@most_keys, @counts.size)
+  @room.grow_to(@counts.size)
   @counts.size > size
 }
 
@@ -58,10 +55,10 @@ pub fn Tally.remove(edit self, key: K) -> ignorable Bool {
 
   _ = @counts.swap_remove(key)
 
-  // This waits until it would free a lot, so that the time is paid for by what's been removed.
-  if @most_keys > 4 * max(@counts.size, 1) {
+  // Room for one key is kept, or a key that comes and goes would allocate each time.
+  if @room.is_too_large_for(max(@counts.size, 1)) {
     @counts.shrink_to_fit()
-    @most_keys = @counts.size
+    @room = Room.new(@counts.size)
   }
 
   true
@@ -78,5 +75,5 @@ test "a key stays until it's been removed as often as it was added" {
   for key in 0..100 { tally.add(key) }
   tally.add(7)
   for key in 0..100 { tally.remove(key) }
-  expect tally.counts == Map.of_pairs([(7, 1)]) and tally.most_keys <= 4
+  expect tally.counts == Map.of_pairs([(7, 1)]) and not tally.room.is_too_large_for(1)
 }
