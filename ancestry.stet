@@ -3,9 +3,9 @@
 
 part proofs/ancestry
 
+import ./children { Children, has_link, lists_children }
 import ./history { History, NodeId, Sample }
 import ./span { Span, tick }
-import ./tally { Tally }
 
 // Returns a node, its parent, and so on up to its root.
 pub fn lineage<T: Owned>(histories: [History<T>], node: NodeId, at: Moment) -> List<NodeId> {
@@ -255,38 +255,14 @@ fn rules_out<T: Owned>(
     }
 
     member = reached.key_at(index)
-    next = if way is :up { histories[member].parents } else { children[member] }
-    if next.size() > links_left { break }
-    links_left -= next.size()
-    next.add_keys_to(edit reached)
+    (above, below) = (histories[member].parents, children[member])
+    links = if way is :up { above.size() } else { below.size() }
+    if links > links_left { break }
+    links_left -= links
+    if way is :up { above.add_keys_to(edit reached) } else { below.add_to(edit reached) }
   }
 
   false
-}
-
-// The nodes that have a sample under some node, at any moment. Each is counted once.
-pub type Children = Tally<NodeId>
-
-// Makes some nodes' children right about `child`, whose history has gained or lost them as parents.
-pub fn relist<T: Owned>(
-  edit children: List<Children>,
-  changed: [NodeId],
-  child: NodeId,
-  links: History<T>,
-) {
-  proved require every parent in changed {
-    parent < children.size and children[parent].count(child) <= 1
-  }
-
-  claim is_relisted(children, old children, changed, child, links)
-
-  for index, parent in changed {
-    invariant is_relisted(children, old children, changed[..index], child, links)
-
-    (is_there, is_wanted) = (children[parent].has(child), links.parents.has(parent))
-    if is_wanted and not is_there { children[parent].add(child) }
-    if is_there and not is_wanted { children[parent].remove(child) }
-  }
 }
 
 // The claims here and in frametree.stet are written in terms of these definitions.
@@ -320,41 +296,8 @@ pub spec fn lists_known_parents<T: Owned>(histories: [History<T>]) -> Bool {
   }
 }
 
-// Whether one node has a sample under another, at any moment.
-pub spec fn has_link<T: Owned>(histories: [History<T>], child: NodeId, parent: NodeId) -> Bool {
-  child < histories.size and histories[child].parents.has(parent)
-}
-
 spec fn leads_to<T: Owned>(histories: [History<T>], from: NodeId, to: NodeId, way: Way) -> Bool {
   if way is :up { has_link(histories, from, to) } else { has_link(histories, to, from) }
-}
-
-// Whether each node's children are just the nodes that have a sample under it.
-pub spec fn lists_children<T: Owned>(histories: [History<T>], children: [Children]) -> Bool {
-  children.size == histories.size and every parent in 0..children.size {
-    every child: NodeId {
-      children[parent].count(child) == Int(has_link(histories, child, parent))
-    }
-  }
-}
-
-spec fn is_relisted<T: Owned>(
-  after: [Children],
-  before: [Children],
-  changed: [NodeId],
-  child: NodeId,
-  links: History<T>,
-) -> Bool {
-  after.size == before.size and every parent in 0..after.size {
-    every node: NodeId {
-      after[parent].count(node)
-        == if node == child and changed.has(parent) {
-          Int(links.parents.has(parent))
-        } else {
-          before[parent].count(node)
-        }
-    }
-  }
 }
 
 // Whether each of some nodes is the child of the next, and the last is a root.

@@ -7,7 +7,8 @@ pub module
 
 part terms, proofs/frametree, proofs/additive, proofs/settled
 
-import ./ancestry { Children, Steps }
+import ./ancestry { Steps }
+import ./children { Children, lists_children, relist }
 import ./history { History, NodeId, Progress, Sample, Target }
 import ./span { tick }
 
@@ -143,7 +144,7 @@ pub type Tree<T: Transform> {
   claim every id, name in @names { @ids.get(name) == id }
   claim ancestry.has_known_parents(@histories)
   claim ancestry.lists_known_parents(@histories)
-  claim ancestry.lists_children(@histories, @children)
+  claim lists_children(@histories, @children)
 
 pub fn Tree.new() -> Tree<T> {
   claim result.names.is_empty() and result.horizon == earliest
@@ -393,8 +394,7 @@ pub fn Tree.forget_before(edit self, at: Moment) {
   @horizon = max(@horizon, at)
   for node, edit links in @histories {
     if not links.has_waste(@horizon) { continue }
-    lost = links.forget_before(@horizon)
-    ancestry.relist(edit @children, lost, node, links)
+    relist(edit @children, node, links.forget_before(@horizon))
   }
 
   prove every moment: Moment {
@@ -697,8 +697,7 @@ fn Tree.put(edit self, child: NodeId, at: Moment, take sample: Sample<T>?) {
   claim @is_after_put(old self, child, at, old sample)
   claim identical(@ids, old @ids) and @horizon == old @horizon
 
-  changed = @histories[child].put(at, sample)
-  ancestry.relist(edit @children, changed, child, @histories[child])
+  relist(edit @children, child, @histories[child].put(at, sample))
   @height = proof_only(Steps { count: 2 * @height.count + 1 })
 
   prove every moment: Moment {
@@ -720,8 +719,7 @@ fn Tree.remove(edit self, child: NodeId, at: Moment) {
   claim @is_after_removal(old self, child, at)
   claim identical(@ids, old @ids) and @horizon == old @horizon
 
-  lost = @histories[child].remove(at)
-  ancestry.relist(edit @children, lost, child, @histories[child])
+  relist(edit @children, child, @histories[child].remove(at))
   @height = proof_only(Steps { count: 2 * @height.count + 1 })
 
   prove every moment: Moment {

@@ -30,6 +30,10 @@ fn Sample.as_target<T: Owned + Copy>(self) -> Target<T>? {
 pub data Progress<T: Owned> { later: T, elapsed: Duration, interval: Duration }
   where 0s < elapsed < interval
 
+// How an edit changed which parents a history has samples under. It adds at most one sample, but
+// may drop many.
+pub data ParentChange { gained: NodeId? = none, lost: List<NodeId> = [] }
+
 // A series of entries, each of which is in force from its time until the next one's. Every queue is
 // in order of time.
 pub type History<T: Owned> {
@@ -210,8 +214,8 @@ pub fn History.span_at(self, at: Moment) -> Span {
   Span { first, last: min(final.fresh_until, run_end) }
 }
 
-// Adds an entry, in place of any that has the same time. Returns the parents gained or lost.
-pub fn History.put(edit self, at: Moment, take sample: Sample<T>?) -> ignorable List<NodeId> {
+// Adds an entry, in place of any that has the same time.
+pub fn History.put(edit self, at: Moment, take sample: Sample<T>?) -> ignorable ParentChange {
   proved require if sample is some(link) { at <= link.fresh_until }
   claim every moment: Moment {
     identical(
@@ -224,18 +228,15 @@ pub fn History.put(edit self, at: Moment, take sample: Sample<T>?) -> ignorable 
     @has_entry(moment) == (moment == at or (old self).has_entry(moment))
   }
 
-  claim every id: NodeId {
-    if @parents.has(id) { (old @parents).has(id) or (old sample)?.parent == id }
-  }
+  claim result.is_between(old @parents, @parents)
+  claim result.gained is none or result.gained == (old sample)?.parent
 
-  claim differ_by(@parents, old @parents, result)
-
-  var changed = List<NodeId>()
-  if sample is some(link) and @parents.add(link.parent) { changed.push(link.parent) }
+  var change = ParentChange {}
+  if sample is some(link) and @parents.add(link.parent) { change.gained = link.parent }
   var index = count_until(@times, at)
   if index > 0 and @times[index - 1] == at {
     index -= 1
-    if @samples[index] is some(link) and @parents.remove(link.parent) { changed.push(link.parent) }
+    uncount(edit @parents, @samples[index]?.parent, edit change)
     @samples.set(index, sample)
   } else {
     @times.insert(index, at)
@@ -259,12 +260,11 @@ pub fn History.put(edit self, at: Moment, take sample: Sample<T>?) -> ignorable 
     stays_marked(old self, i - added, @marks, @times.items(), @samples.items(), i)
   }
 
-  changed
+  change
 }
 
-// Removes an entry, so that the one before it lasts until the one after it. Returns any parent
-// lost.
-pub fn History.remove(edit self, at: Moment) -> ignorable List<NodeId> {
+// Removes an entry, so that the one before it lasts until the one after it.
+pub fn History.remove(edit self, at: Moment) -> ignorable ParentChange {
   proved require @has_entry(at)
   claim every moment: Moment {
     identical(
@@ -281,15 +281,13 @@ pub fn History.remove(edit self, at: Moment) -> ignorable List<NodeId> {
     @has_entry(moment) == (moment != at and (old self).has_entry(moment))
   }
 
-  claim @has_parents_of(old self, except: result)
+  claim result.is_between(old @parents, @parents) and result.gained is none
 
-  var lost = List<NodeId>()
+  var change = ParentChange {}
   index = count_until(@times, at) - 1
+  uncount(edit @parents, @samples[index]?.parent, edit change)
   _ = @times.remove(index)
-  if @samples.remove(index) is some(link) and @parents.remove(link.parent) {
-    lost.push(link.parent)
-  }
-
+  _ = @samples.remove(index)
   set_mark(edit @marks.moves, at, false)
   set_mark(edit @marks.run_starts, at, false)
   if index < @times.size { @marks.update(@times, @samples, index) }
@@ -306,7 +304,7 @@ pub fn History.remove(edit self, at: Moment) -> ignorable List<NodeId> {
     stays_marked(old self, i + 1, @marks, @times.items(), @samples.items(), i)
   }
 
-  lost
+  change
 }
 
 // Whether `forget_before` would free anything. Most nodes are idle, and asking is much quicker.
@@ -317,8 +315,8 @@ pub inline fn History.has_waste(self, at: Moment) -> Bool {
 }
 
 // Drops the entries that were replaced by a later one at or before `at`, and gives back the room
-// that they and any withdrawn ones took. Returns the parents lost.
-pub fn History.forget_before(edit self, at: Moment) -> ignorable List<NodeId> {
+// that they and any withdrawn ones took.
+pub fn History.forget_before(edit self, at: Moment) -> ignorable ParentChange {
   claim every moment: Moment {
     moment < at or identical(@in_force(moment), (old self).in_force(moment))
   }
@@ -329,11 +327,11 @@ pub fn History.forget_before(edit self, at: Moment) -> ignorable List<NodeId> {
   }
 
   claim @keeps_entries_of(old self, at) and @is_trimmed(at)
-  claim @has_parents_of(old self, except: result)
+  claim result.is_between(old @parents, @parents) and result.gained is none
 
-  var lost = List<NodeId>()
+  var change = ParentChange {}
   for next in 1..@times.size {
-    invariant @has_parents_of(old self, except: lost)
+    invariant change.is_between(old @parents, @parents) and change.gained is none
     invariant @times.size == old @times.size - (next - 1)
     invariant @keeps_entries_of(old self, at)
     invariant every moment: Moment {
@@ -342,11 +340,11 @@ pub fn History.forget_before(edit self, at: Moment) -> ignorable List<NodeId> {
     }
 
     if @times[1] > at { break }
-    if @drop_first() is some(parent) { lost.push(parent) }
+    for parent in @drop_first().lost { change.lost.push(parent) }
   }
 
   if @room.is_too_large_for(@times.size) { @shrink() }
-  lost
+  change
 }
 
 fn History.shrink(edit self) {
@@ -361,22 +359,17 @@ fn History.shrink(edit self) {
   @room = Room.new(@times.size)
 }
 
-// Returns the first entry's parent, if no other has it.
-fn History.drop_first(edit self) -> NodeId? {
+fn History.drop_first(edit self) -> ParentChange {
   proved require @times.size > 1
   claim @times.items() == (old @times).items()[1..]
   claim identical(@samples.items(), (old @samples).items()[1..])
-  claim @has_parents_of(old self, except: if result is some(parent) { [parent] } else { [] })
+  claim result.is_between(old @parents, @parents) and result.gained is none
 
   prove is_marked_right(@marks, @times.items(), @samples.items(), 0)
   prove @marks.moves.items()[0] == @times[0] and @marks.run_starts.items()[0] == @times[0]
+  var change = ParentChange {}
+  uncount(edit @parents, @samples[0]?.parent, edit change)
   _ = @times.pop_front()
-  lost = if @samples[0] is some(link) and @parents.remove(link.parent) {
-    some(link.parent)
-  } else {
-    none
-  }
-
   _ = @samples.pop_front()
   _ = @marks.moves.pop_front()
   _ = @marks.run_starts.pop_front()
@@ -388,7 +381,14 @@ fn History.drop_first(edit self) -> NodeId? {
     stays_marked(old self, i + 1, @marks, @times.items(), @samples.items(), i)
   }
 
-  lost
+  change
+}
+
+// Stops counting an entry that has gone, and notes its parent as lost if no other entry has it.
+inline fn uncount(edit parents: Tally<NodeId>, parent: NodeId?, edit change: ParentChange) {
+  proved require if parent is some(id) { parents.has(id) }
+
+  if parent is some(id) and parents.remove(id) { change.lost.push(id) }
 }
 
 // Makes the marks right about one entry.
@@ -537,13 +537,12 @@ pub spec fn History.keeps_entries_of(self, before: History<T>, horizon: Moment) 
     and (dropped == 0 or (@times.size > 0 and @times[0] <= horizon))
 }
 
-// Whether this has the parents of `before`, less just some of them.
-pub spec fn History.has_parents_of(self, before: History<T>, except: [NodeId]) -> Bool {
-  differ_by(@parents, before.parents, except) and every id in except { before.parents.has(id) }
-}
-
-pub spec fn differ_by(a: Tally<NodeId>, b: Tally<NodeId>, ids: [NodeId]) -> Bool {
-  every id: NodeId { ids.has(id) == (a.has(id) != b.has(id)) }
+// Whether this is exactly how one set of parents became another.
+pub spec fn ParentChange.is_between(self, before: Tally<NodeId>, after: Tally<NodeId>) -> Bool {
+  every id: NodeId {
+    (@gained == id) == (after.has(id) and not before.has(id))
+      and @lost.has(id) == (before.has(id) and not after.has(id))
+  }
 }
 
 // Whether at most one entry is from `horizon` or before.
