@@ -131,9 +131,8 @@ pub fn first_under<T: Owned>(
   ancestor: NodeId,
   during: Span,
 ) -> Moment? {
-  proved require node < histories.size and has_known_parents(histories)
-  proved require ancestor < histories.size and lists_known_parents(histories)
-  proved require lists_children(histories, children)
+  proved require node < histories.size and ancestor < histories.size
+  proved require has_known_parents(histories) and lists_children(histories, children)
   proved require during.first <= during.last
   proved require every moment: Moment {
     moment < during.first or reaches_root(histories, node, moment, histories.size - 1)
@@ -222,7 +221,7 @@ fn rules_out<T: Owned>(
   max_links: Int,
 ) -> Bool {
   proved require node < histories.size and ancestor < histories.size
-  proved require lists_known_parents(histories) and lists_children(histories, children)
+  proved require has_known_parents(histories) and lists_children(histories, children)
   claim every at: Moment {
     if result { not is_under(histories, node, ancestor, at) }
   }
@@ -280,15 +279,6 @@ pub spec fn parent_of<T: Owned>(histories: [History<T>], node: NodeId, at: Momen
 
 // Whether every parent has a history of its own.
 pub spec fn has_known_parents<T: Owned>(histories: [History<T>]) -> Bool {
-  every node: NodeId {
-    every at: Moment {
-      if parent_of(histories, node, at) is some(parent) { parent < histories.size }
-    }
-  }
-}
-
-// The same, for each history's set of parents.
-pub spec fn lists_known_parents<T: Owned>(histories: [History<T>]) -> Bool {
   every links in histories {
     every parent: NodeId {
       if links.parents.has(parent) { parent < histories.size }

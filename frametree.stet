@@ -143,7 +143,6 @@ pub type Tree<T: Transform> {
   claim every name, id in @ids { id < @names.size and @names[id] == name }
   claim every id, name in @names { @ids.get(name) == id }
   claim ancestry.has_known_parents(@histories)
-  claim ancestry.lists_known_parents(@histories)
   claim lists_children(@histories, @children)
 
 pub fn Tree.new() -> Tree<T> {
