@@ -5,7 +5,7 @@
 
 pub module
 
-part terms, theorems
+part paths, upkeep, terms, theorems
 part proofs/frametree, proofs/additive, proofs/settled
 
 import ./ancestry { Steps }
@@ -498,143 +498,6 @@ pub fn Tree.parent(self, node: Str, at: Moment) -> Str? {
   @names[try @histories[id].parent_at(at)]
 }
 
-// Goes up the links of some nodes, and then down those of others. Both are listed from the bottom.
-fn Tree.cross(self, near: [NodeId], far: [NodeId], at: Moment) -> Relation<T> fails LookupError {
-  proved require every node in near + far { @sample(node, at) is not none }
-  proved require at >= @horizon
-  claim succeeds == every node in near + far { @holds_at(node, at, at) }
-  claim if fails :stale(link, last) {
-    any node in near + far { @went_stale(node, link, last, at) }
-  }
-
-  claim if fails LookupError(error) { @is_first_stale(error, near + far, at) }
-  claim if succeeds { @is_common_span(near + far, at, result.span) }
-  claim if succeeds { identical(some(result.transform), @crossed(near, far, at)) }
-  claim if succeeds { @is_longest_wait(result.waiting, near + far, at) }
-
-  proof stale_on_either_side(self, near, far, at)
-  up = @climb(near, at)
-  down = @climb(far, at)
-  Relation {
-    transform: down.transform.inverse().compose(up.transform),
-    span: up.span.overlap(down.span),
-    waiting: longer_wait(up.waiting, down.waiting),
-  }
-}
-
-// Relates the first of some nodes to the parent of the last. Each is the child of the next.
-fn Tree.climb(self, nodes: [NodeId], at: Moment) -> Relation<T> fails LookupError {
-  proved require every node in nodes { @sample(node, at) is not none }
-  proved require at >= @horizon
-  claim succeeds == every node in nodes { @holds_at(node, at, at) }
-  claim if fails :stale(link, last) {
-    any node in nodes { @went_stale(node, link, last, at) }
-  }
-
-  claim if fails LookupError(error) { @is_first_stale(error, nodes, at) }
-  claim if succeeds { @is_common_span(nodes, at, result.span) }
-  claim if succeeds { identical(some(result.transform), @climbed(nodes, at)) }
-  claim if succeeds { @is_longest_wait(result.waiting, nodes, at) }
-
-  var transform = T.identity(), common = Span { first: @horizon, last: latest }, has_smooth = false
-  for index, node in nodes {
-    invariant @is_common_span(nodes[..index], at, common)
-    invariant identical(some(transform), @climbed(nodes[..index], at))
-    invariant has_smooth or every below in nodes[..index] { @wait_start(below, at) is none }
-
-    links = @histories[node]
-    sample = links.sample_at(at) else panic("a node that has a parent has a sample")
-    if at > sample.fresh_until { fail :stale(@link(node, sample.parent), sample.fresh_until) }
-    transform = if sample.is_smooth and links.progress_at(at) is some(progress) {
-      T.Blend.blend(sample.offset, progress.later, progress.elapsed, progress.interval)
-        .compose(transform)
-    } else {
-      sample.offset.compose(transform)
-    }
-
-    common = common.overlap(links.span_at(at))
-    if sample.is_smooth { has_smooth = true }
-  }
-
-  // A held sample never waits, so a path that has no others is spared a second pass.
-  waiting = if has_smooth { @longest_wait(nodes, at) } else { none }
-  Relation { transform, span: common, waiting }
-}
-
-// Returns the link that has waited longest between two nodes, leaving out the child's own.
-fn Tree.other_waiting(self, child: Str, parent: Str, at: Moment) -> Waiting? {
-  proved require at >= @horizon and @has_fresh_path(child, parent, at)
-  proved require not @closes_cycle(child, parent, at, at)
-  claim (result is not none) == @could_jump(child, parent, at)
-  claim @is_longest_other_wait(result, child, parent, at)
-
-  proof ancestry.is_shallow(@histories, at, @height.count)
-  near = ancestry.lineage(@histories, @ids[child], at)
-  far = ancestry.lineage(@histories, @ids[parent], at)
-  shared = ancestry.count_shared(near, far)
-  proof ancestry.path_is_unshared(@histories, near, far, shared, at)
-  proof path_starts_at_child(self, child, parent, near, far, shared, at)
-  (near_side, far_side) = (near[1..near.size - shared], far[..far.size - shared])
-  (up, down) = (@longest_wait(near_side, at), @longest_wait(far_side, at))
-  proof waits_on_either_side(self, near_side, far_side, up, down, at)
-  longer_wait(up, down)
-}
-
-// Returns whichever link has waited longer, or in a tie the one on the near side of the path.
-fn longer_wait(take near: Waiting?, take far: Waiting?) -> Waiting? {
-  if near is some(up) and far is some(down) and down.newest < up.newest {
-    far
-  } else {
-    near else far
-  }
-}
-
-// Returns the first of some nodes' links to have waited longest.
-fn Tree.longest_wait(self, nodes: [NodeId], at: Moment) -> Waiting? {
-  proved require every node in nodes { @sample(node, at) is not none }
-  claim @is_longest_wait(result, nodes, at)
-
-  var longest: (NodeId, Moment)? = none
-  for index, node in nodes {
-    invariant if longest is some((child, newest)) {
-      @has_waited_longest(child, newest, nodes[..index], at)
-    } else {
-      every below in nodes[..index] { @wait_start(below, at) is none }
-    }
-
-    since = @histories[node].waiting_since(at) else continue
-    if since < (longest?.1 else at) { longest = (node, since) }
-  }
-
-  (child, newest) = try longest
-  parent = @histories[child].parent_at(at) else panic("a link that's waiting has a parent")
-  Waiting { link: @link(child, parent), newest }
-}
-
-// Says why two lineages don't meet.
-fn Tree.why_apart(self, near: [NodeId], far: [NodeId], at: Moment) -> LookupError {
-  proved require at >= @horizon
-  proved require ancestry.is_lineage(@histories, near, at)
-    and ancestry.is_lineage(@histories, far, at)
-  proved require every node in near + far { node < @histories.size }
-  proved require not ancestry.are_connected(@histories, near[0], far[0], at)
-  claim @is_why_apart(result, near[0], far[0], at)
-  claim if result is :missing(_, first) { @stay_apart(near[0], far[0], at, first) }
-
-  // The last node of each lineage is its root.
-  proof {
-    lineage_ends_at_root(self, near, at)
-    lineage_ends_at_root(self, far, at)
-  }
-
-  if ancestry.late_link(@histories, near, far, at) is some(late) {
-    proof ancestry.wait_is_needed(@histories, near, far, at)
-    return :missing(@link(late.child, late.parent), late.since)
-  }
-
-  :disconnected(@names[near[near.size - 1]], @names[far[far.size - 1]])
-}
-
 fn Tree.id_of(self, name: Str) -> NodeId fails LookupError {
   @ids.get(name) else fail :unknown(name)
 }
@@ -643,125 +506,4 @@ fn Tree.link(self, child: NodeId, parent: NodeId) -> Link {
   proved require child < @names.size and parent < @names.size
 
   Link { child: @names[child], parent: @names[parent] }
-}
-
-// Returns the first moment at which a link that's recorded at `at` would be part of a cycle.
-fn Tree.first_cycle(self, child: Str, parent: Str, at: Moment) -> Moment? {
-  claim if result is some(moment) { @closes_cycle(child, parent, at, moment) }
-  claim every moment: Moment {
-    if @closes_cycle(child, parent, at, moment) { result is some(first) and first <= moment }
-  } by {
-    if moment >= @horizon and @ids.get(child) is some(child_id) {
-      ancestry.not_under_itself(@histories, child_id, moment, @height.count)
-    }
-  }
-
-  claim if result is none { child != parent }
-  claim if result is none
-      and @ids.get(child) is some(child_id)
-      and @ids.get(parent) is some(parent_id) {
-    every moment: Moment { @is_safe_parent(child_id, parent_id, at, moment) }
-  }
-
-  if child == parent { return at }
-
-  // A new node has no other links.
-  child_id = try @ids.get(child)
-  parent_id = try @ids.get(parent)
-
-  // Most samples keep the parent, so the tree has the same shape as before at every moment.
-  if @histories[child_id].parent_at(at) == parent_id { return none }
-  term = @histories[child_id].term_from(at)
-  if term.last < @horizon { return none }
-  prove every moment: Moment {
-    moment < @horizon or ancestry.reaches_root(@histories, parent_id, moment, @histories.size - 1)
-  } by {
-    if moment >= @horizon { ancestry.is_shallow(@histories, moment, @height.count) }
-  }
-
-  during = Span { ..term, first: max(at, @horizon) }
-  ancestry.first_under(@histories, @children, parent_id, child_id, during)
-}
-
-// Adds an entry to a node's history.
-fn Tree.put(edit self, child: NodeId, at: Moment, take sample: Sample<T>?) {
-  proved require child < @histories.size
-  proved require if sample is some(link) {
-    at <= link.fresh_until and link.parent < @histories.size
-  }
-
-  proved require if sample is some(link) {
-    every moment: Moment { @is_safe_parent(child, link.parent, at, moment) }
-  }
-
-  claim @is_after_put(old self, child, at, old sample)
-  claim identical(@ids, old @ids) and @horizon == old @horizon
-
-  relist(edit @children, child, @histories[child].put(at, sample))
-  @height = proof_only(Steps { count: 2 * @height.count + 1 })
-
-  prove every moment: Moment {
-    moment < @horizon or ancestry.is_forest(@histories, moment, @height.count)
-  } by {
-    if moment >= @horizon {
-      ancestry.stays_forest(old @histories, @histories, child, moment, (old @height).count)
-    }
-  }
-}
-
-// Removes an entry from a node's history.
-fn Tree.remove(edit self, child: NodeId, at: Moment) {
-  proved require @has_entry(child, at)
-  proved require if @sample_before(child, at) is some(link) {
-    every moment: Moment { @is_safe_parent(child, link.parent, at, moment) }
-  }
-
-  claim @is_after_removal(old self, child, at)
-  claim identical(@ids, old @ids) and @horizon == old @horizon
-
-  relist(edit @children, child, @histories[child].remove(at))
-  @height = proof_only(Steps { count: 2 * @height.count + 1 })
-
-  prove every moment: Moment {
-    moment < @horizon or ancestry.is_forest(@histories, moment, @height.count)
-  } by {
-    if moment >= @horizon {
-      ancestry.stays_forest(old @histories, @histories, child, moment, (old @height).count)
-    }
-  }
-}
-
-fn Tree.add_node(edit self, name: Str) -> NodeId {
-  claim @ids.get(name) == result and @keeps_names_of(old self) and @horizon == old @horizon
-  claim every other: Text { other == name or @ids.get(other) == (old @ids).get(other) }
-  claim (old @ids).has(name) or result >= old @histories.size
-  claim every node: NodeId {
-    every at: Moment { @has_entry(node, at) == (old self).has_entry(node, at) }
-  }
-
-  claim every moment: Moment { @has_samples_of(old self, moment) }
-  claim every node: NodeId {
-    every at: Moment {
-      every moment: Moment {
-        @would_reach(node, at, moment) == (old self).would_reach(node, at, moment)
-      }
-    }
-  }
-
-  if @ids.get(name) is some(id) { return id }
-  id = @names.size
-  @ids[name] = id
-  @names.push(name)
-  @histories.push(History.new())
-  @children.push(Children.new())
-  prove every moment: Moment {
-    moment < @horizon or ancestry.is_forest(@histories, moment, @height.count)
-  } by {
-    if moment >= @horizon {
-      // A node that has no entries changes no link.
-      ancestry.same_forest(old @histories, @histories, moment, @height.count)
-    }
-  }
-
-  id
 }

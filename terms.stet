@@ -1,4 +1,4 @@
-// The definitions that the claims in frametree.stet are written in. None of this is compiled.
+// The definitions that a tree's claims are written in. None of this is compiled.
 part of frametree
 
 // Whether a type of transform obeys the laws of a group, with no rounding or overflow.
