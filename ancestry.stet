@@ -10,7 +10,7 @@ import ./span { Span, tick }
 // Returns a node, its parent, and so on up to its root.
 pub fn lineage<T: Owned>(histories: [History<T>], node: NodeId, at: Moment) -> List<NodeId> {
   proved require node < histories.size and has_known_parents(histories)
-  proved require reaches_root(histories, node, at, histories.size - 1)
+  proved require is_forest(histories, at)
   claim is_lineage(histories, result, at) and result[0] == node
   claim every member in result { member < histories.size }
 
@@ -134,10 +134,7 @@ pub fn first_under<T: Owned>(
   proved require node < histories.size and ancestor < histories.size
   proved require has_known_parents(histories) and lists_children(histories, children)
   proved require during.first <= during.last
-  proved require every moment: Moment {
-    moment < during.first or reaches_root(histories, node, moment, histories.size - 1)
-  }
-
+  proved require every moment: Moment { moment < during.first or is_forest(histories, moment) }
   claim if result is some(at) { during.has(at) and is_under(histories, node, ancestor, at) }
   claim every moment: Moment {
     if during.has(moment) and is_under(histories, node, ancestor, moment) {
@@ -460,10 +457,10 @@ spec fn reaches<T: Owned>(
   steps > 0 and reaches(histories, parent, ancestor, at, steps - 1)
 }
 
-// Whether every node is at most `height` links from a root.
-pub spec fn is_forest<T: Owned>(histories: [History<T>], at: Moment, height: Int) -> Bool {
+// Whether every node leads to a root. A way there has no node twice, which limits its length.
+pub spec fn is_forest<T: Owned>(histories: [History<T>], at: Moment) -> Bool {
   opaque
-  height >= 0 and every node: NodeId { reaches_root(histories, node, at, height) }
+  every node: NodeId { reaches_root(histories, node, at, histories.size - 1) }
 }
 
 // Whether two sets of histories have the same samples in force, for every node but one.

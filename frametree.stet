@@ -8,7 +8,7 @@ pub module
 part paths, upkeep, terms, theorems
 part proofs/frametree, proofs/additive, proofs/settled
 
-import ./ancestry { Steps }
+import ./ancestry
 import ./children { Children, lists_children, relist }
 import ./history { History, NodeId, Progress, Sample, Target }
 import ./span { tick }
@@ -132,14 +132,9 @@ pub type Tree<T: Transform> {
 
   // Entries from before this moment may have been dropped, so nothing is looked up there.
   horizon: Moment,
-
-  // No node is ever more than this many links from its root.
-  height: ProofOnly<Steps>,
 }
   // There's no cycle at any moment that can be looked up.
-  claim every at: Moment {
-    at < @horizon or ancestry.is_forest(@histories, at, @height.count)
-  }
+  claim every at: Moment { at < @horizon or ancestry.is_forest(@histories, at) }
   claim @names.size == @histories.size
   claim every name, id in @ids { id < @names.size and @names[id] == name }
   claim every id, name in @names { @ids.get(name) == id }
@@ -149,14 +144,7 @@ pub type Tree<T: Transform> {
 pub fn Tree.new() -> Tree<T> {
   claim result.names.is_empty() and result.horizon == earliest
 
-  Tree {
-    ids: Map(),
-    names: [],
-    histories: [],
-    children: [],
-    horizon: earliest,
-    height: proof_only(Steps { count: 0 }),
-  }
+  Tree { ids: Map(), names: [], histories: [], children: [], horizon: earliest }
 }
 
 // Records that `child` was under `parent` at a moment, and adds either node if it's new. `offset`
@@ -264,16 +252,17 @@ pub fn Tree.reparent(edit self, child: Str, parent: Str, at: Moment, max_age: Ma
   claim every node: NodeId {
     if succeeds { @root(node, at) == (old self).root(node, at) }
   } by {
-    keeps_root(old self, self, @ids[child], node, at, @height.count)
+    ancestry.is_rooted(@histories, node, at)
+    keeps_root(old self, self, @ids[child], node, at, @height())
   }
 
   // No node has moved relative to its root.
   claim every node: NodeId {
     if succeeds and is_exact<T>() { identical(@place(node, at), (old self).place(node, at)) }
   } by {
-    ancestry.is_rooted(@histories, node, at, @height.count)
+    ancestry.is_rooted(@histories, node, at)
     keeps_other_links(old self, self, @ids[child], at, at)
-    keeps_place(old self, self, @ids[child], node, at, @height.count)
+    keeps_place(old self, self, @ids[child], node, at, @height())
   }
 
   // At the moment of one of the child's entries, it changes no earlier transform.
@@ -397,13 +386,7 @@ pub fn Tree.forget_before(edit self, at: Moment) {
     relist(edit @children, node, links.forget_before(@horizon))
   }
 
-  prove every moment: Moment {
-    moment < @horizon or ancestry.is_forest(@histories, moment, @height.count)
-  } by {
-    if moment >= @horizon {
-      ancestry.same_forest(old @histories, @histories, moment, @height.count)
-    }
-  }
+  proof ancestry.same_forest(old @histories, @histories, @horizon)
 }
 
 // Returns where `node` was in the frame of `relative_to` at a moment. Only the links between the
@@ -470,7 +453,6 @@ pub fn Tree.lookup(self, node: Str, relative_to: Str, at: Moment) -> Relation<T>
   }
 
   if at < @horizon { fail :forgotten(@horizon) }
-  proof ancestry.is_shallow(@histories, at, @height.count)
   near = ancestry.lineage(@histories, @id_of(node), at)
   far = ancestry.lineage(@histories, @id_of(relative_to), at)
   shared = ancestry.count_shared(near, far)

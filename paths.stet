@@ -71,7 +71,6 @@ fn Tree.other_waiting(self, child: Str, parent: Str, at: Moment) -> Waiting? {
   claim (result is not none) == @could_jump(child, parent, at)
   claim @is_longest_other_wait(result, child, parent, at)
 
-  proof ancestry.is_shallow(@histories, at, @height.count)
   near = ancestry.lineage(@histories, @ids[child], at)
   far = ancestry.lineage(@histories, @ids[parent], at)
   shared = ancestry.count_shared(near, far)

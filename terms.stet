@@ -73,8 +73,11 @@ spec fn Tree.offset(self, node: NodeId, at: Moment) -> T {
   }
 }
 
+// No node is more than this many links from its root.
+spec fn Tree.height(self) -> Int { @histories.size - 1 }
+
 // A node's position relative to its root.
-spec fn Tree.place(self, node: NodeId, at: Moment) -> T { @place_within(node, at, @height.count) }
+spec fn Tree.place(self, node: NodeId, at: Moment) -> T { @place_within(node, at, @height()) }
 
 spec fn Tree.place_within(self, node: NodeId, at: Moment, steps: Int) -> T {
   decreases max(steps, 0)
@@ -86,9 +89,7 @@ spec fn Tree.place_within(self, node: NodeId, at: Moment, steps: Int) -> T {
   }
 }
 
-spec fn Tree.root(self, node: NodeId, at: Moment) -> NodeId {
-  @root_within(node, at, @height.count)
-}
+spec fn Tree.root(self, node: NodeId, at: Moment) -> NodeId { @root_within(node, at, @height()) }
 
 spec fn Tree.root_within(self, node: NodeId, at: Moment, steps: Int) -> NodeId {
   decreases max(steps, 0)
@@ -103,7 +104,7 @@ spec fn Tree.root_within(self, node: NodeId, at: Moment, steps: Int) -> NodeId {
 // One node's side of the path to another. That's the node, its parent and so on, up to but not
 // including the first that `other` is under.
 spec fn Tree.side(self, node: NodeId, other: NodeId, at: Moment) -> [NodeId] {
-  @side_within(node, other, at, @height.count)
+  @side_within(node, other, at, @height())
 }
 
 spec fn Tree.side_within(self, node: NodeId, other: NodeId, at: Moment, steps: Int) -> [NodeId] {

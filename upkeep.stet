@@ -8,7 +8,7 @@ fn Tree.first_cycle(self, child: Str, parent: Str, at: Moment) -> Moment? {
     if @closes_cycle(child, parent, at, moment) { result is some(first) and first <= moment }
   } by {
     if moment >= @horizon and @ids.get(child) is some(child_id) {
-      ancestry.not_under_itself(@histories, child_id, moment, @height.count)
+      ancestry.not_under_itself(@histories, child_id, moment)
     }
   }
 
@@ -29,12 +29,6 @@ fn Tree.first_cycle(self, child: Str, parent: Str, at: Moment) -> Moment? {
   if @histories[child_id].parent_at(at) == parent_id { return none }
   term = @histories[child_id].term_from(at)
   if term.last < @horizon { return none }
-  prove every moment: Moment {
-    moment < @horizon or ancestry.reaches_root(@histories, parent_id, moment, @histories.size - 1)
-  } by {
-    if moment >= @horizon { ancestry.is_shallow(@histories, moment, @height.count) }
-  }
-
   during = Span { ..term, first: max(at, @horizon) }
   ancestry.first_under(@histories, @children, parent_id, child_id, during)
 }
@@ -54,15 +48,7 @@ fn Tree.put(edit self, child: NodeId, at: Moment, take sample: Sample<T>?) {
   claim identical(@ids, old @ids) and @horizon == old @horizon
 
   relist(edit @children, child, @histories[child].put(at, sample))
-  @height = proof_only(Steps { count: 2 * @height.count + 1 })
-
-  prove every moment: Moment {
-    moment < @horizon or ancestry.is_forest(@histories, moment, @height.count)
-  } by {
-    if moment >= @horizon {
-      ancestry.stays_forest(old @histories, @histories, child, moment, (old @height).count)
-    }
-  }
+  proof ancestry.stays_forest(old @histories, @histories, child, @horizon)
 }
 
 // Removes an entry from a node's history.
@@ -76,15 +62,7 @@ fn Tree.remove(edit self, child: NodeId, at: Moment) {
   claim identical(@ids, old @ids) and @horizon == old @horizon
 
   relist(edit @children, child, @histories[child].remove(at))
-  @height = proof_only(Steps { count: 2 * @height.count + 1 })
-
-  prove every moment: Moment {
-    moment < @horizon or ancestry.is_forest(@histories, moment, @height.count)
-  } by {
-    if moment >= @horizon {
-      ancestry.stays_forest(old @histories, @histories, child, moment, (old @height).count)
-    }
-  }
+  proof ancestry.stays_forest(old @histories, @histories, child, @horizon)
 }
 
 fn Tree.add_node(edit self, name: Str) -> NodeId {
@@ -110,14 +88,8 @@ fn Tree.add_node(edit self, name: Str) -> NodeId {
   @names.push(name)
   @histories.push(History.new())
   @children.push(Children.new())
-  prove every moment: Moment {
-    moment < @horizon or ancestry.is_forest(@histories, moment, @height.count)
-  } by {
-    if moment >= @horizon {
-      // A node that has no entries changes no link.
-      ancestry.same_forest(old @histories, @histories, moment, @height.count)
-    }
-  }
 
+  // A node that has no entries changes no link.
+  proof ancestry.same_forest(old @histories, @histories, @horizon)
   id
 }

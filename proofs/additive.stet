@@ -3,7 +3,7 @@ part of frametree
 
 // The sum of the offsets from a node up to its root, which never overflows.
 spec fn Tree.total(self, node: NodeId, at: Moment, measure: fn(T) -> Int) -> Int {
-  @total_within(node, at, measure, @height.count)
+  @total_within(node, at, measure, @height())
 }
 
 spec fn Tree.total_within(
@@ -42,7 +42,7 @@ proof fn total_by_parent<T: Transform>(
     }
 
   if tree.sample(node, at) is some(sample) {
-    total_needs_no_more_steps(tree, sample.parent, at, measure, tree.height.count - 1)
+    total_needs_no_more_steps(tree, sample.parent, at, measure, tree.height() - 1)
   }
 }
 
@@ -99,9 +99,9 @@ proof fn path_adds_up<T: Transform>(
     measure(across) == tree.total(a, at, measure) - tree.total(b, at, measure)
   }
 
-  (histories, height) = (tree.histories, tree.height.count)
-  ancestry.is_rooted(histories, a, at, height)  // The tree is a forest at this moment.
-  ancestry.is_rooted(histories, b, at, height)  // Both lineages end within that height.
+  (histories, height) = (tree.histories, tree.height())
+  ancestry.is_rooted(histories, a, at)  // The tree is a forest at this moment.
+  ancestry.is_rooted(histories, b, at)  // Both lineages end within that height.
   near = ancestry.lineage_within(histories, a, at, height)
   far = ancestry.lineage_within(histories, b, at, height)
   shared = ancestry.shared_count(near, far)
@@ -156,8 +156,8 @@ proof fn keeps_totals<T: Transform>(
   prove every node: NodeId {
     after.total(node, at, measure) == before.total(node, at, measure)
   } by {
-    ancestry.is_rooted(after.histories, node, at, after.height.count)
-    keeps_total(before, after, before.ids[child], node, at, measure, after.height.count)
+    ancestry.is_rooted(after.histories, node, at)
+    keeps_total(before, after, before.ids[child], node, at, measure, after.height())
   }
 }
 

@@ -44,54 +44,92 @@ proof fn under_within<T: Owned>(
   }
 }
 
-// Changing one node's link makes no cycle, as long as a new parent wasn't under that node.
+// Changing one node's links makes no cycle, as long as no new parent was under that node.
 pub proof fn stays_forest<T: Owned>(
   before: [History<T>],
   after: [History<T>],
   child: NodeId,
-  at: Moment,
-  height: Int,
+  horizon: Moment,
 ) {
-  require is_forest(before, at, height), differ_only_in(before, after, child, at)
-  require if parent_of(after, child, at) is some(parent) {
-    parent_of(before, child, at) == parent or not is_under(before, parent, child, at)
+  require has_known_parents(after)
+  require every at: Moment {
+    at < horizon or (is_forest(before, at) and is_safe_change(before, after, child, at))
   }
 
-  claim is_forest(after, at, 2 * height + 1)
+  claim every at: Moment { at < horizon or is_forest(after, at) } by {
+    if at >= horizon { stays_forest_at(before, after, child, at) }
+  }
+}
 
+pub spec fn is_safe_change<T: Owned>(
+  before: [History<T>],
+  after: [History<T>],
+  child: NodeId,
+  at: Moment,
+) -> Bool {
+  differ_only_in(before, after, child, at)
+    and if parent_of(after, child, at) is some(parent) {
+      parent_of(before, child, at) == parent or not is_under(before, parent, child, at)
+    } else {
+      true
+    }
+}
+
+proof fn stays_forest_at<T: Owned>(
+  before: [History<T>],
+  after: [History<T>],
+  child: NodeId,
+  at: Moment,
+) {
+  require is_forest(before, at), is_safe_change(before, after, child, at), has_known_parents(after)
+  claim is_forest(after, at)
+
+  height = max(before.size - 1, 0)
   if parent_of(after, child, at) is some(parent) and parent_of(before, child, at) != parent {
     avoids_child(before, after, child, parent, at, height)
   }
 
-  prove every node: NodeId { reaches_root(after, node, at, 2 * height + 1) } by {
-    may_pass_child(before, after, child, node, at, height, height + 1)
+  // At worst, a node climbs the old height to `child`, one link to the new parent, and the old
+  // height again. Any such limit shows that it reaches a root, and then its way can be counted.
+  prove every node: NodeId { reaches_root(after, node, at, after.size - 1) } by {
+    may_pass_child(before, after, child, node, at, height, 1 + height)
+    if node < after.size { lineage_fits(after, [], node, at, height + 1 + height) }
   }
 }
 
-pub proof fn same_forest<T: Owned>(
-  before: [History<T>],
-  after: [History<T>],
-  at: Moment,
-  height: Int,
-) {
-  require is_forest(before, at, height)
-  require every node: NodeId { parent_of(before, node, at) == parent_of(after, node, at) }
-  claim is_forest(after, at, height)
+pub proof fn same_forest<T: Owned>(before: [History<T>], after: [History<T>], horizon: Moment) {
+  require before.size <= after.size
+  require every at: Moment {
+    at < horizon or (is_forest(before, at) and have_same_parents(before, after, at))
+  }
+
+  claim every at: Moment { at < horizon or is_forest(after, at) } by {
+    if at >= horizon {
+      prove every node: NodeId { reaches_root(after, node, at, after.size - 1) } by {
+        reaches_root_in_both(before, after, node, at, before.size - 1, after.size - 1)
+      }
+    }
+  }
 }
 
-proof fn reaches_root_in_more<T: Owned>(
-  histories: [History<T>],
+pub spec fn have_same_parents<T: Owned>(a: [History<T>], b: [History<T>], at: Moment) -> Bool {
+  every node: NodeId { parent_of(a, node, at) == parent_of(b, node, at) }
+}
+
+proof fn reaches_root_in_both<T: Owned>(
+  before: [History<T>],
+  after: [History<T>],
   node: NodeId,
   at: Moment,
   steps: Int,
   more: Int,
 ) {
-  require reaches_root(histories, node, at, steps), steps <= more
+  require have_same_parents(before, after, at), reaches_root(before, node, at, steps), steps <= more
   decreases max(steps, 0)
-  claim reaches_root(histories, node, at, more)
+  claim reaches_root(after, node, at, more)
 
-  if parent_of(histories, node, at) is some(up) {
-    reaches_root_in_more(histories, up, at, steps - 1, more - 1)
+  if parent_of(before, node, at) is some(up) {
+    reaches_root_in_both(before, after, up, at, steps - 1, more - 1)
   }
 }
 
@@ -129,7 +167,7 @@ proof fn may_pass_child<T: Owned>(
   claim reaches_root(after, node, at, steps + rest)
 
   if node == child {
-    reaches_root_in_more(after, child, at, rest, steps + rest)
+    reaches_root_in_both(after, after, child, at, rest, steps + rest)
   } else if parent_of(before, node, at) is some(up) {
     may_pass_child(before, after, child, up, at, steps - 1, rest)
   }
@@ -143,8 +181,7 @@ pub proof fn under_in_both<T: Owned>(
   at: Moment,
   steps: Int,
 ) {
-  require every other: NodeId { parent_of(before, other, at) == parent_of(after, other, at) }
-  require reaches_root(before, node, at, steps)
+  require have_same_parents(before, after, at), reaches_root(before, node, at, steps)
   decreases max(steps, 0)
   claim is_under(before, node, ancestor, at) == is_under(after, node, ancestor, at)
 
@@ -171,17 +208,12 @@ pub proof fn not_under_a_leaf<T: Owned>(
 }
 
 // In a forest, a node's parent is never under that node.
-pub proof fn not_under_itself<T: Owned>(
-  histories: [History<T>],
-  node: NodeId,
-  at: Moment,
-  height: Int,
-) {
-  require is_forest(histories, at, height)
+pub proof fn not_under_itself<T: Owned>(histories: [History<T>], node: NodeId, at: Moment) {
+  require is_forest(histories, at)
   claim if parent_of(histories, node, at) is some(up) { not is_under(histories, up, node, at) }
 
   if parent_of(histories, node, at) is some(up) and is_under(histories, up, node, at) {
-    cycle_has_no_root(histories, node, node, at, height)
+    cycle_has_no_root(histories, node, node, at, histories.size - 1)
   }
 }
 
@@ -203,22 +235,13 @@ proof fn cycle_has_no_root<T: Owned>(
   }
 }
 
-pub proof fn is_rooted<T: Owned>(histories: [History<T>], node: NodeId, at: Moment, height: Int) {
-  require is_forest(histories, at, height)
-  claim height >= 0 and reaches_root(histories, node, at, height)
+pub proof fn is_rooted<T: Owned>(histories: [History<T>], node: NodeId, at: Moment) {
+  require is_forest(histories, at)
+  claim reaches_root(histories, node, at, histories.size - 1)
 }
 
-// A lineage has no node twice, so it has fewer links than there are nodes.
-pub proof fn is_shallow<T: Owned>(histories: [History<T>], at: Moment, height: Int) {
-  require is_forest(histories, at, height), has_known_parents(histories)
-  claim every node: NodeId { reaches_root(histories, node, at, histories.size - 1) }
-
-  prove every node: NodeId { reaches_root(histories, node, at, histories.size - 1) } by {
-    if node < histories.size { lineage_fits(histories, [], node, at, height) }
-  }
-}
-
-// Extends a chain of nodes upward until it's a lineage, whose nodes can then be counted.
+// A lineage has no node twice, so it has fewer links than there are nodes. This extends a chain of
+// nodes upward until it's a lineage, whose nodes can then be counted.
 proof fn lineage_fits<T: Owned>(
   histories: [History<T>],
   below: [NodeId],

@@ -25,7 +25,7 @@ proof fn stays_safe<T: Transform>(
 
   if moment >= before.horizon {
     (child_id, parent_id) = (after.ids[child], after.ids[parent])
-    height = before.height.count
+    height = before.height()
     ancestry.under_in_both(before.histories, after.histories, parent_id, child_id, moment, height)
     if not before.ids.has(child) {
       ancestry.not_under_a_leaf(before.histories, parent_id, child_id, moment, height)
@@ -125,7 +125,7 @@ proof fn place_by_parent<T: Transform>(tree: Tree<T>, node: NodeId, at: Moment) 
     tree.root(node, at) == node and identical(tree.place(node, at), T.identity())
   }
 
-  height = tree.height.count
+  height = tree.height()
   if tree.sample(node, at) is some(sample) {
     needs_no_more_steps(tree, sample.parent, at, height - 1)
   }
@@ -157,10 +157,10 @@ proof fn sides_are_unshared<T: Transform>(
 
   lineage_ends_at_root(tree, near, at)
   lineage_ends_at_root(tree, far, at)  // The two lineages end with the same node.
-  (histories, height) = (tree.histories, tree.height.count)
+  (histories, height) = (tree.histories, tree.height())
   ancestry.path_is_unshared(histories, near, far, shared, at)
-  ancestry.is_rooted(histories, near[0], at, height)  // The tree is a forest at this moment.
-  ancestry.is_rooted(histories, far[0], at, height)   // Neither side is cut short by the height.
+  ancestry.is_rooted(histories, near[0], at)  // The tree is a forest at this moment.
+  ancestry.is_rooted(histories, far[0], at)   // Neither side is cut short by the height.
   prove every i in 0..near.size - shared {
     not ancestry.is_under(histories, far[0], near[i], at)
   } by {
@@ -303,7 +303,7 @@ proof fn path_starts_at_child<T: Transform>(
   prove shared < near.size
 
   // The child isn't among its own ancestors.
-  ancestry.not_under_itself(tree.histories, near[0], at, tree.height.count)
+  ancestry.not_under_itself(tree.histories, near[0], at)
   ancestry.lineage_has_ancestors(tree.histories, near[1..], near[0], at)
   prove every node: NodeId {
     others.has(node) == (tree.is_on_path(node, child, parent, at) and node != near[0])

@@ -125,9 +125,9 @@ proof fn same_path<T: Transform>(before: Tree<T>, after: Tree<T>, a: Str, b: Str
     identical(after.combined(a, b, at), before.combined(a, b, at))
   }
 
-  (histories, height) = (before.histories, before.height.count)
-  ancestry.is_rooted(histories, before.ids[a], at, height)
-  ancestry.is_rooted(histories, before.ids[b], at, height)
+  (histories, height) = (before.histories, before.height())
+  ancestry.is_rooted(histories, before.ids[a], at)
+  ancestry.is_rooted(histories, before.ids[b], at)
   near = ancestry.lineage_within(histories, before.ids[a], at, height)
   far = ancestry.lineage_within(histories, before.ids[b], at, height)
   shared = ancestry.shared_count(near, far)
@@ -195,9 +195,9 @@ proof fn same_shape<T: Transform>(one: Tree<T>, other: Tree<T>, a: NodeId, b: No
     one.side(a, b, at) == other.side(a, b, at) and one.side(b, a, at) == other.side(b, a, at)
   }
 
-  (histories, height) = (one.histories, one.height.count)
-  ancestry.is_rooted(histories, a, at, height)
-  ancestry.is_rooted(histories, b, at, height)
+  (histories, height) = (one.histories, one.height())
+  ancestry.is_rooted(histories, a, at)
+  ancestry.is_rooted(histories, b, at)
   near = ancestry.lineage_within(histories, a, at, height)
   far = ancestry.lineage_within(histories, b, at, height)
   shared = ancestry.shared_count(near, far)
