@@ -453,17 +453,16 @@ pub fn Tree.lookup(self, node: Str, relative_to: Str, at: Moment) -> Relation<T>
   }
 
   if at < @horizon { fail :forgotten(@horizon) }
-  near = ancestry.lineage(@histories, @id_of(node), at)
-  far = ancestry.lineage(@histories, @id_of(relative_to), at)
-  shared = ancestry.count_shared(near, far)
-  proof ancestry.path_is_unshared(@histories, near, far, shared, at)
-  if shared == 0 { fail @why_apart(near, far, at) }
+  fork = @fork(@id_of(node), @id_of(relative_to), at)
+  if fork.shared == 0 { fail @why_apart(fork.near, fork.far, at) }
 
-  proof sides_are_unshared(self, near, far, shared, at)
-  spec path = near[..near.size - shared] + far[..far.size - shared]
+  spec path = fork.near_side() + fork.far_side()
   prove every child in path { @is_on_path(child, node, relative_to, at) }
-  proof if is_exact<T>() { crossing_is_exact(self, near, far, shared, at) }
-  @cross(near[..near.size - shared], far[..far.size - shared], at)
+  proof if is_exact<T>() {
+    crossing_is_exact(self, fork.near, fork.far, fork.shared, at)
+  }
+
+  @cross(fork.near_side(), fork.far_side(), at)
 }
 
 // Returns a node's parent at a moment, even if that link was stale. Returns none if it had no

@@ -1,6 +1,27 @@
 // Walks the path between two nodes, for a lookup or a reparenting.
 part of frametree
 
+// The lineages of two nodes, which end with `shared` of the same nodes. If there are any, the nodes
+// below those make up the two sides of the path.
+data Fork { near: List<NodeId>, far: List<NodeId>, shared: Int }
+  where 0 <= shared <= min(near.size, far.size)
+
+fn Fork.near_side(self) -> [NodeId] { @near[..@near.size - @shared] }
+
+fn Fork.far_side(self) -> [NodeId] { @far[..@far.size - @shared] }
+
+fn Tree.fork(self, a: NodeId, b: NodeId, at: Moment) -> Fork {
+  proved require at >= @horizon and a < @histories.size and b < @histories.size
+  claim @is_path_unshared(result.near, result.far, result.shared, at)
+  claim result.near[0] == a and result.far[0] == b
+  claim every node in result.near + result.far { node < @histories.size }
+
+  (near, far) = (ancestry.lineage(@histories, a, at), ancestry.lineage(@histories, b, at))
+  shared = ancestry.count_shared(near, far)
+  proof fork_has_path(self, near, far, shared, at)
+  Fork { near, far, shared }
+}
+
 // Goes up the links of some nodes, and then down those of others. Both are listed from the bottom.
 fn Tree.cross(self, near: [NodeId], far: [NodeId], at: Moment) -> Relation<T> fails LookupError {
   proved require every node in near + far { @sample(node, at) is not none }
@@ -71,12 +92,9 @@ fn Tree.other_waiting(self, child: Str, parent: Str, at: Moment) -> Waiting? {
   claim (result is not none) == @could_jump(child, parent, at)
   claim @is_longest_other_wait(result, child, parent, at)
 
-  near = ancestry.lineage(@histories, @ids[child], at)
-  far = ancestry.lineage(@histories, @ids[parent], at)
-  shared = ancestry.count_shared(near, far)
-  proof ancestry.path_is_unshared(@histories, near, far, shared, at)
-  proof path_starts_at_child(self, child, parent, near, far, shared, at)
-  (near_side, far_side) = (near[1..near.size - shared], far[..far.size - shared])
+  fork = @fork(@ids[child], @ids[parent], at)
+  proof path_starts_at_child(self, child, parent, fork.near, fork.far, fork.shared, at)
+  (near_side, far_side) = (fork.near_side()[1..], fork.far_side())
   (up, down) = (@longest_wait(near_side, at), @longest_wait(far_side, at))
   proof waits_on_either_side(self, near_side, far_side, up, down, at)
   longer_wait(up, down)

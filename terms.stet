@@ -122,6 +122,36 @@ spec fn Tree.path(self, a: Str, b: Str, at: Moment) -> [NodeId] {
   @side(from, to, at) + @side(to, from, at)
 }
 
+// Whether these are two lineages, which end with exactly this many of the same nodes.
+spec fn Tree.is_fork(self, near: [NodeId], far: [NodeId], shared: Int, at: Moment) -> Bool {
+  ancestry.is_lineage(@histories, near, at)
+    and ancestry.is_lineage(@histories, far, at)
+    and ancestry.is_shared_count(near, far, shared)
+}
+
+// Whether two lineages share nodes just if there's a path between their first ones, and the parts
+// that they don't share are then its two sides.
+spec fn Tree.is_path_unshared(
+  self,
+  near: [NodeId],
+  far: [NodeId],
+  shared: Int,
+  at: Moment,
+) -> Bool {
+  if not @is_fork(near, far, shared, at) { return false }
+  (a, b) = (near[0], far[0])
+  if not ancestry.are_connected(@histories, a, b, at) { return shared == 0 }
+  (near_side, far_side) = (near[..near.size - shared], far[..far.size - shared])
+  shared > 0
+    and @root(a, at) == @root(b, at)
+    and @side(a, b, at) == near_side
+    and @side(b, a, at) == far_side
+    and every child: NodeId {
+      ancestry.is_on_path(@histories, child, a, b, at)
+        == (near_side.has(child) or far_side.has(child))
+    }
+}
+
 // The offsets on the path from `a` to `b`, combined in order. It's none if composing or inverting
 // would panic along the way.
 spec fn Tree.combined(self, a: Str, b: Str, at: Moment) -> T? {

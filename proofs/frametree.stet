@@ -81,9 +81,7 @@ proof fn crossing_is_exact<T: Transform>(
   shared: Int,
   at: Moment,
 ) {
-  require is_exact<T>(), at >= tree.horizon, shared > 0, ancestry.is_shared_count(near, far, shared)
-  require ancestry.is_lineage(tree.histories, near, at)
-  require ancestry.is_lineage(tree.histories, far, at)
+  require is_exact<T>(), at >= tree.horizon, tree.is_fork(near, far, shared, at), shared > 0
   claim if tree.crossed(near[..near.size - shared], far[..far.size - shared], at) is some(across) {
     identical(composed(tree.place(far[0], at), across), tree.place(near[0], at))
   }
@@ -140,6 +138,20 @@ proof fn lineage_ends_at_root<T: Transform>(tree: Tree<T>, nodes: [NodeId], at: 
   if nodes.size > 1 { lineage_ends_at_root(tree, nodes[1..], at) }
 }
 
+proof fn fork_has_path<T: Transform>(
+  tree: Tree<T>,
+  near: [NodeId],
+  far: [NodeId],
+  shared: Int,
+  at: Moment,
+) {
+  require at >= tree.horizon, tree.is_fork(near, far, shared, at)
+  claim tree.is_path_unshared(near, far, shared, at)
+
+  ancestry.path_is_unshared(tree.histories, near, far, shared, at)
+  if shared > 0 { sides_are_unshared(tree, near, far, shared, at) }
+}
+
 // Each side of a path is the part of its node's lineage that the other's doesn't share.
 proof fn sides_are_unshared<T: Transform>(
   tree: Tree<T>,
@@ -148,9 +160,7 @@ proof fn sides_are_unshared<T: Transform>(
   shared: Int,
   at: Moment,
 ) {
-  require at >= tree.horizon, shared > 0, ancestry.is_shared_count(near, far, shared)
-  require ancestry.is_lineage(tree.histories, near, at),
-    ancestry.is_lineage(tree.histories, far, at)
+  require at >= tree.horizon, tree.is_fork(near, far, shared, at), shared > 0
   claim tree.root(near[0], at) == tree.root(far[0], at)
   claim tree.side(near[0], far[0], at) == near[..near.size - shared]
   claim tree.side(far[0], near[0], at) == far[..far.size - shared]
@@ -286,9 +296,8 @@ proof fn path_starts_at_child<T: Transform>(
   shared: Int,
   at: Moment,
 ) {
-  require at >= tree.horizon, shared > 0, ancestry.is_shared_count(near, far, shared)
-  require ancestry.is_lineage(tree.histories, near, at), tree.ids.get(child) == near[0]
-  require ancestry.is_lineage(tree.histories, far, at), tree.ids.get(parent) == far[0]
+  require at >= tree.horizon, tree.is_fork(near, far, shared, at), shared > 0
+  require tree.ids.get(child) == near[0], tree.ids.get(parent) == far[0]
   require not ancestry.is_under(tree.histories, far[0], near[0], at)
   claim shared < near.size
 
@@ -297,8 +306,7 @@ proof fn path_starts_at_child<T: Transform>(
   claim tree.could_jump(child, parent, at)
     == any node in others { tree.wait_start(node, at) is not none }
 
-  ancestry.path_is_unshared(tree.histories, near, far, shared, at)
-  sides_are_unshared(tree, near, far, shared, at)
+  fork_has_path(tree, near, far, shared, at)
   ancestry.lineage_has_ancestors(tree.histories, far, near[0], at)
   prove shared < near.size
 
