@@ -24,8 +24,8 @@ pub trait Transform: Owned + Copy {
   // The transform that undoes this one.
   inverse(self) -> Self
 
-  // What blends this type's smooth samples. This names a type because a default method would clash
-  // with a user's own of that name, and the prover would then give up on `must not panic`.
+  // What blends this type's smooth samples. This names a type because a default method could clash
+  // with a user's own of that name.
   type Blend: Blender<Self> = Hold
 }
 
@@ -393,11 +393,6 @@ pub fn Tree.forget_before(edit self, at: Moment) {
 // two and their nearest common ancestor need fresh data.
 pub fn Tree.lookup(self, node: Str, relative_to: Str, at: Moment) -> Relation<T> fails LookupError {
   claim succeeds == (at >= @horizon and @has_fresh_path(node, relative_to, at))
-  claim if fails :stale(link, last) {
-    any child: NodeId {
-      @is_on_path(child, node, relative_to, at) and @went_stale(child, link, last, at)
-    }
-  }
 
   // A failure gives the right reason, and names the right link or nodes.
   claim if fails LookupError(error) { @is_reason(error, node, relative_to, at) }

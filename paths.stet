@@ -27,10 +27,6 @@ fn Tree.cross(self, near: [NodeId], far: [NodeId], at: Moment) -> Relation<T> fa
   proved require every node in near + far { @sample(node, at) is not none }
   proved require at >= @horizon
   claim succeeds == every node in near + far { @holds_at(node, at, at) }
-  claim if fails :stale(link, last) {
-    any node in near + far { @went_stale(node, link, last, at) }
-  }
-
   claim if fails LookupError(error) { @is_first_stale(error, near + far, at) }
   claim if succeeds { @is_common_span(near + far, at, result.span) }
   claim if succeeds { identical(some(result.transform), @crossed(near, far, at)) }
@@ -51,10 +47,6 @@ fn Tree.climb(self, nodes: [NodeId], at: Moment) -> Relation<T> fails LookupErro
   proved require every node in nodes { @sample(node, at) is not none }
   proved require at >= @horizon
   claim succeeds == every node in nodes { @holds_at(node, at, at) }
-  claim if fails :stale(link, last) {
-    any node in nodes { @went_stale(node, link, last, at) }
-  }
-
   claim if fails LookupError(error) { @is_first_stale(error, nodes, at) }
   claim if succeeds { @is_common_span(nodes, at, result.span) }
   claim if succeeds { identical(some(result.transform), @climbed(nodes, at)) }
