@@ -41,43 +41,43 @@ pub fn count_shared(a: [NodeId], b: [NodeId]) -> Int {
 }
 
 // A link whose data only starts at a later moment.
-pub data LateLink { child: NodeId, parent: NodeId, since: Moment }
+pub data MissingLink { child: NodeId, parent: NodeId, since: Moment }
 
-// Given the lineages of two nodes that aren't connected at a moment, returns a link that they're
-// waiting for. That's one on the path that would connect them if every node already had its first
+// Given the lineages of two nodes that aren't connected at a moment, returns a link that's missing
+// between them. That's one on the path that would connect them if every node already had its first
 // parent.
-pub fn late_link<T: Owned>(
+pub fn find_missing_link<T: Owned>(
   histories: [History<T>],
   near: [NodeId],
   far: [NodeId],
   at: Moment,
-) -> LateLink? {
+) -> MissingLink? {
   proved require is_lineage(histories, near, at) and is_lineage(histories, far, at)
   proved require near[0] < histories.size and far[0] < histories.size
   proved require has_known_parents(histories) and not are_connected(histories, near[0], far[0], at)
   claim (result is not none) == would_connect(histories, near[0], far[0], at)
   claim if result is not none {
     result
-      == awaited_between(histories, near[0], far[0], near[near.size - 1], far[far.size - 1], at)
+      == missing_between(histories, near[0], far[0], near[near.size - 1], far[far.size - 1], at)
   }
 
   above_near = expected_lineage(histories, near[0], at)
   above_far = expected_lineage(histories, far[0], at)
   if not above_near.has_any(above_far) { return none }
 
-  // Only a root can be waiting. The path leaves by the near one, unless the far side comes to it.
-  // If each side comes to the other, then the path leaves by the link that starts first.
+  // Only a root's link can be missing. The path leaves by the near root, unless the far side comes
+  // to it. If each side comes to the other, then the path leaves by the link that starts first.
   (near_root, far_root) = (near[near.size - 1], far[far.size - 1])
   is_near_first = histories[near_root].start_after(at) is some(near_start)
     and histories[far_root].start_after(at) is some(far_start)
     and near_start <= far_start
   leaves_by_near = not above_far.has(near_root) or (above_near.has(far_root) and is_near_first)
   child = if leaves_by_near { near_root } else { far_root }
-  proof a_root_is_waiting(histories, near, far, at)
-  prove awaited(histories, child, at) is not none
-  since = histories[child].start_after(at) else panic("a root on the path has a later link")
-  parent = histories[child].parent_at(since) else panic("a root on the path has a later link")
-  LateLink { child, parent, since }
+  proof a_root_has_a_missing_link(histories, near, far, at)
+  prove missing_link(histories, child, at) is not none
+  since = histories[child].start_after(at) else panic("a root on the path has a missing link")
+  parent = histories[child].parent_at(since) else panic("a root on the path has a missing link")
+  MissingLink { child, parent, since }
 }
 
 // Returns a node's lineage in order, as if every node already had its first parent. Links from
@@ -324,16 +324,21 @@ pub spec fn are_connected<T: Owned>(
   }
 }
 
-// The link that a node is waiting for. It has no entry yet, and its first one will be this link.
-pub spec fn awaited<T: Owned>(histories: [History<T>], node: NodeId, at: Moment) -> LateLink? {
+// A node's link that's still missing. The node has no entry yet, and its first one will be this
+// link.
+pub spec fn missing_link<T: Owned>(
+  histories: [History<T>],
+  node: NodeId,
+  at: Moment,
+) -> MissingLink? {
   if node >= histories.size { return none }
-  since = try histories[node].late_start(at)
-  LateLink { child: node, parent: try parent_of(histories, node, since), since }
+  since = try histories[node].future_start(at)
+  MissingLink { child: node, parent: try parent_of(histories, node, since), since }
 }
 
-// A node's parent, or else the one that it's waiting for.
+// A node's parent, or else the one that its missing link will give it.
 spec fn expected_parent<T: Owned>(histories: [History<T>], node: NodeId, at: Moment) -> NodeId? {
-  parent_of(histories, node, at) else awaited(histories, node, at)?.parent
+  parent_of(histories, node, at) else missing_link(histories, node, at)?.parent
 }
 
 spec fn expected_ancestor<T: Owned>(
@@ -348,7 +353,7 @@ spec fn expected_ancestor<T: Owned>(
   expected_parent(histories, try expected_ancestor(histories, node, at, steps - 1), at)
 }
 
-// Whether `ancestor` would be `node` or above it, if every node had the link that it's waiting for.
+// Whether `ancestor` would be `node` or above it, if every missing link had already started.
 pub spec fn would_be_under<T: Owned>(
   histories: [History<T>],
   node: NodeId,
@@ -375,15 +380,15 @@ pub spec fn would_connect<T: Owned>(
 // The first link that's missing on the way between two trees, from `a` to `b`. That's the one above
 // `a_root`, unless `b` would be under that root, which puts it off the path. If each node would be
 // under the other's root, then there are two ways, and it's the link that starts first.
-pub spec fn awaited_between<T: Owned>(
+pub spec fn missing_between<T: Owned>(
   histories: [History<T>],
   a: NodeId,
   b: NodeId,
   a_root: NodeId,
   b_root: NodeId,
   at: Moment,
-) -> LateLink? {
-  (above_a, above_b) = (awaited(histories, a_root, at), awaited(histories, b_root, at))
+) -> MissingLink? {
+  (above_a, above_b) = (missing_link(histories, a_root, at), missing_link(histories, b_root, at))
   if not would_be_under(histories, b, a_root, at) { return above_a }
   if not would_be_under(histories, a, b_root, at) { return above_b }
   if (try above_a).since <= (try above_b).since { above_a } else { above_b }
@@ -399,23 +404,23 @@ pub spec fn stay_apart<T: Owned>(
 ) -> Bool {
   opaque
   every later: Moment {
-    if at <= later < until and only_awaited_links_start(histories, at, later) {
+    if at <= later < until and only_missing_links_start(histories, at, later) {
       not are_connected(histories, a, b, later)
     }
   }
 }
 
-// Whether each node has the same parent at both moments, or else has got the one that it awaited.
-spec fn only_awaited_links_start<T: Owned>(
+// Whether each node has the same parent at both moments, or else its missing link has started.
+spec fn only_missing_links_start<T: Owned>(
   histories: [History<T>],
   at: Moment,
   later: Moment,
 ) -> Bool {
   every node: NodeId {
     parent_of(histories, node, later) == parent_of(histories, node, at)
-      or (awaited(histories, node, at) is some(late)
-        and late.since <= later
-        and parent_of(histories, node, later) == late.parent)
+      or (missing_link(histories, node, at) is some(missing)
+        and missing.since <= later
+        and parent_of(histories, node, later) == missing.parent)
   }
 }
 

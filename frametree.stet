@@ -272,7 +272,7 @@ pub fn Tree.reparent(edit self, child: Str, parent: Str, at: Moment, max_age: Ma
     }
   } by {
     if @horizon <= moment < at {
-      handover_keeps_answers(old self, self, @ids[child], at, moment)
+      replacing_keeps_answers(old self, self, @ids[child], at, moment)
     }
   }
 
@@ -397,7 +397,7 @@ pub fn Tree.lookup(self, node: Str, relative_to: Str, at: Moment) -> Relation<T>
   // A failure gives the right reason, and names the right link or nodes.
   claim if fails LookupError(error) { @is_reason(error, node, relative_to, at) }
 
-  // A caller who waits until a missing link starts passes over no answer.
+  // A caller who skips ahead to the start of a missing link passes over no answer.
   claim if fails :missing(_, first) { @stay_apart(@ids[node], @ids[relative_to], at, first) }
 
   // For any type of transform, the result is the path's offsets combined in order.

@@ -154,7 +154,7 @@ pub fn History.waiting_since(self, at: Moment) -> Moment? {
 
 // Returns the time of the first entry, if that comes after `at`.
 pub fn History.start_after(self, at: Moment) -> Moment? {
-  claim result == @late_start(at)
+  claim result == @future_start(at)
 
   if @times.first() is some(start) and at < start { start } else { none }
 }
@@ -179,7 +179,7 @@ pub fn History.same_parent_until(self, at: Moment) -> Moment {
   // It only stops for a change of parent or the first entry, so a search doesn't crawl.
   claim result == latest
     or @in_force(result + tick)?.parent != @in_force(at)?.parent
-    or @late_start(at) == result + tick
+    or @future_start(at) == result + tick
 
   last = end_before_next(@marks.moves, at)
   proof keeps_parent(self, at, last)  // The move that comes next is away from this parent.
@@ -551,7 +551,7 @@ pub spec fn History.is_trimmed(self, horizon: Moment) -> Bool {
 }
 
 // The time of the first entry, if there's none at or before `at`.
-pub spec fn History.late_start(self, at: Moment) -> Moment? {
+pub spec fn History.future_start(self, at: Moment) -> Moment? {
   claim if result is some(first) { at < first and @has_entry(first) and @in_force(at) is none }
   claim if result is some(first) {
     every time: Moment { not @has_entry(time) or first <= time }

@@ -139,9 +139,9 @@ fn Tree.why_apart(self, near: [NodeId], far: [NodeId], at: Moment) -> LookupErro
     lineage_ends_at_root(self, far, at)
   }
 
-  if ancestry.late_link(@histories, near, far, at) is some(late) {
-    proof ancestry.wait_is_needed(@histories, near, far, at)
-    return :missing(@link(late.child, late.parent), late.since)
+  if ancestry.find_missing_link(@histories, near, far, at) is some(missing) {
+    proof ancestry.apart_while_missing(@histories, near, far, at)
+    return :missing(@link(missing.child, missing.parent), missing.since)
   }
 
   :disconnected(@names[near[near.size - 1]], @names[far[far.size - 1]])

@@ -493,9 +493,9 @@ spec fn Tree.is_why_apart(self, error: LookupError, a: NodeId, b: NodeId, at: Mo
   (a_root, b_root) = (@root(a, at), @root(b, at))
   if ancestry.would_connect(@histories, a, b, at) {
     error is :missing(link, first)
-      and ancestry.awaited_between(@histories, a, b, a_root, b_root, at) is some(late)
-      and @is_named(link, late.child, late.parent)
-      and first == late.since
+      and ancestry.missing_between(@histories, a, b, a_root, b_root, at) is some(missing)
+      and @is_named(link, missing.child, missing.parent)
+      and first == missing.since
   } else {
     error is :disconnected(a_name, b_name)
       and @names.get(a_root) == a_name

@@ -406,7 +406,7 @@ proof fn would_be_under_parent<T: Owned>(
   }
 }
 
-// What a node would be under depends only on each node's parent, and the link that it awaits.
+// What a node would be under depends only on each node's parent, and its missing link.
 pub proof fn expected_in_both<T: Owned>(
   one: [History<T>],
   other: [History<T>],
@@ -415,7 +415,7 @@ pub proof fn expected_in_both<T: Owned>(
 ) {
   require every child: NodeId {
     parent_of(one, child, at) == parent_of(other, child, at)
-      and awaited(one, child, at) == awaited(other, child, at)
+      and missing_link(one, child, at) == missing_link(other, child, at)
   }
 
   claim every top: NodeId {
@@ -485,9 +485,10 @@ proof fn would_be_under_root<T: Owned>(
   }
 }
 
-// If a lineage's root isn't waiting for a link, then it would have no more nodes than it has.
+// If a lineage's root has no missing link, then it would have no more nodes than it has.
 proof fn lineage_is_complete<T: Owned>(histories: [History<T>], nodes: [NodeId], at: Moment) {
-  require is_lineage(histories, nodes, at), awaited(histories, nodes[nodes.size - 1], at) is none
+  require is_lineage(histories, nodes, at),
+    missing_link(histories, nodes[nodes.size - 1], at) is none
   claim every other: NodeId {
     if would_be_under(histories, nodes[0], other, at) { nodes.has(other) }
   }
@@ -495,8 +496,8 @@ proof fn lineage_is_complete<T: Owned>(histories: [History<T>], nodes: [NodeId],
   has_all_expected(histories, nodes[0], at, other => nodes.has(other))
 }
 
-// If two separate trees would connect, then the path leaves one of them by its root's late link.
-proof fn a_root_is_waiting<T: Owned>(
+// If two separate trees would connect, then the path leaves one of them by its root's missing link.
+proof fn a_root_has_a_missing_link<T: Owned>(
   histories: [History<T>],
   near: [NodeId],
   far: [NodeId],
@@ -505,12 +506,12 @@ proof fn a_root_is_waiting<T: Owned>(
   require is_lineage(histories, near, at), is_lineage(histories, far, at)
   require not are_connected(histories, near[0], far[0], at)
   require would_connect(histories, near[0], far[0], at)
-  claim awaited_between(histories, near[0], far[0], near[near.size - 1], far[far.size - 1], at)
+  claim missing_between(histories, near[0], far[0], near[near.size - 1], far[far.size - 1], at)
     is not none
 
   near_root = near[near.size - 1]
   if would_be_under(histories, far[0], near_root, at) {
-    if awaited(histories, far[far.size - 1], at) is none {
+    if missing_link(histories, far[far.size - 1], at) is none {
       lineage_is_complete(histories, far, at)
       lineage_has_ancestors(histories, near, near_root, at)  // A node is under its own root.
 
@@ -519,12 +520,12 @@ proof fn a_root_is_waiting<T: Owned>(
     }
 
     // The same goes for the near side, if it would come to the far root.
-    if awaited(histories, near_root, at) is none {
+    if missing_link(histories, near_root, at) is none {
       lineage_is_complete(histories, near, at)
       lineage_has_ancestors(histories, far, far[far.size - 1], at)
       lineage_has_ancestors(histories, near, far[far.size - 1], at)
     }
-  } else if awaited(histories, near_root, at) is none {
+  } else if missing_link(histories, near_root, at) is none {
     lineage_is_complete(histories, near, at)
     prove every i in 0..near.size { not would_be_under(histories, far[0], near[i], at) } by {
       if would_be_under(histories, far[0], near[i], at) {
@@ -587,7 +588,7 @@ proof fn keeps_lineage<T: Owned>(
   at: Moment,
   later: Moment,
 ) {
-  require is_lineage(histories, nodes, at), only_awaited_links_start(histories, at, later)
+  require is_lineage(histories, nodes, at), only_missing_links_start(histories, at, later)
   require parent_of(histories, nodes[nodes.size - 1], later) is none
   claim is_lineage(histories, nodes, later)
   claim every top: NodeId {
@@ -607,7 +608,7 @@ proof fn joins_as_expected<T: Owned>(
   later: Moment,
 ) {
   require is_lineage(histories, nodes, at), is_lineage(histories, nodes, later)
-  require only_awaited_links_start(histories, at, later)
+  require only_missing_links_start(histories, at, later)
   require are_connected(histories, nodes[0], other, later)
   claim would_be_under(histories, other, nodes[nodes.size - 1], at)
 
@@ -636,8 +637,8 @@ proof fn joins_as_expected<T: Owned>(
   }
 }
 
-// Two separate trees don't connect before the link that they're said to be waiting for.
-pub proof fn wait_is_needed<T: Owned>(
+// Two separate trees don't connect before the start of the link that's said to be missing.
+pub proof fn apart_while_missing<T: Owned>(
   histories: [History<T>],
   near: [NodeId],
   far: [NodeId],
@@ -647,17 +648,17 @@ pub proof fn wait_is_needed<T: Owned>(
   require not are_connected(histories, near[0], far[0], at)
 
   spec (near_root, far_root) = (near[near.size - 1], far[far.size - 1])
-  claim if awaited_between(histories, near[0], far[0], near_root, far_root, at) is some(late) {
-    stay_apart(histories, near[0], far[0], at, late.since)
+  claim if missing_between(histories, near[0], far[0], near_root, far_root, at) is some(missing) {
+    stay_apart(histories, near[0], far[0], at, missing.since)
   }
 
-  if awaited_between(histories, near[0], far[0], near_root, far_root, at) is some(late) {
+  if missing_between(histories, near[0], far[0], near_root, far_root, at) is some(missing) {
     prove every later: Moment {
-      if at <= later < late.since and only_awaited_links_start(histories, at, later) {
+      if at <= later < missing.since and only_missing_links_start(histories, at, later) {
         not are_connected(histories, near[0], far[0], later)
       }
     } by {
-      if only_awaited_links_start(histories, at, later)
+      if only_missing_links_start(histories, at, later)
           and are_connected(histories, near[0], far[0], later) {
         if parent_of(histories, near_root, later) is none {
           keeps_lineage(histories, near, at, later)              // The near side is as it was.

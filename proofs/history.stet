@@ -74,7 +74,7 @@ pub proof fn keeps_neighbors<T: Owned>(
 
 pub proof fn same_start<T: Owned>(one: History<T>, other: History<T>, at: Moment) {
   require every time: Moment { one.has_entry(time) == other.has_entry(time) }
-  claim one.late_start(at) == other.late_start(at)
+  claim one.future_start(at) == other.future_start(at)
 
   prove one.entry_until(at) == other.entry_until(at)
 }

@@ -29,7 +29,7 @@ proof fn keeps_settled_links<T: Transform>(
 }
 
 // An entry that takes another's place, and keeps its target, changes no earlier answer.
-proof fn handover_keeps_answers<T: Transform>(
+proof fn replacing_keeps_answers<T: Transform>(
   before: Tree<T>,
   after: Tree<T>,
   child: NodeId,
@@ -268,7 +268,7 @@ proof fn same_reason_apart<T: Transform>(
   }
 
   prove every node in 0..one.histories.size {
-    one.histories[node].late_start(at) == other.histories[node].late_start(at)
+    one.histories[node].future_start(at) == other.histories[node].future_start(at)
   } by {
     history.same_start(one.histories[node], other.histories[node], at)
   }

@@ -25,14 +25,14 @@ fn peak_bytes() -> Int {
 }
 
 // How a round's entries differ, since each way fills other parts of a tree.
-type Filling = steady | gaps | handovers | two_parents | many_parents | many_children
+type Filling = steady | gaps | reparentings | two_parents | many_parents | many_children
 
 // How they go. Withdrawn entries are gone before the tree is told to forget.
 type Emptying = forgotten_at_once | forgotten_gradually | withdrawn
 
 fn link_for(filling: Filling, round: Int, step: Int) -> (Text, Text) {
   match filling {
-    :steady | :gaps | :handovers => ("part {round}", "belt")
+    :steady | :gaps | :reparentings => ("part {round}", "belt")
     :two_parents => ("part {round}", "station {step % 2}")
     :many_parents => ("part {round}", "station {step}")
     :many_children => ("part {step}", "station {round}")
@@ -49,7 +49,7 @@ fn fill_and_empty(filling: Filling, emptying: Emptying) {
       (child, parent) = link_for(filling, round, step)
       at = start + step * 1ms
       tree.record(child, parent, one_meter, at, if filling is :gaps { 0s } else { 1s }, true)
-      if filling is :handovers { tree.reparent(child, parent, at) }
+      if filling is :reparentings { tree.reparent(child, parent, at) }
     }
 
     match emptying {

@@ -91,7 +91,7 @@ test "a missing link is named before a stale one" {
   expect tree.lookup("camera", "fly", time(35)) fails :missing(link, time(40))
 }
 
-test "if two trees each await a link into the other at one moment, the first node's is named" {
+test "if two trees' missing links into each other start together, the first node's is named" {
   var tree = Tree<Pose>.new()
   tree.fix("leaf", "b", Pose {})
   tree.detach("leaf", time(5))
@@ -113,7 +113,7 @@ test "turning a link around later doesn't change which link is missing before it
   expect tree.lookup("map", "robot", time(0)) fails :missing(link, time(10))
 }
 
-test "a node that's first known to be detached isn't waiting for a link" {
+test "a node that's first known to be detached has no missing link" {
   var tree = workshop()
   tree.detach("base", time(5))
   expect tree.lookup("camera", "cup", each(time(0), time(5))) fails :disconnected("base", "room")

@@ -168,8 +168,8 @@ fn Model.ancestors(self, name: Name, at: Int) -> List<Name> {
   [name].list() + @lines_above(name, at).filter_map(line => line.parent)
 }
 
-// Returns the first line of the link that two nodes in separate trees are waiting for.
-fn Model.awaited(self, from: Name, to: Name, at: Int) -> Line? {
+// Returns the first line of the link that's missing between two nodes in separate trees.
+fn Model.missing_line(self, from: Name, to: Name, at: Int) -> Line? {
   early = @backdated(at)
   up = early.ancestors(from, at)
   down = early.ancestors(to, at)
@@ -310,7 +310,7 @@ fn expected_failure(model: Model, from: Name, to: Name, at: Int) -> LookupError?
   } else if model.path(from, to, at) is some(path) {
     line = try path.first_where(line => is_stale(line, at))
     :stale(link_of(line), time(line.at) + max_age(line.age))
-  } else if model.awaited(from, to, at) is some(line) {
+  } else if model.missing_line(from, to, at) is some(line) {
     :missing(link_of(line), time(line.at))
   } else {
     :disconnected(model.root(from, at).name, model.root(to, at).name)
@@ -449,16 +449,16 @@ test "an answer that isn't waiting outlasts forgetting and later entries" (
   }
 }
 
-// Generated steps seldom reparent a node at the moment of one of its entries, so each handover here
+// Generated steps seldom reparent a node at the moment of one of its entries, so each move here
 // picks a line of the log, and a new parent.
 test "reparenting at the moment of an entry changes no earlier answer" (
   samples: List<(Time, Age?)>,
-  handovers: List<(u8, Name)>,
+  moves: List<(u8, Name)>,
   steps: List<Step>,
 ) {
   var tree = Tree<Pose>.new(), model = Model {}
   for step in smooth_tree(samples) { take_step(edit tree, edit model, step) }
-  for (pick, parent) in handovers {
+  for (pick, parent) in moves {
     line = model.log[Int(pick) % model.log.size]
     before = copy tree
     reparent(edit tree, edit model, line.child, parent, line.at, none)
