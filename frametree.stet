@@ -11,6 +11,7 @@ part proofs/frametree, proofs/additive, proofs/settled
 import ./ancestry
 import ./children { Children, lists_children, relist }
 import ./history { History, NodeId, Progress, Sample, Target }
+import ./missing_links
 import ./span { tick }
 
 // Converts positions from one frame to another. The order of composition may matter.

@@ -139,8 +139,8 @@ fn Tree.why_apart(self, near: [NodeId], far: [NodeId], at: Moment) -> LookupErro
     lineage_ends_at_root(self, far, at)
   }
 
-  if ancestry.find_missing_link(@histories, near, far, at) is some(missing) {
-    proof ancestry.apart_while_missing(@histories, near, far, at)
+  if missing_links.find_missing_link(@histories, near, far, at) is some(missing) {
+    proof missing_links.apart_while_missing(@histories, near, far, at)
     return :missing(@link(missing.child, missing.parent), missing.since)
   }
 

@@ -491,9 +491,9 @@ spec fn Tree.could_jump(self, child: Str, parent: Str, at: Moment) -> Bool {
 // Whether a failure says why two nodes aren't connected.
 spec fn Tree.is_why_apart(self, error: LookupError, a: NodeId, b: NodeId, at: Moment) -> Bool {
   (a_root, b_root) = (@root(a, at), @root(b, at))
-  if ancestry.would_connect(@histories, a, b, at) {
+  if missing_links.would_connect(@histories, a, b, at) {
     error is :missing(link, first)
-      and ancestry.missing_between(@histories, a, b, a_root, b_root, at) is some(missing)
+      and missing_links.missing_between(@histories, a, b, a_root, b_root, at) is some(missing)
       and @is_named(link, missing.child, missing.parent)
       and first == missing.since
   } else {
@@ -504,7 +504,7 @@ spec fn Tree.is_why_apart(self, error: LookupError, a: NodeId, b: NodeId, at: Mo
 }
 
 spec fn Tree.stay_apart(self, a: NodeId, b: NodeId, at: Moment, until: Moment) -> Bool {
-  ancestry.stay_apart(@histories, a, b, at, until)
+  missing_links.stay_apart(@histories, a, b, at, until)
 }
 
 // Whether a span is the longest around `at` that the links of some nodes all last through.

@@ -273,6 +273,6 @@ proof fn same_reason_apart<T: Transform>(
     history.same_start(one.histories[node], other.histories[node], at)
   }
 
-  ancestry.expected_in_both(one.histories, other.histories, a, at)
-  ancestry.expected_in_both(one.histories, other.histories, b, at)
+  missing_links.expected_in_both(one.histories, other.histories, a, at)
+  missing_links.expected_in_both(one.histories, other.histories, b, at)
 }
