@@ -10,6 +10,7 @@ part proofs/frametree, proofs/additive, proofs/settled
 
 import ./ancestry
 import ./children { Children, lists_children, relist }
+import ./cycles
 import ./history { History, NodeId, Progress, Sample, Target }
 import ./missing_links
 import ./span { tick }

@@ -30,7 +30,7 @@ fn Tree.first_cycle(self, child: Str, parent: Str, at: Moment) -> Moment? {
   term = @histories[child_id].term_from(at)
   if term.last < @horizon { return none }
   during = Span { ..term, first: max(at, @horizon) }
-  ancestry.first_under(@histories, @children, parent_id, child_id, during)
+  cycles.first_under(@histories, @children, parent_id, child_id, during)
 }
 
 // Adds an entry to a node's history.
