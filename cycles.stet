@@ -8,13 +8,6 @@ import ./children { Children, has_link, lists_children }
 import ./history { History, NodeId }
 import ./span { Span, tick }
 
-// A search that climbs fewer links than this takes less time than trying to cut it short.
-const short_search = 32
-
-// Searching down takes several times as long for each link as climbing does. It's given this many
-// times fewer links, so that a search that's of no use adds little.
-const cost_of_descending = 8
-
 // Returns the first moment of `during` at which `ancestor` is `node` or is above it.
 pub fn first_under<T: Owned>(
   histories: [History<T>],
@@ -34,7 +27,7 @@ pub fn first_under<T: Owned>(
     }
   }
 
-  var at = during.first, links_climbed = 0, next_try = short_search
+  var at = during.first, effort = Effort {}
   loop {
     // The search stays within the span.
     invariant during.has(at)
@@ -71,19 +64,11 @@ pub fn first_under<T: Owned>(
       if current == ancestor { return at }
       same_until = min(same_until, histories[current].same_parent_until(at))
       current = histories[current].parent_at(at) else break
-      links_climbed = links_climbed.saturating_add(1)
-
-      // The climb may be a long one, or the first of many among nodes that never lead to
-      // `ancestor`. Finding that out can take long too, so it's tried each time that the work of
-      // climbing has doubled. Searching up can't beat the first climb.
-      if links_climbed >= next_try {
-        if rules_out(histories, children, node, ancestor, :down, links_climbed / cost_of_descending)
-            or (at > during.first
-              and rules_out(histories, children, node, ancestor, :up, links_climbed)) {
+      if effort.count_link() {
+        (links, is_first_climb) = (effort.links_climbed, at == during.first)
+        if shortcuts_rule_out(histories, children, node, ancestor, links, is_first_climb) {
           return none
         }
-
-        next_try = links_climbed.saturating_mul(2)
       }
     }
 
@@ -94,6 +79,46 @@ pub fn first_under<T: Owned>(
 
     at = same_until + tick
   }
+}
+
+// A search that climbs fewer links than this takes less time than trying to cut it short.
+const short_search = 32
+
+// How far a search has climbed, which decides when it tries its shortcuts.
+type Effort { links_climbed: Int = 0, next_try: Int = short_search }
+
+// Counts one more link, and returns whether to try the shortcuts now. They can take long too, so
+// they're only tried each time that the work of climbing has doubled.
+fn Effort.count_link(edit self) -> Bool {
+  @links_climbed = @links_climbed.saturating_add(1)
+  if @links_climbed < @next_try { return false }
+  @next_try = @links_climbed.saturating_mul(2)
+  true
+}
+
+// Searching down takes several times as long for each link as climbing does. It's given this many
+// times fewer links, so that a search that's of no use adds little.
+const cost_of_descending = 8
+
+// Tries to show that `node` is never under `ancestor`, for about as much work as the climbing so
+// far. Searching down can cut one long climb short. Searching up can only save later climbs among
+// the same nodes, so it can't beat the first.
+fn shortcuts_rule_out<T: Owned>(
+  histories: [History<T>],
+  children: [Children],
+  node: NodeId,
+  ancestor: NodeId,
+  links_climbed: Int,
+  is_first_climb: Bool,
+) -> Bool {
+  proved require node < histories.size and ancestor < histories.size
+  proved require has_known_parents(histories) and lists_children(histories, children)
+  claim every at: Moment {
+    if result { not is_under(histories, node, ancestor, at) }
+  }
+
+  rules_out(histories, children, node, ancestor, :down, links_climbed / cost_of_descending)
+    or (not is_first_climb and rules_out(histories, children, node, ancestor, :up, links_climbed))
 }
 
 // A search goes up from a node to its parents, or down from an ancestor to its children.
@@ -155,4 +180,13 @@ fn rules_out<T: Owned>(
 
 spec fn leads_to<T: Owned>(histories: [History<T>], from: NodeId, to: NodeId, way: Way) -> Bool {
   if way is :up { has_link(histories, from, to) } else { has_link(histories, to, from) }
+}
+
+test "the shortcuts are tried after a short search, and then each time that it has doubled" {
+  var effort = Effort {}, tries = List<Int>()
+  for links in 1..=300 {
+    if effort.count_link() { tries.push(links) }
+  }
+
+  expect tries == [32, 64, 128, 256]
 }
