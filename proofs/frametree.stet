@@ -242,6 +242,12 @@ spec fn Tree.has_other_offsets_of(self, before: Tree<T>, child: NodeId, at: Mome
   }
 }
 
+// Whether a node's link has the same offset in both trees, and the same start of waiting, if any.
+spec fn Tree.agrees_on_link(self, other: Tree<T>, node: NodeId, at: Moment) -> Bool {
+  identical(@offset(node, at), other.offset(node, at))
+    and @wait_start(node, at) == other.wait_start(node, at)
+}
+
 // An entry changes no link but its own node's.
 proof fn keeps_other_links<T: Transform>(
   before: Tree<T>,
@@ -264,8 +270,7 @@ proof fn keeps_other_links<T: Transform>(
 proof fn follows_from_entries<T: Transform>(a: Tree<T>, b: Tree<T>, node: NodeId, at: Moment) {
   require every moment: Moment { a.has_entry(node, moment) == b.has_entry(node, moment) }
   require every moment: Moment { identical(a.sample(node, moment), b.sample(node, moment)) }
-  claim identical(a.offset(node, at), b.offset(node, at))
-  claim a.wait_start(node, at) == b.wait_start(node, at)
+  claim a.agrees_on_link(b, node, at)
 
   if node < a.histories.size and node < b.histories.size {
     prove a.histories[node].entry_until(at) == b.histories[node].entry_until(at)

@@ -13,10 +13,7 @@ proof fn keeps_settled_links<T: Transform>(
   require every time: Moment { time < since or not before.has_entry(child, time) }
   claim after.has_samples_of(before, at)
   claim every node: NodeId {
-    if before.wait_start(node, at) is none {
-      identical(after.offset(node, at), before.offset(node, at))
-        and after.wait_start(node, at) is none
-    }
+    if before.wait_start(node, at) is none { after.agrees_on_link(before, node, at) }
   } by {
     if node != child {
       follows_from_entries(before, after, node, at)
@@ -42,10 +39,7 @@ proof fn replacing_keeps_answers<T: Transform>(
   claim if before.has_entry(child, since) { after.has_answers_of(before, at) }
 
   if before.has_entry(child, since) {
-    prove every node: NodeId {
-      identical(after.offset(node, at), before.offset(node, at))
-        and after.wait_start(node, at) == before.wait_start(node, at)
-    } by {
+    prove every node: NodeId { after.agrees_on_link(before, node, at) } by {
       if node != child {
         follows_from_entries(before, after, node, at)
       } else {
@@ -74,10 +68,7 @@ proof fn forgetting_keeps_answers<T: Transform>(before: Tree<T>, after: Tree<T>,
 
   claim after.has_answers_of(before, at)
 
-  prove every node: NodeId {
-    identical(after.offset(node, at), before.offset(node, at))
-      and after.wait_start(node, at) == before.wait_start(node, at)
-  } by {
+  prove every node: NodeId { after.agrees_on_link(before, node, at) } by {
     if node < after.histories.size {
       history.keeps_neighbors(before.histories[node], after.histories[node], after.horizon, at)
     }
@@ -90,10 +81,7 @@ proof fn forgetting_keeps_answers<T: Transform>(before: Tree<T>, after: Tree<T>,
 proof fn same_answers<T: Transform>(before: Tree<T>, after: Tree<T>, at: Moment) {
   require before.horizon <= after.horizon <= at, identical(after.ids, before.ids)
   require after.has_samples_of(before, at)
-  require every node: NodeId {
-    identical(after.offset(node, at), before.offset(node, at))
-      and after.wait_start(node, at) == before.wait_start(node, at)
-  }
+  require every node: NodeId { after.agrees_on_link(before, node, at) }
 
   claim after.has_answers_of(before, at)
 
@@ -155,10 +143,7 @@ proof fn same_links<T: Transform>(one: Tree<T>, other: Tree<T>, at: Moment) {
   require other.has_entries_of(one)
   claim one.names == other.names
   claim every moment: Moment { other.has_samples_of(one, moment) }
-  claim every node: NodeId {
-    identical(one.offset(node, at), other.offset(node, at))
-      and one.wait_start(node, at) == other.wait_start(node, at)
-  } by {
+  claim every node: NodeId { one.agrees_on_link(other, node, at) } by {
     follows_from_entries(one, other, node, at)
   }
 
