@@ -99,14 +99,7 @@ proof fn path_adds_up<T: Transform>(
     measure(across) == tree.total(a, at, measure) - tree.total(b, at, measure)
   }
 
-  (histories, height) = (tree.histories, tree.height())
-  ancestry.is_rooted(histories, a, at)  // The tree is a forest at this moment.
-  ancestry.is_rooted(histories, b, at)  // Both lineages end within that height.
-  near = ancestry.lineage_within(histories, a, at, height)
-  far = ancestry.lineage_within(histories, b, at, height)
-  shared = ancestry.shared_count(near, far)
-  ancestry.path_is_unshared(histories, near, far, shared, at)
-  sides_are_unshared(tree, near, far, shared, at)
+  (near, far, shared) = tree.lineages(a, b, at)
   climb_adds_up(tree, near, near.size - shared, at, measure)
   climb_adds_up(tree, far, far.size - shared, at, measure)
   if tree.climbed(tree.side(a, b, at), at) is some(up)

@@ -152,6 +152,22 @@ proof fn fork_has_path<T: Transform>(
   if shared > 0 { sides_are_unshared(tree, near, far, shared, at) }
 }
 
+// Stands in for `Tree.fork` in a proof that doesn't run it.
+spec fn Tree.lineages(self, a: NodeId, b: NodeId, at: Moment) -> ([NodeId], [NodeId], Int) {
+  opaque
+
+  claim result.0.first() == a and result.1.first() == b
+  claim if at >= @horizon { @is_path_unshared(result.0, result.1, result.2, at) } by {
+    ancestry.is_rooted(@histories, a, at)
+    ancestry.is_rooted(@histories, b, at)
+    fork_has_path(self, result.0, result.1, result.2, at)
+  }
+
+  near = ancestry.lineage_within(@histories, a, at, @height())
+  far = ancestry.lineage_within(@histories, b, at, @height())
+  (near, far, ancestry.shared_count(near, far))
+}
+
 // Each side of a path is the part of its node's lineage that the other's doesn't share.
 proof fn sides_are_unshared<T: Transform>(
   tree: Tree<T>,

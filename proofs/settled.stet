@@ -113,18 +113,8 @@ proof fn same_path<T: Transform>(before: Tree<T>, after: Tree<T>, a: Str, b: Str
     identical(after.combined(a, b, at), before.combined(a, b, at))
   }
 
-  (histories, height) = (before.histories, before.height())
-  ancestry.is_rooted(histories, before.ids[a], at)
-  ancestry.is_rooted(histories, before.ids[b], at)
-  near = ancestry.lineage_within(histories, before.ids[a], at, height)
-  far = ancestry.lineage_within(histories, before.ids[b], at, height)
-  shared = ancestry.shared_count(near, far)
-
-  // These are the nodes' lineages in both trees.
-  ancestry.path_is_unshared(histories, near, far, shared, at)
-  ancestry.path_is_unshared(after.histories, near, far, shared, at)
-  sides_are_unshared(before, near, far, shared, at)
-  sides_are_unshared(after, near, far, shared, at)
+  (near, far, shared) = before.lineages(before.ids[a], before.ids[b], at)
+  fork_has_path(after, near, far, shared, at)  // These are the nodes' lineages in both trees.
   same_climb(before, after, near[..near.size - shared], at)
   same_climb(before, after, far[..far.size - shared], at)
 }
@@ -180,30 +170,21 @@ proof fn same_shape<T: Transform>(one: Tree<T>, other: Tree<T>, a: NodeId, b: No
     one.side(a, b, at) == other.side(a, b, at) and one.side(b, a, at) == other.side(b, a, at)
   }
 
-  (histories, height) = (one.histories, one.height())
-  ancestry.is_rooted(histories, a, at)
-  ancestry.is_rooted(histories, b, at)
-  near = ancestry.lineage_within(histories, a, at, height)
-  far = ancestry.lineage_within(histories, b, at, height)
-  shared = ancestry.shared_count(near, far)
+  (near, far, shared) = one.lineages(a, b, at)
+  fork_has_path(other, near, far, shared, at)  // These are the nodes' lineages in both trees.
   prove every node: NodeId {
-    ancestry.is_under(histories, a, node, at) == ancestry.is_under(other.histories, a, node, at)
-      and ancestry.is_under(histories, b, node, at)
+    ancestry.is_under(one.histories, a, node, at) == ancestry.is_under(other.histories, a, node, at)
+      and ancestry.is_under(one.histories, b, node, at)
         == ancestry.is_under(other.histories, b, node, at)
   } by {
-    ancestry.under_in_both(histories, other.histories, a, node, at, height)
-    ancestry.under_in_both(histories, other.histories, b, node, at, height)  // Likewise for `b`.
+    ancestry.under_in_both(one.histories, other.histories, a, node, at, one.height())
+    ancestry.under_in_both(one.histories, other.histories, b, node, at, one.height())
   }
 
   lineage_ends_at_root(one, near, at)
   lineage_ends_at_root(one, far, at)
   lineage_ends_at_root(other, near, at)
   lineage_ends_at_root(other, far, at)
-  ancestry.path_is_unshared(histories, near, far, shared, at)
-  if shared > 0 {
-    sides_are_unshared(one, near, far, shared, at)
-    sides_are_unshared(other, near, far, shared, at)
-  }
 }
 
 // Only one link on a path is the first to have waited longest.
