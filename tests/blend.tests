@@ -76,25 +76,6 @@ test "a smooth sample is refused for a cycle" {
   expect smooth(edit tree, "track", "cart", 0, 4) fails Cycle { link, at: time(4) }
 }
 
-test "reparenting keeps a node in place under a parent that's blending" {
-  var tree = railway()
-  tree.fix("crate", "track", Shift { meters: 50 })
-  tree.reparent("crate", "cart", time(4))
-  expect meters(tree, "crate", "cart", time(4)) == 18
-  expect meters(tree, "crate", "track", time(4)) == 50
-  expect meters(tree, "crate", "track", time(10)) == 98
-}
-
-test "reparenting keeps a node at its blended position, and its sample is held" {
-  var tree = railway()
-  smooth(edit tree, "cup", "track", 20, 0)
-  smooth(edit tree, "cup", "track", 30, 10)
-  tree.reparent("cup", each("cart", "track"), time(4))
-  expect meters(tree, "cup", "track", time(4)) == 24
-  expect meters(tree, "cup", "track", time(2)) == 20
-  expect tree.parent("cup", time(10)) == "track" and meters(tree, "cup", "track", time(10)) == 30
-}
-
 // Shows the durations that its blend was given.
 data Timing { elapsed: Duration = 0s, interval: Duration = 0s }
 

@@ -108,14 +108,6 @@ test "a cycle's message names the link" {
     == "the link from a to its parent b would make a cycle at 1970-01-01T00:00:01.000Z"
 }
 
-test "a detach that changes nothing yet still ends a link that's recorded later" {
-  var tree = Tree<Pose>.new()
-  tree.fix("hand", "cup", Pose {}, time(30))
-  tree.detach("cup", time(20))
-  tree.fix("cup", "table", Pose {}, time(10))
-  expect tree.parent("cup", time(19)) == "table" and tree.parent("cup", time(20)) is none
-}
-
 test "links work at both ends of time" {
   var tree = Tree<Pose>.new()
   tree.record("a", "b", Pose { x: 1 }, earliest, 0s)

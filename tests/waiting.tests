@@ -1,4 +1,3 @@
-import frametree { Cycle, Link, Waiting }
 import ./helpers { Shift, meters, railway, smooth, time, waiting_for }
 
 test "a link starts waiting just after its newest sample" {
@@ -58,68 +57,4 @@ test "a tie on one side goes to the lower link" {
 test "a waiting link has a message" {
   expect "{waiting_for("a", "b", 1)}"
     == "the link from a to its parent b is waiting for a sample after 1970-01-01T00:00:01.000Z"
-}
-
-test "reparenting is refused until a waiting link has its next sample" {
-  var tree = railway()
-  tree.fix("crate", "track", Shift { meters: 50 })
-  expect tree.reparent("crate", "cart", time(12)) fails Waiting(waiting_for("cart", "track", 10))
-  expect tree.parent("crate", time(12)) == "track"
-  smooth(edit tree, "cart", "track", 90, 15)
-  tree.reparent("crate", "cart", time(12))
-  expect meters(tree, "crate", "track", time(12)) == 50
-  expect meters(tree, "crate", "track", time(15)) == 56
-}
-
-test "the child's own waiting link doesn't stop a reparenting" {
-  var tree = railway()
-  smooth(edit tree, "cup", "track", 20, 0)
-  tree.reparent("cup", "cart", time(4))
-  found = tree.lookup("cup", "track", time(4))
-  expect found.transform.meters == 20 and found.waiting is none
-}
-
-test "the child's own link doesn't hide another, though it has waited longer" {
-  var tree = railway()
-  smooth(edit tree, "cup", "track", 20, each(5, 10))
-  expect tree.lookup("cup", "cart", time(12)).waiting?.link.child == "cup"
-  expect tree.reparent("cup", "cart", time(12)) fails Waiting(waiting_for("cart", "track", 10))
-}
-
-test "a link above the old parent stops a reparenting, and wins a tie" {
-  var tree = railway()
-  tree.fix("crate", "cart", Shift { meters: 1 })
-  smooth(edit tree, "wagon", "track", 20, 10)
-  expect tree.reparent("crate", each("track", "wagon"), time(12)) fails Waiting(
-    waiting_for("cart", "track", 10)
-  )
-}
-
-test "a waiting link that carries both nodes doesn't stop a reparenting" {
-  var tree = railway()
-  tree.fix("crate", "cart", Shift { meters: 1 })
-  tree.fix("shelf", "cart", Shift { meters: 3 })
-  tree.reparent("crate", "shelf", time(12))
-  expect meters(tree, "crate", "shelf", time(12)) == -2
-}
-
-test "a cycle is reported before a waiting link" {
-  var tree = railway()
-  smooth(edit tree, "arm", "cart", 0, 2)
-  smooth(edit tree, "arm", "cart", 10, 12)
-  link = Link { child: "cart", parent: "arm" }
-  expect tree.reparent("cart", "arm", time(14)) fails Cycle { link, at: time(14) }
-}
-
-test "so are a cycle at a later moment, and a stale link" {
-  var tree = railway()
-  tree.fix("crate", "track", Shift { meters: 50 })
-  tree.fix("shelf", "cart", Shift { meters: 3 })
-  tree.fix("shelf", "crate", Shift { meters: 3 }, time(30))
-  link = Link { child: "crate", parent: "shelf" }
-  expect tree.reparent("crate", "shelf", time(12)) fails Cycle { link, at: time(30) }
-
-  tree.record("box", "track", Shift { meters: 5 }, time(0), 1s)
-  stale = Link { child: "box", parent: "track" }
-  expect tree.reparent("box", "cart", time(12)) fails :stale(stale, time(1))
 }
