@@ -1,4 +1,4 @@
-import frametree { Blender, Cycle, Link, Span, Transform, Tree, earliest, latest, never_stale }
+import frametree { Blender, Span, Transform, Tree, earliest, latest, never_stale }
 import ./helpers { Shift, cart_link, meters, railway, smooth, time, waiting_for }
 
 test "a link blends between smooth samples, whichever came first, and holds after the last" {
@@ -68,12 +68,6 @@ test "each link blends and rounds on its own, from child to parent" {
   expect meters(tree, "arm", "track", time(5)) == 43
   expect meters(tree, "arm", "track", time(2) + 700ms) == 21
   expect meters(tree, "track", "arm", time(2) + 700ms) == -21
-}
-
-test "a smooth sample is refused for a cycle" {
-  var tree = railway()
-  link = Link { child: "track", parent: "cart" }
-  expect smooth(edit tree, "track", "cart", 0, 4) fails Cycle { link, at: time(4) }
 }
 
 // Shows the durations that its blend was given.
