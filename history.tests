@@ -1,4 +1,4 @@
-fn time(seconds: Int) -> Moment { Moment.from_seconds(seconds) }
+import ./tests/helpers { time }
 
 data Entry { at: Moment, sample: Sample<Int> } where at <= sample.fresh_until
 

@@ -127,7 +127,7 @@ fn Model.waiting(self, path: [Line], at: Int) -> Waiting? {
   })
 
   oldest = try lines.sorted_by(line => line.at).first()
-  Waiting { link: link_of(oldest), newest: time(oldest.at) }
+  Waiting { link: link_of(oldest), newest: microsecond(oldest.at) }
 }
 
 // Adds a line, unless that makes a cycle. Then it returns the first time at which it would.
@@ -187,11 +187,12 @@ fn Model.first_line(self, child: Name) -> Line? {
   @line_at(child, try @log.filter(line => line.child == child).map(line => line.at).min())
 }
 
+// The first and last times stand for the ends of time.
 fn moment(at: Int) -> Moment {
-  if at == first_time { earliest } else if at == last_time { latest } else { time(at) }
+  if at == first_time { earliest } else if at == last_time { latest } else { microsecond(at) }
 }
 
-fn time(at: Int) -> Moment { Moment.epoch() + at * 1us }
+fn microsecond(at: Int) -> Moment { Moment.epoch() + at * 1us }
 
 fn max_age(age: Int?) -> Duration {
   if age is some(micros) { micros * 1us } else { never_stale }
@@ -206,21 +207,21 @@ fn take_step(edit tree: Tree<Pose>, edit model: Model, step: Step) {
     :record(child, parent, (x, y, turns), at, age, motion) => {
       line = Line { child, parent, offset: Pose { x, y, turns }, at, age, motion }
       if model.add(line) is some(first) {
-        expect record(edit tree, line) fails Cycle { link: link_of(line), at: time(first) }
+        expect record(edit tree, line) fails Cycle { link: link_of(line), at: microsecond(first) }
       } else {
         record(edit tree, line)
       }
     }
     :reparent(child, parent, at, age) => reparent(edit tree, edit model, child, parent, at, age)
     :detach(child, at) => if model.knows(child) {
-      tree.detach(child.name, time(at))
+      tree.detach(child.name, microsecond(at))
       model.log.push(Line { child, parent: none, offset: Pose {}, at, age: none })
     } else {
-      expect tree.detach(child.name, time(at)) fails :unknown(child.name)
+      expect tree.detach(child.name, microsecond(at)) fails :unknown(child.name)
     }
     :withdraw(child, at) => withdraw(edit tree, edit model, child, at)
     :forget(at) => {
-      tree.forget_before(time(at))
+      tree.forget_before(microsecond(at))
       model.horizon = max(model.horizon, at)
     }
   }
@@ -228,7 +229,14 @@ fn take_step(edit tree: Tree<Pose>, edit model: Model, step: Step) {
 
 fn record(edit tree: Tree<Pose>, line: Line) {
   (link, is_smooth) = (link_of(line), line.motion is :smooth)
-  tree.record(link.child, link.parent, line.offset, time(line.at), max_age(line.age), is_smooth)
+  tree.record(
+    link.child,
+    link.parent,
+    line.offset,
+    microsecond(line.at),
+    max_age(line.age),
+    is_smooth,
+  )
 }
 
 fn reparent(
@@ -243,7 +251,9 @@ fn reparent(
       or not model.knows(parent)
       or model.fresh_links(child, parent, at) is none {
     error = expected_failure(model, child, parent, at) else panic("the path has no fresh data")
-    expect tree.reparent(child.name, parent.name, time(at), max_age(age)) fails LookupError(error)
+    expect tree.reparent(child.name, parent.name, microsecond(at), max_age(age)) fails LookupError(
+      error
+    )
     return
   }
 
@@ -252,9 +262,9 @@ fn reparent(
   others_waiting = model.waiting(path.filter(line => line.child != child), at)
   before = copy tree
   if model.add(Line { child, parent, offset, at, age, is_reparenting: true }) is some(first) {
-    expect tree.reparent(child.name, parent.name, time(at), max_age(age)) fails Cycle {
+    expect tree.reparent(child.name, parent.name, microsecond(at), max_age(age)) fails Cycle {
       link: Link { child: child.name, parent: parent.name },
-      at: time(first),
+      at: microsecond(first),
     }
 
     return
@@ -262,37 +272,42 @@ fn reparent(
 
   if others_waiting is some(waiting) {
     _ = model.log.pop()
-    expect tree.reparent(child.name, parent.name, time(at), max_age(age)) fails Waiting(waiting)
+    expect tree.reparent(child.name, parent.name, microsecond(at), max_age(age)) fails Waiting(
+      waiting
+    )
     return
   }
 
-  tree.reparent(child.name, parent.name, time(at), max_age(age))
+  tree.reparent(child.name, parent.name, microsecond(at), max_age(age))
 
   // No sample that's still to come can make the child jump from where it was under its old parent.
-  was_under = before.parent(child.name, time(at)) else panic("a root can't be reparented")
-  expect tree.lookup(child.name, was_under, time(at)).waiting is none
+  was_under = before.parent(child.name, microsecond(at)) else panic("a root can't be reparented")
+  expect tree.lookup(child.name, was_under, microsecond(at)).waiting is none
 
   // Every node that could be placed relative to its root is still in the same place.
   for name in Name.all {
     root = model.root(name, at).name
-    was = before.lookup(name.name, root, time(at)) catch _ { continue }
-    expect tree.lookup(name.name, root, time(at)).transform == was.transform
+    was = before.lookup(name.name, root, microsecond(at)) catch _ { continue }
+    expect tree.lookup(name.name, root, microsecond(at)).transform == was.transform
   }
 }
 
 fn withdraw(edit tree: Tree<Pose>, edit model: Model, child: Name, at: Int) {
   rest = model.without(child, at)
   if at <= model.horizon {
-    expect tree.withdraw(child.name, time(at)) fails :forgotten(time(model.horizon))
+    expect tree.withdraw(child.name, microsecond(at)) fails :forgotten(microsecond(model.horizon))
   } else if not model.knows(child) {
-    expect tree.withdraw(child.name, time(at)) fails :unknown(child.name)
+    expect tree.withdraw(child.name, microsecond(at)) fails :unknown(child.name)
   } else if rest.log == model.log {
-    expect tree.withdraw(child.name, time(at)) fails NoEntry { node: child.name, at: time(at) }
+    expect tree.withdraw(child.name, microsecond(at)) fails NoEntry {
+      node: child.name,
+      at: microsecond(at),
+    }
   } else if rest.first_cycle(child) is some(first) {
     link = link_of(rest.line_at(child, first) else panic("a node in a cycle has a line"))
-    expect tree.withdraw(child.name, time(at)) fails Cycle { link, at: time(first) }
+    expect tree.withdraw(child.name, microsecond(at)) fails Cycle { link, at: microsecond(first) }
   } else {
-    tree.withdraw(child.name, time(at))
+    tree.withdraw(child.name, microsecond(at))
     model = rest
   }
 }
@@ -304,14 +319,14 @@ fn failure(tree: Tree<Pose>, from: Name, to: Name, at: Moment) -> LookupError? {
 
 fn expected_failure(model: Model, from: Name, to: Name, at: Int) -> LookupError? {
   if at < model.horizon {
-    :forgotten(time(model.horizon))
+    :forgotten(microsecond(model.horizon))
   } else if [from, to].first_where(name => not model.knows(name)) is some(stranger) {
     :unknown(stranger.name)
   } else if model.path(from, to, at) is some(path) {
     line = try path.first_where(line => is_stale(line, at))
-    :stale(link_of(line), time(line.at) + max_age(line.age))
+    :stale(link_of(line), microsecond(line.at) + max_age(line.age))
   } else if model.missing_line(from, to, at) is some(line) {
-    :missing(link_of(line), time(line.at))
+    :missing(link_of(line), microsecond(line.at))
   } else {
     :disconnected(model.root(from, at).name, model.root(to, at).name)
   }
@@ -439,9 +454,9 @@ test "an answer that isn't waiting outlasts forgetting and later entries" (
     for at in model.horizon..until {
       for from in Name.all {
         for to in Name.all {
-          was = before.lookup(from.name, to.name, time(at)) catch _ { continue }
+          was = before.lookup(from.name, to.name, microsecond(at)) catch _ { continue }
           if was.waiting is not none { continue }
-          now = tree.lookup(from.name, to.name, time(at))
+          now = tree.lookup(from.name, to.name, microsecond(at))
           expect now.transform == was.transform and now.waiting is none
         }
       }
@@ -464,8 +479,8 @@ test "reparenting at the moment of an entry changes no earlier answer" (
     reparent(edit tree, edit model, line.child, parent, line.at, none)
     for at in 0..line.at {
       for name in Name.all {
-        was = before.lookup(name.name, "a", time(at)) catch _ { continue }
-        now = tree.lookup(name.name, "a", time(at))
+        was = before.lookup(name.name, "a", microsecond(at)) catch _ { continue }
+        now = tree.lookup(name.name, "a", microsecond(at))
         expect now.transform == was.transform and now.waiting == was.waiting
       }
     }
