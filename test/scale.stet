@@ -1,25 +1,7 @@
 // Runs the package at sizes that the generated tests never reach.
-import frametree { Blender, Span, Transform, Tree, latest, never_stale }
+import frametree { Span, Tree, latest, never_stale }
 import random
-
-data Shift { by: Int }
-
-Shift is Transform {
-  Blend = Linear
-
-  fn identity() -> Shift { Shift { by: 0 } }
-  fn compose(self, inner: Shift) -> Shift { Shift { by: @by + inner.by } }
-  fn inverse(self) -> Shift { Shift { by: -@by } }
-}
-
-// This is linear for offsets that grow by one each microsecond.
-data Linear {}
-
-Linear is Blender<Shift> {
-  fn blend(earlier: Shift, _later: Shift, elapsed: Duration, _interval: Duration) -> Shift {
-    Shift { by: earlier.by + elapsed.micros() }
-  }
-}
+import /tests/shift { Shift }
 
 data WrongAnswer { check: Text }
 
@@ -30,13 +12,13 @@ fn check(name: Str, is_right: Bool) {
 fn long_history(size: Int) {
   var tree = Tree<Shift>.new()
   for ms in reverse 0..size {
-    tree.record("arm", "base", Shift { by: ms }, Moment.from_ms(ms), 1ms)
+    tree.record("arm", "base", Shift { meters: ms }, Moment.from_ms(ms), 1ms)
   }
 
   whole = Span { first: Moment.epoch(), last: Moment.from_ms(size) }
   for ms in 0..size {
     found = tree.lookup("base", "arm", Moment.from_ms(ms))
-    check("a long history", found.transform.by == -ms and found.span == whole)
+    check("a long history", found.transform.meters == -ms and found.span == whole)
   }
 }
 
@@ -44,13 +26,20 @@ fn long_smooth_history(size: Int) {
   deadline = Clock.monotonic() + 30s
   var tree = Tree<Shift>.new()
   for ms in 0..size {
-    tree.record("arm", "base", Shift { by: ms * 1000 }, Moment.from_ms(ms), 1ms, is_smooth: true)
+    tree.record(
+      "arm",
+      "base",
+      Shift { meters: ms * 1000 },
+      Moment.from_ms(ms),
+      1ms,
+      is_smooth: true,
+    )
   }
 
   for ms in 0..size {
     found = tree.lookup("arm", "base", Moment.from_ms(ms) + 250us)
     is_last = ms == size - 1
-    check("a long blend", found.transform.by == ms * 1000 + if is_last { 0 } else { 250 })
+    check("a long blend", found.transform.meters == ms * 1000 + if is_last { 0 } else { 250 })
     check("a long wait", (found.waiting is not none) == is_last)
     check("a long smooth history, in good time", Clock.monotonic() < deadline)
   }
@@ -61,14 +50,24 @@ fn long_history_withdrawn(size: Int) {
   deadline = Clock.monotonic() + 30s
   var tree = Tree<Shift>.new()
   for ms in 0..size {
-    tree.record("arm", "base", Shift { by: ms * 1000 }, Moment.from_ms(ms), 1ms, is_smooth: true)
+    tree.record(
+      "arm",
+      "base",
+      Shift { meters: ms * 1000 },
+      Moment.from_ms(ms),
+      1ms,
+      is_smooth: true,
+    )
   }
 
   middle = Moment.from_ms(size / 2)
-  for us in 1..100 { tree.fix("arm", "bench", Shift { by: 0 }, middle + us * 1us) }
+  for us in 1..100 {
+    tree.fix("arm", "bench", Shift { meters: 0 }, middle + us * 1us)
+  }
+
   for us in 1..100 { tree.withdraw("arm", middle + us * 1us) }
   found = tree.lookup("arm", "base", middle + 250us)
-  check("a mended blend", found.transform.by == size / 2 * 1000 + 250)
+  check("a mended blend", found.transform.meters == size / 2 * 1000 + 250)
   check("a mended span", found.span == Span { first: Moment.epoch(), last: Moment.from_ms(size) })
 
   for step in 0..size {
@@ -83,29 +82,34 @@ fn long_history_withdrawn(size: Int) {
 fn many_moves_under_gaps(size: Int) {
   var tree = Tree<Shift>.new()
   for ms in 0..size {
-    tree.record("arm", "base", Shift { by: 1 }, Moment.from_ms(ms), 0ms)
+    tree.record("arm", "base", Shift { meters: 1 }, Moment.from_ms(ms), 0ms)
   }
 
   for ms in 0..size {
-    tree.fix("cup", if ms % 2 == 0 { "arm" } else { "base" }, Shift { by: 1 }, Moment.from_ms(ms))
+    tree.fix(
+      "cup",
+      if ms % 2 == 0 { "arm" } else { "base" },
+      Shift { meters: 1 },
+      Moment.from_ms(ms),
+    )
   }
 
-  check("many moves", tree.lookup("cup", "base", Moment.epoch()).transform.by == 2)
+  check("many moves", tree.lookup("cup", "base", Moment.epoch()).transform.meters == 2)
 }
 
 // Each of the cup's links lasts for good until its next one comes, so it spans the tray's moves.
 fn one_log_after_another(size: Int) {
   deadline = Clock.monotonic() + 30s
   var tree = Tree<Shift>.new()
-  tree.fix("robot", "table", Shift { by: 1 })
+  tree.fix("robot", "table", Shift { meters: 1 })
   for (child, even, odd) in [("tray", "robot", "table"), ("cup", "tray", "table")] {
     for ms in 0..size {
-      tree.fix(child, if ms % 2 == 0 { even } else { odd }, Shift { by: 1 }, Moment.from_ms(ms))
+      tree.fix(child, if ms % 2 == 0 { even } else { odd }, Shift { meters: 1 }, Moment.from_ms(ms))
       check("one log after another, in good time", Clock.monotonic() < deadline)
     }
   }
 
-  check("one log after another", tree.lookup("cup", "table", Moment.epoch()).transform.by == 3)
+  check("one log after another", tree.lookup("cup", "table", Moment.epoch()).transform.meters == 3)
 
   // Each withdrawal makes the link before it last for good again.
   for ms in reverse 1..size {
@@ -118,21 +122,21 @@ fn one_log_after_another(size: Int) {
 
 // Whether a link is refused for a cycle at a moment.
 fn is_cycle(edit tree: Tree<Shift>, child: Str, parent: Str, since: Moment, at: Moment) -> Bool {
-  tree.fix(child, parent, Shift { by: 1 }, since) catch cycle { return cycle.at == at }
+  tree.fix(child, parent, Shift { meters: 1 }, since) catch cycle { return cycle.at == at }
   false
 }
 
 // The tray is put on the cup by mistake, and that's withdrawn at once.
 fn after_a_wrong_link() -> Tree<Shift> {
   var tree = Tree<Shift>.new()
-  tree.fix("robot", "table", Shift { by: 1 })
-  tree.fix("tray", "cup", Shift { by: 1 }, Moment.from_ms(-5))
+  tree.fix("robot", "table", Shift { meters: 1 })
+  tree.fix("tray", "cup", Shift { meters: 1 }, Moment.from_ms(-5))
   tree.withdraw("tray", Moment.from_ms(-5))
   tree
 }
 
 fn move(edit tree: Tree<Shift>, child: Str, even: Str, ms: Int) {
-  tree.fix(child, if ms % 2 == 0 { even } else { "table" }, Shift { by: 1 }, Moment.from_ms(ms))
+  tree.fix(child, if ms % 2 == 0 { even } else { "table" }, Shift { meters: 1 }, Moment.from_ms(ms))
 }
 
 fn logs_after_a_wrong_link(size: Int) {
@@ -145,8 +149,11 @@ fn logs_after_a_wrong_link(size: Int) {
     }
   }
 
-  check("the cup on the tray", tree.lookup("cup", "table", Moment.from_ms(2)).transform.by == 3)
-  check("the cup on the table", tree.lookup("cup", "table", Moment.from_ms(3)).transform.by == 1)
+  check("the cup on the tray", tree.lookup("cup", "table", Moment.from_ms(2)).transform.meters == 3)
+  check(
+    "the cup on the table",
+    tree.lookup("cup", "table", Moment.from_ms(3)).transform.meters == 1,
+  )
   is_refused = is_cycle(edit tree, "robot", "cup", Moment.from_ms(1), Moment.from_ms(2))
   check("the robot on the cup", is_refused)
 }
@@ -183,7 +190,7 @@ fn link_at(mover: Mover, ms: Int) -> (Text, Str?) {
 fn replay(edit tree: Tree<Shift>, mover: Mover, ms: Int) {
   (child, parent) = link_at(mover, ms)
   if parent is some(name) {
-    tree.fix(child, name, Shift { by: ms }, Moment.from_ms(ms))
+    tree.fix(child, name, Shift { meters: ms }, Moment.from_ms(ms))
   } else {
     tree.detach(child, Moment.from_ms(ms))
   }
@@ -192,15 +199,15 @@ fn replay(edit tree: Tree<Shift>, mover: Mover, ms: Int) {
 fn furnished_room() -> Tree<Shift> {
   var tree = Tree<Shift>.new()
   for (child, parent) in [("room", "0"), ("table", "room"), ("robot", "room"), ("spoon", "cup")] {
-    tree.fix(child, parent, Shift { by: 1 })
+    tree.fix(child, parent, Shift { meters: 1 })
   }
 
-  for level in 0..10 { tree.fix("{level}", "{level + 1}", Shift { by: 1 }) }
+  for level in 0..10 { tree.fix("{level}", "{level + 1}", Shift { meters: 1 }) }
   tree
 }
 
 fn spoon_in_room(tree: Tree<Shift>, ms: Int) -> Int? {
-  tree.lookup("spoon", "room", Moment.from_ms(ms)).transform.by catch _ { none }
+  tree.lookup("spoon", "room", Moment.from_ms(ms)).transform.meters catch _ { none }
 }
 
 // Sorted logs load quickly and give the same answers, whichever comes first and from either end.
@@ -234,10 +241,10 @@ fn logs_in_any_order(size: Int) {
 
 fn deep_chain(depth: Int) {
   var tree = Tree<Shift>.new()
-  for level in 1..=depth { tree.fix("{level}", "{level - 1}", Shift { by: 1 }) }
-  check("a deep chain", tree.lookup("{depth}", "0", latest).transform.by == depth)
+  for level in 1..=depth { tree.fix("{level}", "{level - 1}", Shift { meters: 1 }) }
+  check("a deep chain", tree.lookup("{depth}", "0", latest).transform.meters == depth)
   tree.reparent("{depth}", "1", Moment.epoch())
-  check("a long move", tree.lookup("{depth}", "1", latest).transform.by == depth - 1)
+  check("a long move", tree.lookup("{depth}", "1", latest).transform.meters == depth - 1)
   tree.withdraw("{depth}", Moment.epoch())
   check("a long move withdrawn", tree.parent("{depth}", latest) == "{depth - 1}")
 }
@@ -247,13 +254,13 @@ fn deep_chain_with_tips(depth: Int) {
   deadline = Clock.monotonic() + 2s
   var tree = Tree<Shift>.new()
   for level in 1..=depth {
-    tree.fix("tip {level}", "{level}", Shift { by: 1 }, Moment.from_ms(level))
-    tree.fix("{level}", "{level - 1}", Shift { by: 1 }, Moment.from_ms(level))
+    tree.fix("tip {level}", "{level}", Shift { meters: 1 }, Moment.from_ms(level))
+    tree.fix("{level}", "{level - 1}", Shift { meters: 1 }, Moment.from_ms(level))
     check("a deep chain with tips, in good time", Clock.monotonic() < deadline)
   }
 
   (tip, end) = ("tip {depth}", Moment.from_ms(depth))
-  check("the last tip", tree.lookup(tip, "0", end).transform.by == depth + 1)
+  check("the last tip", tree.lookup(tip, "0", end).transform.meters == depth + 1)
   check("the root on the last tip", is_cycle(edit tree, "0", tip, end + 10s, end + 10s))
 }
 
@@ -269,18 +276,18 @@ fn deep_tree_in_any_order(size: Int, reach: Int, batch: Int) {
     for node in nodes {
       parent = max(node - 1 - rng.below(reach), 0)
       now += 1ms
-      tree.fix("{node}", "{parent}", Shift { by: node - parent }, now)
+      tree.fix("{node}", "{parent}", Shift { meters: node - parent }, now)
       check(order, Clock.monotonic() < deadline)
     }
   }
 
-  for load in 0..20 { tree.fix("load {load}", "cart", Shift { by: 1 }) }
+  for load in 0..20 { tree.fix("load {load}", "cart", Shift { meters: 1 }) }
   for node in 1..=size {
-    tree.fix("cart", "{node}", Shift { by: 1 }, now + node * 1ms)
+    tree.fix("cart", "{node}", Shift { meters: 1 }, now + node * 1ms)
     check(order, Clock.monotonic() < deadline)
   }
 
-  check(order, tree.lookup("load 0", "0", latest).transform.by == size + 2)
+  check(order, tree.lookup("load 0", "0", latest).transform.meters == size + 2)
   for node in reverse 1..=size {
     tree.withdraw("cart", now + node * 1ms)
     check(order, Clock.monotonic() < deadline)
@@ -292,11 +299,11 @@ fn deep_waiting_chain(depth: Int) {
   var tree = Tree<Shift>.new()
   for level in 1..=depth {
     at = Moment.epoch() + level * 1us
-    tree.record("{level}", "{level - 1}", Shift { by: 1 }, at, never_stale, is_smooth: true)
+    tree.record("{level}", "{level - 1}", Shift { meters: 1 }, at, never_stale, is_smooth: true)
   }
 
   found = tree.lookup("{depth}", "0", latest)
-  check("a deep wait", found.transform.by == depth and found.waiting?.link.child == "1")
+  check("a deep wait", found.transform.meters == depth and found.waiting?.link.child == "1")
   tree.reparent("{depth}", "0", latest) catch frametree.Waiting(waiting) {
     check("a long move that has to wait", waiting == found.waiting)
     return

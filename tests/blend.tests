@@ -1,5 +1,6 @@
 import frametree { Blender, Span, Transform, Tree, earliest, latest, never_stale }
-import ./helpers { Shift, cart_link, meters, railway, smooth, time, waiting_for }
+import ./helpers { cart_link, meters, railway, smooth, time, waiting_for }
+import ./shift { Shift }
 
 test "a link blends between smooth samples, whichever came first, and holds after the last" {
   var tree = Tree<Shift>.new()

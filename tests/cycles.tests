@@ -1,5 +1,6 @@
 import frametree { Cycle, Link, Span, Tree }
-import ./helpers { Pose, Shift, railway, smooth, time }
+import ./helpers { Pose, railway, smooth, time }
+import ./shift { Shift }
 
 test "a node can't be its own parent" {
   var tree = Tree<Pose>.new()

@@ -1,5 +1,6 @@
 import frametree { Span }
-import ./helpers { Pose, Shift, during, harbor, meters, time, workshop }
+import ./helpers { Pose, during, harbor, meters, time, workshop }
+import ./shift { Shift }
 
 test "forgetting changes no later answer, and cuts the span short" {
   var tree = workshop()

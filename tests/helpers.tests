@@ -1,4 +1,5 @@
 import frametree { Blender, Link, Span, Transform, Tree, Waiting }
+import ./shift { Shift }
 
 // A pose on a grid, which turns left by some quarter turns and then moves. It's exact, and its
 // order of composition matters.
@@ -55,27 +56,6 @@ pub fn workshop() -> Tree<Pose> {
   tree.record("hand", "base", Pose { x: 3 }, time(12), 30s)
   tree.fix("camera", "base", Pose { y: 1, turns: 2 })
   tree
-}
-
-// Whole meters along a line.
-pub data Shift { meters: Int }
-
-pub Shift is Transform {
-  Blend = Linear
-
-  fn identity() -> Shift { Shift { meters: 0 } }
-  fn compose(self, inner: Shift) -> Shift { Shift { meters: @meters + inner.meters } }
-  fn inverse(self) -> Shift { Shift { meters: -@meters } }
-}
-
-// This rounds down.
-pub data Linear {}
-
-pub Linear is Blender<Shift> {
-  fn blend(earlier: Shift, later: Shift, elapsed: Duration, interval: Duration) -> Shift {
-    moved = ((later.meters - earlier.meters) * elapsed.micros()).floor_div(interval.micros())
-    Shift { meters: earlier.meters + moved }
-  }
 }
 
 pub fn smooth(edit tree: Tree<Shift>, child: Str, parent: Str, meters: Int, seconds: Int) {

@@ -1,5 +1,6 @@
 import frametree { Cycle, Link, MaxAge, Span, Tree, earliest, latest, never_stale }
-import ./helpers { Pose, Shift, meters, time }
+import ./helpers { Pose, meters, time }
+import ./shift { Shift }
 
 test "a node has the parent that was last recorded before the moment" {
   var tree = Tree<Pose>.new()

@@ -1,7 +1,6 @@
 import frametree { Cycle, Link, Span, Tree, Waiting }
-import ./helpers {
-  Pose, Shift, during, harbor, meters, railway, smooth, time, waiting_for, workshop,
-}
+import ./helpers { Pose, during, harbor, meters, railway, smooth, time, waiting_for, workshop }
+import ./shift { Shift }
 
 test "a reparented node stays in place, and then moves with its new parent" {
   var tree = workshop()

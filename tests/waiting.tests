@@ -1,4 +1,5 @@
-import ./helpers { Shift, meters, railway, smooth, time, waiting_for }
+import ./helpers { meters, railway, smooth, time, waiting_for }
+import ./shift { Shift }
 
 test "a link starts waiting just after its newest sample" {
   tree = railway()

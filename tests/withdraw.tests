@@ -1,5 +1,6 @@
 import frametree { Cycle, Link, NoEntry, Span, Tree, earliest, latest }
-import ./helpers { Shift, cart_link, during, harbor, meters, railway, smooth, time, waiting_for }
+import ./helpers { cart_link, during, harbor, meters, railway, smooth, time, waiting_for }
+import ./shift { Shift }
 
 // The cart has a wild reading of 500 m at 5 s, between 0 m at 0 s and 80 m at 10 s.
 fn wild_railway() -> Tree<Shift> {
