@@ -1,6 +1,7 @@
 // Checks that forgetting gives memory back, by the peak of the whole process.
 import frametree { Transform, Tree }
 import unix
+import ./checks { WrongAnswer, check }
 
 // This is as large as a position and a quaternion.
 data Pose { parts: [F64; 7] = [0.0; 7] }
@@ -12,12 +13,6 @@ Pose is Transform {
 }
 
 const one_meter = Pose { parts: [1.0; 7] }
-
-data WrongAnswer { check: Text }
-
-fn check(name: Str, is_right: Bool) {
-  if not is_right { fail WrongAnswer { check: name } }
-}
 
 fn peak_bytes() -> Int {
   :ok(_, _, peak) = Process.resource_usage() else fail WrongAnswer { check: "reading the peak" }

@@ -1,13 +1,8 @@
 // Runs the package at sizes that the generated tests never reach.
 import frametree { Span, Tree, latest, never_stale }
 import random
+import ./checks { Deadline, WrongAnswer, check }
 import /tests/shift { Shift }
-
-data WrongAnswer { check: Text }
-
-fn check(name: Str, is_right: Bool) {
-  if not is_right { fail WrongAnswer { check: name } }
-}
 
 fn long_history(size: Int) {
   var tree = Tree<Shift>.new()
@@ -23,7 +18,7 @@ fn long_history(size: Int) {
 }
 
 fn long_smooth_history(size: Int) {
-  deadline = Clock.monotonic() + 30s
+  deadline = Deadline.new("a long smooth history", 30s)
   var tree = Tree<Shift>.new()
   for ms in 0..size {
     tree.record(
@@ -41,13 +36,13 @@ fn long_smooth_history(size: Int) {
     is_last = ms == size - 1
     check("a long blend", found.transform.meters == ms * 1000 + if is_last { 0 } else { 250 })
     check("a long wait", (found.waiting is not none) == is_last)
-    check("a long smooth history, in good time", Clock.monotonic() < deadline)
+    deadline.check()
   }
 }
 
 // A few samples go from the middle, which is slowest, and then the rest from each end in turn.
 fn long_history_withdrawn(size: Int) {
-  deadline = Clock.monotonic() + 30s
+  deadline = Deadline.new("a long history withdrawn", 30s)
   var tree = Tree<Shift>.new()
   for ms in 0..size {
     tree.record(
@@ -72,7 +67,7 @@ fn long_history_withdrawn(size: Int) {
 
   for step in 0..size {
     tree.withdraw("arm", Moment.from_ms(if step % 2 == 0 { step / 2 } else { size - 1 - step / 2 }))
-    check("a long history withdrawn, in good time", Clock.monotonic() < deadline)
+    deadline.check()
   }
 
   check("a long history withdrawn", tree.parent("arm", latest) is none)
@@ -99,13 +94,13 @@ fn many_moves_under_gaps(size: Int) {
 
 // Each of the cup's links lasts for good until its next one comes, so it spans the tray's moves.
 fn one_log_after_another(size: Int) {
-  deadline = Clock.monotonic() + 30s
+  deadline = Deadline.new("one log after another", 30s)
   var tree = Tree<Shift>.new()
   tree.fix("robot", "table", Shift { meters: 1 })
   for (child, even, odd) in [("tray", "robot", "table"), ("cup", "tray", "table")] {
     for ms in 0..size {
       tree.fix(child, if ms % 2 == 0 { even } else { odd }, Shift { meters: 1 }, Moment.from_ms(ms))
-      check("one log after another, in good time", Clock.monotonic() < deadline)
+      deadline.check()
     }
   }
 
@@ -114,7 +109,7 @@ fn one_log_after_another(size: Int) {
   // Each withdrawal makes the link before it last for good again.
   for ms in reverse 1..size {
     tree.withdraw("cup", Moment.from_ms(ms))
-    check("a log of moves withdrawn, in good time", Clock.monotonic() < deadline)
+    deadline.check()
   }
 
   check("a log of moves withdrawn", tree.parent("cup", latest) == "tray")
@@ -140,12 +135,12 @@ fn move(edit tree: Tree<Shift>, child: Str, even: Str, ms: Int) {
 }
 
 fn logs_after_a_wrong_link(size: Int) {
-  deadline = Clock.monotonic() + 2s
+  deadline = Deadline.new("logs after a wrong link", 2s)
   var tree = after_a_wrong_link()
   for (child, even) in [("tray", "robot"), ("cup", "tray")] {
     for ms in 0..size {
       move(edit tree, child, even, ms)
-      check("logs after a wrong link, in good time", Clock.monotonic() < deadline)
+      deadline.check()
     }
   }
 
@@ -159,7 +154,7 @@ fn logs_after_a_wrong_link(size: Int) {
 }
 
 fn withdrawals_after_a_wrong_link(size: Int) {
-  deadline = Clock.monotonic() + 2s
+  deadline = Deadline.new("withdrawals after a wrong link", 2s)
   var tree = after_a_wrong_link()
   for ms in 0..size {
     move(edit tree, "tray", "robot", ms)
@@ -168,7 +163,7 @@ fn withdrawals_after_a_wrong_link(size: Int) {
 
   for ms in reverse 0..size {
     tree.withdraw("cup", Moment.from_ms(ms))
-    check("withdrawals after a wrong link, in good time", Clock.monotonic() < deadline)
+    deadline.check()
   }
 
   _ = tree.lookup("cup", "table", Moment.from_ms(2)) catch :disconnected(_, _) { return }
@@ -222,12 +217,12 @@ fn logs_in_any_order(size: Int) {
     for movers in [turns, turns.reversed()] {
       for is_newest_first in [false, true] {
         order = "{movers}, newest first: {is_newest_first}"
-        deadline = Clock.monotonic() + 10s
+        deadline = Deadline.new(order, 10s)
         var tree = furnished_room()
         for mover in movers {
           for step in 0..size {
             replay(edit tree, mover, if is_newest_first { size - 1 - step } else { step })
-            check(order, Clock.monotonic() < deadline)
+            deadline.check()
           }
         }
 
@@ -251,12 +246,12 @@ fn deep_chain(depth: Int) {
 
 // Each keyframe has a child by the time that it gets its parent.
 fn deep_chain_with_tips(depth: Int) {
-  deadline = Clock.monotonic() + 2s
+  deadline = Deadline.new("a deep chain with tips", 2s)
   var tree = Tree<Shift>.new()
   for level in 1..=depth {
     tree.fix("tip {level}", "{level}", Shift { meters: 1 }, Moment.from_ms(level))
     tree.fix("{level}", "{level - 1}", Shift { meters: 1 }, Moment.from_ms(level))
-    check("a deep chain with tips, in good time", Clock.monotonic() < deadline)
+    deadline.check()
   }
 
   (tip, end) = ("tip {depth}", Moment.from_ms(depth))
@@ -268,7 +263,7 @@ fn deep_chain_with_tips(depth: Int) {
 // links from the top down, but shuffled in batches. Then a loaded cart visits its deep nodes.
 fn deep_tree_in_any_order(size: Int, reach: Int, batch: Int) {
   order = "a deep tree with a reach of {reach}, in batches of {batch}"
-  deadline = Clock.monotonic() + 10s
+  deadline = Deadline.new(order, 10s)
   var tree = Tree<Shift>.new(), rng = random.new(1), now = Moment.epoch()
   for first in 1..=size by batch {
     var nodes = List.filled_by(batch, index => first + index)
@@ -277,20 +272,20 @@ fn deep_tree_in_any_order(size: Int, reach: Int, batch: Int) {
       parent = max(node - 1 - rng.below(reach), 0)
       now += 1ms
       tree.fix("{node}", "{parent}", Shift { meters: node - parent }, now)
-      check(order, Clock.monotonic() < deadline)
+      deadline.check()
     }
   }
 
   for load in 0..20 { tree.fix("load {load}", "cart", Shift { meters: 1 }) }
   for node in 1..=size {
     tree.fix("cart", "{node}", Shift { meters: 1 }, now + node * 1ms)
-    check(order, Clock.monotonic() < deadline)
+    deadline.check()
   }
 
   check(order, tree.lookup("load 0", "0", latest).transform.meters == size + 2)
   for node in reverse 1..=size {
     tree.withdraw("cart", now + node * 1ms)
-    check(order, Clock.monotonic() < deadline)
+    deadline.check()
   }
 }
 
