@@ -4,6 +4,8 @@ import random
 import ./checks { Deadline, WrongAnswer, check }
 import /tests/shift { Shift }
 
+const one_meter = Shift { meters: 1 }
+
 fn long_history(size: Int) {
   var tree = Tree<Shift>.new()
   for ms in reverse 0..size {
@@ -17,20 +19,20 @@ fn long_history(size: Int) {
   }
 }
 
-fn long_smooth_history(size: Int) {
-  deadline = Deadline.new("a long smooth history", 30s)
+// The arm moves by a meter each microsecond, and is sampled each millisecond.
+fn smooth_arm(size: Int) -> Tree<Shift> {
   var tree = Tree<Shift>.new()
   for ms in 0..size {
-    tree.record(
-      "arm",
-      "base",
-      Shift { meters: ms * 1000 },
-      Moment.from_ms(ms),
-      1ms,
-      is_smooth: true,
-    )
+    offset = Shift { meters: ms * 1000 }
+    tree.record("arm", "base", offset, Moment.from_ms(ms), 1ms, is_smooth: true)
   }
 
+  tree
+}
+
+fn long_smooth_history(size: Int) {
+  deadline = Deadline.new("a long smooth history", 30s)
+  tree = smooth_arm(size)
   for ms in 0..size {
     found = tree.lookup("arm", "base", Moment.from_ms(ms) + 250us)
     is_last = ms == size - 1
@@ -43,18 +45,7 @@ fn long_smooth_history(size: Int) {
 // A few samples go from the middle, which is slowest, and then the rest from each end in turn.
 fn long_history_withdrawn(size: Int) {
   deadline = Deadline.new("a long history withdrawn", 30s)
-  var tree = Tree<Shift>.new()
-  for ms in 0..size {
-    tree.record(
-      "arm",
-      "base",
-      Shift { meters: ms * 1000 },
-      Moment.from_ms(ms),
-      1ms,
-      is_smooth: true,
-    )
-  }
-
+  var tree = smooth_arm(size)
   middle = Moment.from_ms(size / 2)
   for us in 1..100 {
     tree.fix("arm", "bench", Shift { meters: 0 }, middle + us * 1us)
@@ -77,78 +68,81 @@ fn long_history_withdrawn(size: Int) {
 fn many_moves_under_gaps(size: Int) {
   var tree = Tree<Shift>.new()
   for ms in 0..size {
-    tree.record("arm", "base", Shift { meters: 1 }, Moment.from_ms(ms), 0ms)
+    tree.record("arm", "base", one_meter, Moment.from_ms(ms), 0ms)
   }
 
   for ms in 0..size {
-    tree.fix(
-      "cup",
-      if ms % 2 == 0 { "arm" } else { "base" },
-      Shift { meters: 1 },
-      Moment.from_ms(ms),
-    )
+    tree.fix("cup", if ms % 2 == 0 { "arm" } else { "base" }, one_meter, Moment.from_ms(ms))
   }
 
   check("many moves", tree.lookup("cup", "base", Moment.epoch()).transform.meters == 2)
 }
 
-// Each of the cup's links lasts for good until its next one comes, so it spans the tray's moves.
-fn one_log_after_another(size: Int) {
-  deadline = Deadline.new("one log after another", 30s)
-  var tree = Tree<Shift>.new()
-  tree.fix("robot", "table", Shift { meters: 1 })
-  for (child, even, odd) in [("tray", "robot", "table"), ("cup", "tray", "table")] {
-    for ms in 0..size {
-      tree.fix(child, if ms % 2 == 0 { even } else { odd }, Shift { meters: 1 }, Moment.from_ms(ms))
-      deadline.check()
-    }
-  }
-
-  check("one log after another", tree.lookup("cup", "table", Moment.epoch()).transform.meters == 3)
-
-  // Each withdrawal makes the link before it last for good again.
-  for ms in reverse 1..size {
-    tree.withdraw("cup", Moment.from_ms(ms))
-    deadline.check()
-  }
-
-  check("a log of moves withdrawn", tree.parent("cup", latest) == "tray")
-}
-
 // Whether a link is refused for a cycle at a moment.
 fn is_cycle(edit tree: Tree<Shift>, child: Str, parent: Str, since: Moment, at: Moment) -> Bool {
-  tree.fix(child, parent, Shift { meters: 1 }, since) catch cycle { return cycle.at == at }
+  tree.fix(child, parent, one_meter, since) catch cycle { return cycle.at == at }
   false
 }
 
-// The tray is put on the cup by mistake, and that's withdrawn at once.
-fn after_a_wrong_link() -> Tree<Shift> {
-  var tree = Tree<Shift>.new()
-  tree.fix("robot", "table", Shift { meters: 1 })
-  tree.fix("tray", "cup", Shift { meters: 1 }, Moment.from_ms(-5))
-  tree.withdraw("tray", Moment.from_ms(-5))
-  tree
-}
+// A tray goes on a robot at each even millisecond, and a cup goes on the tray. Both are on the
+// table in between. Each log is a child, and its parent at the even times.
+const tray_and_cup_logs: List<(Text, Text)> = [("tray", "robot"), ("cup", "tray")]
 
 fn move(edit tree: Tree<Shift>, child: Str, even: Str, ms: Int) {
-  tree.fix(child, if ms % 2 == 0 { even } else { "table" }, Shift { meters: 1 }, Moment.from_ms(ms))
+  tree.fix(child, if ms % 2 == 0 { even } else { "table" }, one_meter, Moment.from_ms(ms))
 }
 
-fn logs_after_a_wrong_link(size: Int) {
-  deadline = Deadline.new("logs after a wrong link", 2s)
-  var tree = after_a_wrong_link()
-  for (child, even) in [("tray", "robot"), ("cup", "tray")] {
+// Each of the cup's links lasts for good until its next one comes, so it spans the tray's moves.
+fn record_tray_then_cup(edit tree: Tree<Shift>, size: Int, deadline: Deadline) {
+  for (child, even) in tray_and_cup_logs {
     for ms in 0..size {
       move(edit tree, child, even, ms)
       deadline.check()
     }
   }
+}
 
-  check("the cup on the tray", tree.lookup("cup", "table", Moment.from_ms(2)).transform.meters == 3)
-  check(
-    "the cup on the table",
-    tree.lookup("cup", "table", Moment.from_ms(3)).transform.meters == 1,
-  )
+// This goes newest first, so each withdrawal makes the link before it last for good again.
+fn withdraw_cup(edit tree: Tree<Shift>, first_ms: Int, size: Int, deadline: Deadline) {
+  for ms in reverse first_ms..size {
+    tree.withdraw("cup", Moment.from_ms(ms))
+    deadline.check()
+  }
+}
+
+fn cup_on_table(tree: Tree<Shift>, ms: Int) -> Int {
+  tree.lookup("cup", "table", Moment.from_ms(ms)).transform.meters
+}
+
+fn robot_on_table() -> Tree<Shift> {
+  var tree = Tree<Shift>.new()
+  tree.fix("robot", "table", one_meter)
+  tree
+}
+
+// The tray is put on the cup by mistake, and that's withdrawn at once.
+fn after_a_wrong_link() -> Tree<Shift> {
+  var tree = robot_on_table()
+  tree.fix("tray", "cup", one_meter, Moment.from_ms(-5))
+  tree.withdraw("tray", Moment.from_ms(-5))
+  tree
+}
+
+fn one_log_after_another(size: Int) {
+  deadline = Deadline.new("one log after another", 30s)
+  var tree = robot_on_table()
+  record_tray_then_cup(edit tree, size, deadline)
+  check("one log after another", cup_on_table(tree, 0) == 3)
+  withdraw_cup(edit tree, 1, size, deadline)
+  check("a log of moves withdrawn", tree.parent("cup", latest) == "tray")
+}
+
+fn logs_after_a_wrong_link(size: Int) {
+  deadline = Deadline.new("logs after a wrong link", 2s)
+  var tree = after_a_wrong_link()
+  record_tray_then_cup(edit tree, size, deadline)
+  check("the cup on the tray", cup_on_table(tree, 2) == 3)
+  check("the cup on the table", cup_on_table(tree, 3) == 1)
   is_refused = is_cycle(edit tree, "robot", "cup", Moment.from_ms(1), Moment.from_ms(2))
   check("the robot on the cup", is_refused)
 }
@@ -157,16 +151,11 @@ fn withdrawals_after_a_wrong_link(size: Int) {
   deadline = Deadline.new("withdrawals after a wrong link", 2s)
   var tree = after_a_wrong_link()
   for ms in 0..size {
-    move(edit tree, "tray", "robot", ms)
-    move(edit tree, "cup", "tray", ms)
+    for (child, even) in tray_and_cup_logs { move(edit tree, child, even, ms) }
   }
 
-  for ms in reverse 0..size {
-    tree.withdraw("cup", Moment.from_ms(ms))
-    deadline.check()
-  }
-
-  _ = tree.lookup("cup", "table", Moment.from_ms(2)) catch :disconnected(_, _) { return }
+  withdraw_cup(edit tree, 0, size, deadline)
+  _ = cup_on_table(tree, 2) catch :disconnected(_, _) { return }
   fail WrongAnswer { check: "the cup with no entries" }
 }
 
@@ -194,10 +183,10 @@ fn replay(edit tree: Tree<Shift>, mover: Mover, ms: Int) {
 fn furnished_room() -> Tree<Shift> {
   var tree = Tree<Shift>.new()
   for (child, parent) in [("room", "0"), ("table", "room"), ("robot", "room"), ("spoon", "cup")] {
-    tree.fix(child, parent, Shift { meters: 1 })
+    tree.fix(child, parent, one_meter)
   }
 
-  for level in 0..10 { tree.fix("{level}", "{level + 1}", Shift { meters: 1 }) }
+  for level in 0..10 { tree.fix("{level}", "{level + 1}", one_meter) }
   tree
 }
 
@@ -236,7 +225,7 @@ fn logs_in_any_order(size: Int) {
 
 fn deep_chain(depth: Int) {
   var tree = Tree<Shift>.new()
-  for level in 1..=depth { tree.fix("{level}", "{level - 1}", Shift { meters: 1 }) }
+  for level in 1..=depth { tree.fix("{level}", "{level - 1}", one_meter) }
   check("a deep chain", tree.lookup("{depth}", "0", latest).transform.meters == depth)
   tree.reparent("{depth}", "1", Moment.epoch())
   check("a long move", tree.lookup("{depth}", "1", latest).transform.meters == depth - 1)
@@ -249,8 +238,8 @@ fn deep_chain_with_tips(depth: Int) {
   deadline = Deadline.new("a deep chain with tips", 2s)
   var tree = Tree<Shift>.new()
   for level in 1..=depth {
-    tree.fix("tip {level}", "{level}", Shift { meters: 1 }, Moment.from_ms(level))
-    tree.fix("{level}", "{level - 1}", Shift { meters: 1 }, Moment.from_ms(level))
+    tree.fix("tip {level}", "{level}", one_meter, Moment.from_ms(level))
+    tree.fix("{level}", "{level - 1}", one_meter, Moment.from_ms(level))
     deadline.check()
   }
 
@@ -276,9 +265,9 @@ fn deep_tree_in_any_order(size: Int, reach: Int, batch: Int) {
     }
   }
 
-  for load in 0..20 { tree.fix("load {load}", "cart", Shift { meters: 1 }) }
+  for load in 0..20 { tree.fix("load {load}", "cart", one_meter) }
   for node in 1..=size {
-    tree.fix("cart", "{node}", Shift { meters: 1 }, now + node * 1ms)
+    tree.fix("cart", "{node}", one_meter, now + node * 1ms)
     deadline.check()
   }
 
@@ -294,7 +283,7 @@ fn deep_waiting_chain(depth: Int) {
   var tree = Tree<Shift>.new()
   for level in 1..=depth {
     at = Moment.epoch() + level * 1us
-    tree.record("{level}", "{level - 1}", Shift { meters: 1 }, at, never_stale, is_smooth: true)
+    tree.record("{level}", "{level - 1}", one_meter, at, never_stale, is_smooth: true)
   }
 
   found = tree.lookup("{depth}", "0", latest)
