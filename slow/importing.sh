@@ -3,21 +3,14 @@
 # package again without proofs/found/, so run this after changing a claim or a loop. Start it from
 # the project's top.
 set -eu
-
-package=$PWD
-work=$(mktemp -d)
-trap 'rm -rf "$work"' EXIT
-stet new "$work/app" tool empty >/dev/null
-cd "$work/app"
+. test/new_program.sh
 
 # Nothing is reported as able to run forever.
-stet add "$package" local/frametree >"$work/added" 2>&1 || { cat "$work/added"; exit 1; }
 if grep 'not terminate' "$work/added"; then exit 1; fi
 
 # The package's claims can be proved and used for the second example's own type, which blends and
 # can overflow.
-awk '/^```/ { inside = $0 == "```stet" && ++seen == 2; next } inside' "$package/README.md" \
-  >src/main.stet
+readme_block stet 2 >src/main.stet
 cat >>src/main.stet <<'STET'
 
 pub fn load(edit tree: Tree<Shift>, at: Moment) {
@@ -106,6 +99,4 @@ fn main() {
   Console.print("{after_every_call(Scale.times(3)) == :times(3)}")
 }
 STET
-stet release
-out/main >"$work/printed"
-printf '%s\n' 1.5 2 true | diff - "$work/printed"
+printf '%s\n' 1.5 2 true | release_and_expect
