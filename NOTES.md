@@ -26,18 +26,11 @@
   changes no path, span or lookup failure.
 - If several links on a path have been waiting equally long, an answer names the first on the way up
   from the first node, or else the first on the way up from the second.
-- Late data doesn't revise a `reparent`, which works out its offset once. A later sample of the
-  child takes over from it, even one under the old parent.
-- A stale link still says who the parent is, so it counts toward a cycle.
-- A cycle is refused when it's recorded, even if a later sample would undo it. If two nodes swap
-  places, record their links in order of time, and at the same moment move or detach the old child
-  first.
 - A node whose first entry is a `detach` is `disconnected` before it, and not `missing`, even if it
   later gets a parent.
 - If several links are bad, a missing one is named before a stale one. Among those, it's the first
   on the way up from the first node, or else the first on the way up from the second. If each node
   would be under the other's root, it's the root's link that starts first, or in a tie the first
   node's.
-- After `forget_before`, entries from earlier moments are still accepted, since one may hold past
-  that moment. Only a cycle at a moment that can still be looked up is refused, or a link from a
-  node to itself.
+- A cycle at a moment that has been forgotten doesn't stop a link, unless that's from a node to
+  itself.

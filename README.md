@@ -1,12 +1,18 @@
 # frametree
-Relates any two nodes in a tree of timestamped, invertible offsets, such as a robot's parts, a
-scene's objects or nested timelines. You supply the transform type, and record where each node is in
-its parent's frame. A lookup finds the path as it stood at some moment, and returns the combined
-transform and the span of time for which that path has data.
+This package tells you where one thing was relative to another at a given moment. It's for things
+that are each positioned relative to a parent that may itself be moving, such as a robot's parts, a
+scene's objects or nested timelines.
 
-Add it with `stet add DIR local/frametree`, where DIR is this folder. That reports some guards and
-calls of `panic`. The package's own checks prove that none of them is ever reached, but your
-program's build doesn't check that again.
+You supply a *transform* type that can be composed and inverted, and record *samples*. Each says
+that a node had some offset from its parent at some moment, and how long that stays fresh. A lookup
+then follows the links between two nodes as they stood at the moment that you ask for. It returns
+their combined transform, and the span of time for which that path has data.
+
+## Getting started
+Add the package to your program with `stet add DIR local/frametree`, where DIR is this folder. That
+lists some guards and calls of `panic`, which are explained under [What's proved](#whats-proved).
+
+This program loads a crate onto a cart, moves the cart, and asks where the crate is.
 
 ```stet
 import local/frametree { Transform, Tree }
@@ -40,14 +46,57 @@ fn main() {
 42 m, with data until 3s
 the link from cart to its parent track is stale after 1970-01-01T00:00:03.000Z
 ```
-demo/main.stet is a longer program, with a robot that turns.
+The second lookup fails because the cart's last sample is more than 2 s old by then. demo/main.stet
+is a longer program, with a robot that turns.
+
+An offset converts from the child's frame to the parent's, and `a.compose(b)` applies `b` first. To
+use a transform type from another package, wrap it in a record of your own.
+
+## Calls
+Each node has a history of *entries*, which are its samples and its `detach` calls. An entry is in
+force until that node's next one, and replaces any that the node has for the same moment. Entries
+needn't arrive in order of time, but see [Limits](#limits).
+
+| Call | What it does |
+|-|-|
+| `record(child, parent, offset, at, max_age, is_smooth = false)` | Adds a sample, and either node if its name is new. The sample is fresh up to exactly `max_age`, and stale after that. |
+| `fix(child, parent, offset, since = earliest)` | Adds a sample that never goes stale. |
+| `reparent(child, parent, at, max_age = never_stale)` | Adds the sample that puts a node under a new parent without moving it. It works out the offset once, from the data that's there. |
+| `detach(node, at)` | Makes a node a root until its next sample. It fails if the name is unknown. |
+| `withdraw(node, at)` | Removes the node's entry at exactly that moment. |
+| `lookup(node, relative_to, at)` | Returns a `transform` from the first node's frame to the second's, a `span`, and `waiting`, which is explained under [Blending](#blending). |
+| `parent(node, at)` | Returns the node's parent at that moment, even if the link was stale. It's none if there was no parent, or the moment is forgotten. |
+| `forget_before(at)` | Frees the entries that are no longer in force by that moment. Nothing is dropped until you call it. |
+
+A lookup's span is the longest around your moment in which the same path connects the two nodes and
+all of its links are fresh. It includes its `first` and `last` moments, and the transform may change
+within it. Links above the nodes' common ancestor needn't have data.
+
+Names are compared exactly. They're always kept, even for a node with no entries left, so a program
+that keeps making up names keeps growing.
+
+A lookup that can't relate its two nodes fails with a `LookupError`.
+
+| Case | Means |
+|-|-|
+| `:missing(link, first)` | That link on the path has no data until `first`. The nodes would be connected if every node's first entry were already in force. |
+| `:stale(link, last)` | That link on the path was only fresh until `last`. |
+| `:disconnected(root, root)` | The nodes were in separate trees, and not just for want of a missing link. |
+| `:unknown(name)` | No link has ever named that node. |
+| `:forgotten(horizon)` | The moment is before one that was given to `forget_before`. |
+
+A link that would put a node under itself is refused with `Cycle`, which names the first such
+moment. A `reparent` is refused with the first of these that applies: a `LookupError` if it can't
+relate its two nodes, a `Cycle`, or `Waiting` if a link between them is waiting, other than the
+child's own.
 
 ## Blending
-A sample holds until the next one, unless you record both with `is_smooth: true` and your transform
-names a `Blend`. A type that names none holds even its smooth samples, which can still be waiting.
+A sample is *held* until the next one, unless you record both with `is_smooth: true` and your
+transform names a `Blend`. Fixed links and reparentings are always held.
 
-After its newest smooth sample a link is *waiting*. The lookup answers from that sample while it's
-fresh, but the next one may revise the answer, so check `waiting` before you rely on it.
+After its newest entry, a link is *waiting* if that entry is a smooth sample. A lookup answers from
+that sample while it's fresh, but the next one may revise the answer, so check `waiting` before you
+rely on it. A type that names no blend holds even its smooth samples, but they can still be waiting.
 
 ```stet
 import local/frametree { Blender, Transform, Tree, Waiting }
@@ -106,16 +155,14 @@ demo/turning.stet blends a heading that wraps around, and puts off the answers t
 - If several links on the path are waiting, `waiting` names the one whose newest sample is oldest.
   Asking again then is an ordinary lookup. It fails if that moment is forgotten or another link had
   no data yet, and may be waiting too if the path was different.
-- An answer that isn't waiting keeps its transform, so long as each new entry is later than both the
-  moment that you asked for and its node's newest entry. A late one can still change it, and so can
-  a withdrawal.
-- A reparenting's sample is held. If it takes the place of one of the child's smooth samples, the
-  stretch before it still blends toward that sample, until you withdraw the reparenting or replace
-  it with another kind of entry. If it comes between two samples, the stretch before it is held.
+- If a reparenting takes the place of one of the child's smooth samples, the stretch before it still
+  blends toward that sample. That lasts through further reparentings at that moment, until you
+  withdraw the entry or replace it with another kind. If a reparenting comes between two samples,
+  the stretch before it is held.
 
 ## Withdrawing
 `withdraw` takes back a node's entry at exactly one moment, whether that's a sample, a fixed link, a
-reparenting's sample or a `detach`. The entry before it then lasts until the one after it.
+reparenting or a `detach`. The entry before it then lasts until the one after it.
 
 ```stet
 import local/frametree { NoEntry, Transform, Tree }
@@ -156,34 +203,31 @@ A withdrawal is refused with the first of these that applies.
 | `NoEntry { node, at }` | The node has no entry at exactly that moment. |
 | `Cycle { link, at }` | The link before the entry would last until it put the node under itself. Withdraw or end another link of that cycle first. |
 
-## Calls
-An offset converts from the child's frame to the parent's, and `a.compose(b)` applies `b` first. To
-use a transform type from another package, wrap it in a record of your own.
-
-| Call | What it does |
-|-|-|
-| `record(child, parent, offset, at, max_age, is_smooth = false)` | Adds a sample, which is in force until the child's next one, and is stale once it's older than `max_age`. Samples may come in any order, and one replaces another for the same moment. |
-| `fix(child, parent, offset, since = earliest)` | Adds a sample that never goes stale. |
-| `reparent(child, parent, at, max_age = never_stale)` | Adds the sample that puts a node under a new parent without moving it. It uses the data that's there, so record the moment's other samples first. |
-| `detach(node, at)` | Makes a node a root until its next sample. |
-| `withdraw(node, at)` | Removes the node's entry at exactly that moment. Its name is kept, even if it has no entries left. |
-| `lookup(node, relative_to, at)` | Returns a `transform` from the first node's frame to the second's, a `span` whose `first` and `last` moments are both included, and `waiting`, which is none or has a `link` and the moment of its `newest` sample. |
-| `parent(node, at)` | Returns the node's parent at that moment, if it had one. |
-| `forget_before(at)` | Frees old samples, so that the tree's memory is in proportion to the names and entries that are left. Nothing is dropped until you call it, and nodes' names are always kept. |
-
-A link that would put a node under itself is refused with `Cycle`. A lookup fails with a
-`LookupError`, and so does a `reparent` that can't relate its two nodes. Failing those, a `reparent`
-is refused with `Waiting` if a link between its nodes is waiting, other than the child's own.
-
-| Case | Means |
-|-|-|
-| `:missing(link, first)` | That link on the path has no data until `first`. |
-| `:stale(link, last)` | That link on the path was only fresh until `last`. |
-| `:disconnected(root, root)` | The nodes were in separate trees. |
-| `:unknown(name)` | No link has ever named that node. |
-| `:forgotten(horizon)` | The moment is before one that was given to `forget_before`. |
-
-Links above the nodes' common ancestor needn't have data.
+## Limits
+- **With floats, repeated reparenting can grow an error fast.** With a position and a quaternion, a
+  node that shouldn't have moved was 0.85 m out after 88 calls. Have `compose` normalize its
+  rotation.
+- **Samples can't come in just any order if two nodes swap places.** A link lasts until its child's
+  next entry, even once it's stale. So it's refused if it would close a cycle before then, though a
+  sample that's still to come would have ended it. Record the two nodes' links in order of time,
+  and at the same moment, move or detach the old child first.
+- **A sample that arrives after a reparenting can move the reparented node, or undo the
+  reparenting.** If the cart's sample for the moment of loading is late, the crate jumps with the
+  cart. If the crate gets a sample under its old parent, for that moment or a later one, it goes
+  back there. So record the moment's samples first, and stop recording the old link. To mend a jump,
+  withdraw the reparenting and make it again.
+- **A stray sample far in the future turns off waiting for its link,** since it becomes the newest.
+  Answers then look settled when they aren't, and `reparent` doesn't wait. Check timestamps before
+  you record them. If one gets in, withdraw it, and withdraw and redo any reparenting that should
+  have waited.
+- **An entry from before the forgotten moment is accepted, but can't be withdrawn.** It may still be
+  in force after that moment. To correct it, record another entry for the same moment, or a later
+  one.
+- **Withdrawing a reparenting also loses the sample whose place it took.** Keep that sample yourself
+  if you may need it, and record it again.
+- **A `fix` with no `since` doesn't override a later entry.** It starts at `earliest`, and only
+  lasts until the node's next entry. To correct a link, give the `since` that you gave before, or
+  withdraw the later entries.
 
 ## Speed
 A lookup does a few binary searches for each ancestor of the two nodes. A sample that changes a
@@ -212,93 +256,66 @@ These orders of work are still slow. Each call takes time in proportion to the s
   been named.
 
 ## What's proved
-**Changes**
-- A sample or a `detach` is in force from its time until the node's next one, whatever order they
-  came in, and adding it changes no other. A sample is smooth just if you said so, and a fixed link
-  is held and never goes stale.
-- `forget_before` drops just the entries that are no longer in force by its moment. From that moment
-  on, it changes no transform, and no link starts or stops waiting.
-- No node is its own ancestor at any moment that can be looked up.
-- `record` and `fix` succeed unless the link is from a node to itself or would make such a cycle. A
-  refusal names the link and the first such moment. `detach` succeeds unless its node is unknown.
-- `reparent` is refused for just three reasons, in this order: a lookup between its two nodes would
-  fail, it would make a cycle, or a link between them is waiting, other than the child's own. If
-  several are waiting, it chooses among them as a lookup does.
-- A withdrawal removes that one entry, and every other keeps its sample. The entry before it is then
-  in force until the one after. `withdraw` succeeds unless one of its four failures applies, and
-  otherwise gives the first that does, with the right names and moment.
-- The shortcuts in the search for a cycle go by just the links of the entries that are left.
-- A change that's refused changes nothing. Only `record` and `fix` add names, and just the two that
-  they're given. No call loses a name, and only `forget_before` changes which moments are forgotten.
+These promises are proved for any tree and any series of calls.
+1. **You never get an answer from missing or stale data.** A lookup succeeds exactly when the moment
+   isn't forgotten, the nodes are connected and every link between them is fresh. Otherwise it fails
+   with the right case, names and moment.
+2. **The answer is that of the path at your moment.** Its transform is the path's offsets, held or
+   blended, and combined in order. The path has fresh data throughout the span, and no longer span
+   would do.
+3. **With exact transforms, going there and back is the identity, and reparenting moves nothing.**
+   Every node keeps its position relative to its root at that moment. Exact means that the type
+   obeys the laws of a group for all of its values (`is_exact`), so it never rounds or overflows.
+   Nothing is asked of its blend.
+4. **An answer that isn't waiting keeps its transform,** so long as each new entry is later than
+   both your moment and its own node's newest entry. A late entry or a withdrawal can still change
+   it. Forgetting changes no transform that can still be looked up.
+5. **No node is its own ancestor** at any moment that can be looked up, and a change that's refused
+   changes nothing.
+6. **Every call ends, and none panics,** unless your transform or its blend does that itself, or
+   memory runs out. A negative `max_age` is checked at run time, and panics at your call.
 
-**Lookups**
-- A lookup succeeds exactly when the moment isn't forgotten, the nodes are connected and every link
-  between them is fresh. Otherwise it fails with the case in the table above, with the right names
-  and moment, and so does a `reparent` that can't relate its nodes.
-- If two nodes aren't connected, but would be once every node's first entry was in force, the
-  failure is `missing`, and names the first link that has no data yet. If they're connected, a
-  failure names the first stale link on the path. NOTES.md says which link counts as first.
-- The two nodes aren't connected before that `missing` link starts, so long as no node changes its
+These details are proved too.
+- Each change adds or removes just the entries that it should. Only `record` and `fix` add names,
+  and no call loses one. A change is refused just for the reasons above, in the order given.
+- An answer is waiting exactly when a link on its path is. If several links are waiting, missing or
+  stale, the one that's named is the one that this page and NOTES.md give.
+- Two nodes aren't connected before their `missing` link starts, so long as no node changes its
   parent in between, other than by its first entry.
-- Every link on the path is there and fresh throughout the span. Just outside either end, one of
-  them isn't, or the moment is forgotten.
-- An answer is waiting exactly when a link on its path is. It names the one whose newest sample is
-  oldest, and that sample's moment. NOTES.md says who wins a tie.
-- An answer that isn't waiting keeps its transform, and still isn't waiting, when you add an entry
-  that's later than both the moment that you asked for and all of its own node's other entries.
-- `parent` returns the parent of the sample that's in force, unless the moment is forgotten.
-- A lookup's whole answer, or its failure, depends only on the entries that are there, the names in
-  the order they were added, and what's forgotten. So a withdrawn entry no longer counts. But its
-  names stay, a sample that it replaced is still gone, and a reparenting that used it keeps the
-  offset that it got.
-- If you record a sample and your next change withdraws it, every lookup answers as it did before,
-  so long as the sample added no name and replaced no entry.
-
-**Transforms**
-- A link's offset is that of its latest sample, except strictly between two that blend, as described
-  above. There it's what your blend returns for their two offsets and the exact durations.
-- With any transform, even one that rounds or can overflow, a lookup returns the path's offsets
-  combined in order. Each node's side of the path is composed from that node upward, and the result
-  is `second.inverse().compose(first)`. `reparent` records just that offset as a held sample, and
-  leaves every node under the root that it had at that moment.
-- A reparenting at the moment of one of its node's entries changes no transform at any earlier
-  moment, and no link starts or stops waiting there. It keeps the smooth sample that it replaces, or
-  the one that an earlier reparenting kept, and no other kind of entry keeps one.
-- With exact transforms, a lookup agrees with both nodes' positions relative to their root, going
-  there and back is the identity, and reparenting leaves every node's position relative to its root
-  as it was at that moment. Exact means that the type obeys the laws of a group for all of its
-  values (`is_exact`), so it never rounds or overflows. Nothing is asked of its blend.
+- Each side of a path is composed from its node upward, and the result is
+  `second.inverse().compose(first)`, even for a transform that rounds. `reparent` records just that
+  offset, and leaves every node under the root that it had.
+- A reparenting at the moment of one of its node's entries changes no earlier transform.
+- A lookup depends only on the entries that are there, the names in the order they were added, and
+  what's forgotten. So a withdrawn entry no longer counts.
 - With integer offsets that simply add up (`is_additive`), like `Shift` above, going there and back
   comes to zero. A lookup at the moment of a reparenting gives the same offset before and after it,
   if both succeed.
-
-**Every call ends, and none panics,** unless your transform or its blend does that itself, or memory
-runs out. A negative `max_age` is checked at run time, and panics at your call.
+- `parent` returns the parent of the sample that's in force.
 
 ### Where the proofs stop
-- They cover calls that return or fail, so they say nothing of one in which your transform or
-  its blend overflows.
-- They're checked for an exact type whose order of composition matters and a type that obeys no laws
-  (both in proved.stet, with blends that obey no laws either). Those about the demos' calls are
-  checked for their floats too, and those about lookups for `Shift`. A claim of your own that relies
-  on one has it proved for your type, as slow/importing.sh shows.
-- Nothing limits rounding, so with floats, going there and back may not be quite the identity, and a
-  reparented node may move a little.
-- For integer poses that also turn, only the order of the offsets is proved. Going there and back,
-  and reparenting in place, are tested.
+- They cover calls that return or fail, so they say nothing of one in which your transform or its
+  blend overflows.
+- Nothing limits rounding. With floats, going there and back may not be the identity, and
+  reparenting can move a node a long way, as [Limits](#limits) describes.
+- They're checked for an exact type whose order of composition matters, and for a type that obeys no
+  laws. Both are in proved.stet. Those about the demos' calls are checked for their floats too, and
+  those about lookups for `Shift`. A claim of your own that relies on one has it proved for your
+  type, as slow/importing.sh shows.
 - That no call panics is proved by `stet prove` in this folder, through never_panics.stet. It isn't
-  checked when you add the package or release your program, where the guards stay in the code. So
-  code of yours that's under `must not panic` can't call the package, though code that's under
-  `must only panic explicitly` can.
+  checked when you add the package or release your program, so `stet add` lists the guards, and they
+  stay in the code. Code of yours that's under `must not panic` can't call the package, though code
+  that's under `must only panic explicitly` can.
 
 ### What's only tested
-- The failures' messages, the default arguments, and that a type with no blend holds its samples.
-- That a node which was just reparented isn't waiting relative to its old parent.
-- That forgetting gives memory back, which test/memory.stet measures.
-- Speed. A million samples, a tree that's 200,000 deep and several long logs of moves are recorded
-  in good time, and so are deep trees whose links are shuffled, and logs that follow a withdrawn
-  mistake. A long log of moves is withdrawn in good time too, and so are a million samples, from the
-  two ends of their history.
+- For integer poses that also turn, going there and back and reparenting in place are only tested.
+- So are the failures' messages, the default arguments, and that a type with no blend holds its
+  samples.
+- A test checks that a node which was just reparented isn't waiting relative to its old parent.
+- After forgetting, a tree's memory should be in proportion to the names and entries that are left.
+  test/memory.stet measures that.
+- test/scale.stet checks speed, with a million samples, a tree that's 200,000 deep, and long logs of
+  moves that are recorded and withdrawn in various orders.
 
 The tests also compare every call but `fix` with a plain model, at every moment. test/releasing.sh
 releases each example above in a new program, and checks what it prints. slow/importing.sh does the
