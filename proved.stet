@@ -38,9 +38,9 @@ pub Jolt is Blender<Ring> {
 pub proof fn ring_is_exact() { claim is_exact<Ring>() }
 
 pub proof fn there_and_back(tree: Tree<Ring>, a: Str, b: Str, at: Moment) {
-  claim if tree.lookup(a, b, at) returns there {
-    tree.lookup(b, a, at).transform.compose(there.transform)
-      == Ring { is_mirrored: false, shift: 0 }
+  claim if tree.lookup(b, a, at) fails _ { not (tree.lookup(a, b, at) returns _) }
+  claim if tree.lookup(a, b, at) returns there and tree.lookup(b, a, at) returns back {
+    back.transform.compose(there.transform) == Ring { is_mirrored: false, shift: 0 }
   }
 
   frametree.there_and_back(tree, a, b, at)
