@@ -50,11 +50,7 @@ pub inline fn relist(edit children: List<Children>, child: NodeId, change: Paren
   claim is_relisted(children, old children, child, change.gained, change.lost)
 
   if change.gained is some(parent) { children[parent].add(child) }
-  for index, parent in change.lost {
-    invariant is_relisted(children, old children, child, change.gained, change.lost[..index])
-
-    children[parent].remove(child)
-  }
+  for parent in change.lost { children[parent].remove(child) }
 }
 
 // The claims about children are written in terms of these definitions.

@@ -32,7 +32,6 @@ fn Tree.cross(self, near: [NodeId], far: [NodeId], at: Moment) -> Relation<T> fa
   claim if succeeds { identical(some(result.transform), @crossed(near, far, at)) }
   claim if succeeds { @is_longest_wait(result.waiting, near + far, at) }
 
-  proof stale_on_either_side(self, near, far, at)
   up = @climb(near, at)
   down = @climb(far, at)
   Relation {

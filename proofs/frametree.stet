@@ -209,18 +209,6 @@ proof fn path_is_symmetric<T: Transform>(tree: Tree<T>, a: Str, b: Str, at: Mome
   claim tree.has_fresh_path(a, b, at) == tree.has_fresh_path(b, a, at)
 }
 
-proof fn stale_on_either_side<T: Transform>(tree: Tree<T>, a: [NodeId], b: [NodeId], at: Moment) {
-  claim every error: LookupError {
-    if tree.is_first_stale(error, a, at) { tree.is_first_stale(error, a + b, at) }
-  }
-
-  claim if every node in a { tree.holds_at(node, at, at) } {
-    every error: LookupError {
-      if tree.is_first_stale(error, b, at) { tree.is_first_stale(error, a + b, at) }
-    }
-  }
-}
-
 proof fn side_is_prefix<T: Transform>(
   tree: Tree<T>,
   nodes: [NodeId],

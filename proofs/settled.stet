@@ -44,6 +44,8 @@ proof fn replacing_keeps_answers<T: Transform>(
         follows_from_entries(before, after, node, at)
       } else {
         (was, now) = (before.histories[node], after.histories[node])
+
+        // The entry that's in force is at the same time in both trees.
         prove now.entry_until(at) == was.entry_until(at)
 
         // The next entry is at the same time too, and has the same target.
