@@ -21,7 +21,7 @@ pub fn find_missing_link<T: Owned>(
   at: Moment,
 ) -> MissingLink? {
   proved require is_lineage(histories, near, at) and is_lineage(histories, far, at)
-  proved require near[0] < histories.size and far[0] < histories.size
+  proved require every node in near + far { node < histories.size }
   proved require has_known_parents(histories) and not are_connected(histories, near[0], far[0], at)
   claim (result is not none) == would_connect(histories, near[0], far[0], at)
   claim if result is not none {
