@@ -43,8 +43,7 @@ fn Children.remove(edit self, child: NodeId) {
 }
 
 // Lists `child` under the parent that its history has gained, and not under those that it has lost.
-// Most changes have neither, so inlining it makes recording quicker.
-pub inline fn relist(edit children: List<Children>, child: NodeId, change: ParentChange) {
+pub fn relist(edit children: List<Children>, child: NodeId, change: ParentChange) {
   proved require if change.gained is some(parent) { parent < children.size }
   proved require every parent in change.lost { parent < children.size }
   claim is_relisted(children, old children, child, change.gained, change.lost)
